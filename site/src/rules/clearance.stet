@@ -1,0 +1,53 @@
+// Which trees a street has room for. Nothing here takes an age, since only the mature tree is
+// judged.
+import ./growth { Age }
+import ./meters { Meters }
+import ./species { Species }
+import ./street { Street }
+
+pub type Clearance = strip | pipes | wall | height | headroom
+
+// What a mature tree comes to, and what the street allows. For headroom the limit is a minimum, and
+// for the others it's a maximum.
+pub data Gauge { tree: Meters, limit: Meters }
+
+pub fn Clearance.gauge(self, species: Species, street: Street) -> Gauge {
+  match self {
+    :strip => Gauge { tree: species.strip, limit: street.strip }
+    :pipes => Gauge { tree: species.roots, limit: street.root_room }
+    :wall => Gauge { tree: species.width, limit: street.crown_room() }
+    :height => Gauge { tree: species.top, limit: street.height_limit }
+    :headroom => Gauge { tree: species.base, limit: street.headroom }
+  }
+}
+
+// A tree that exactly meets a clearance doesn't break it.
+pub fn Clearance.is_broken(self, species: Species, street: Street) -> Bool {
+  gauge = @gauge(species, street)
+  if self is :headroom { gauge.tree < gauge.limit } else { gauge.tree > gauge.limit }
+}
+
+pub fn broken_by(species: Species, street: Street) -> List<Clearance> {
+  Clearance.all.filter(clearance => clearance.is_broken(species, street))
+}
+
+pub fn fits(species: Species, street: Street) -> Bool {
+  claim result
+    == (species.strip <= street.strip
+      and species.roots <= street.root_room
+      and species.width <= street.strip + street.sidewalk * 2 + street.setback * 2
+      and species.top <= street.height_limit
+      and species.base >= street.headroom)
+
+  not Clearance.all.any(clearance => clearance.is_broken(species, street))
+}
+
+// A tree that fits never grows into the wall or through the height limit, at any age.
+pub proof fn stays_clear(species: Species, street: Street, age: Age) {
+  spec crown = growth.crown_at(species, age)
+  spec twice_trunk_to_wall = street.strip + (street.sidewalk + street.setback) * 2
+
+  claim if fits(species, street) {
+    crown.width <= twice_trunk_to_wall and crown.top <= street.height_limit
+  }
+}

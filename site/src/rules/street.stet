@@ -1,0 +1,83 @@
+// The street that's being planted. Across it come the road, the planting strip with the trunks down
+// its middle, the sidewalk, an open setback, and then the walls of the buildings.
+import ./meters { Meters }
+
+// A compass bearing, in degrees clockwise from north.
+pub type Heading = Int where 0 <= it < 360
+
+pub type SidewalkWidth = Meters where 1 <= it <= 8
+pub type StripWidth = Meters where 0.5 <= it <= 5
+pub type BlockLength = Meters where 10 <= it <= 300
+pub type Spacing = Meters where 3 <= it <= 20
+pub type Setback = Meters where 0 <= it <= 10
+pub type RootRoom = Meters where 0.5 <= it <= 10
+pub type HeightLimit = Meters where 4 <= it <= 20
+pub type Headroom = Meters where 1.5 <= it <= 5
+
+pub data Street {
+  // Someone who faces this way has the trees on their left, and the buildings on their right.
+  heading: Heading = 0,
+  sidewalk: SidewalkWidth = 3.0,
+  strip: StripWidth = 2.0,
+  block: BlockLength = 120.0,
+  // Trees stand a mature crown's width apart, unless the spacing is fixed.
+  is_spacing_fixed: Bool = false,
+  spacing: Spacing = 8.0,
+  setback: Setback = 2.0,
+  // This is the distance from a trunk to the nearest buried pipe or cable.
+  root_room: RootRoom = 4.5,
+  height_limit: HeightLimit = 15.0,
+  headroom: Headroom = 2.4,
+}
+
+// The lengths that a planner enters.
+pub table Measure | low: Meters | high: Meters {
+  sidewalk        | 1.0         | 8.0
+  strip           | 0.5         | 5.0
+  block           | 10.0        | 300.0
+  spacing         | 3.0         | 20.0
+  setback         | 0.0         | 10.0
+  root_room       | 0.5         | 10.0
+  height_limit    | 4.0         | 20.0
+  headroom        | 1.5         | 5.0
+}
+
+pub fn Street.length_of(self, measure: Measure) -> Meters {
+  match measure {
+    :sidewalk => @sidewalk
+    :strip => @strip
+    :block => @block
+    :spacing => @spacing
+    :setback => @setback
+    :root_room => @root_room
+    :height_limit => @height_limit
+    :headroom => @headroom
+  }
+}
+
+// Returns the street with one length changed, or none if that length is out of range.
+pub fn Street.resized(self, measure: Measure, length: Meters) -> Street? {
+  claim (result is not none) == (measure.low <= length <= measure.high)
+  claim if result is some(street) {
+    every other: Measure {
+      street.length_of(other) == if other == measure { length } else { @length_of(other) }
+    }
+  }
+
+  match measure {
+    :sidewalk => Street { ..self, sidewalk: try SidewalkWidth.of(length) }
+    :strip => Street { ..self, strip: try StripWidth.of(length) }
+    :block => Street { ..self, block: try BlockLength.of(length) }
+    :spacing => Street { ..self, spacing: try Spacing.of(length) }
+    :setback => Street { ..self, setback: try Setback.of(length) }
+    :root_room => Street { ..self, root_room: try RootRoom.of(length) }
+    :height_limit => Street { ..self, height_limit: try HeightLimit.of(length) }
+    :headroom => Street { ..self, headroom: try Headroom.of(length) }
+  }
+}
+
+// The width of a crown that would just touch the wall.
+pub fn Street.crown_room(self) -> Meters { @strip + (@sidewalk + @setback) * 2 }
+
+// The same street, with its sidewalk and trees on the other side of the road.
+pub fn Street.other_side(self) -> Street { Street { ..self, heading: (@heading + 180) % 360 } }
