@@ -1,0 +1,26 @@
+// The figures of shade in the page tests come from a separate program, which traced a ray from each
+// square of ground toward a sun that it placed more exactly than the page does.
+import test_tabs { BrowserTab, css }
+
+// The two suns differ by a fraction of a degree, which moves a share by less than this.
+const tolerance = 0.3
+
+pub fn is_about(shown: Str, percent: F64) -> Bool {
+  number = shown.strip_suffix("%")?.to_float() else return false
+  (number - percent).abs() < tolerance
+}
+
+pub fn text_of(tab: BrowserTab, selector: Str) -> Text { tab.texts(css(selector)).join(" | ") }
+
+pub fn listed(tab: BrowserTab) -> List<Text> { tab.texts(css(".catalog .tree-name")) }
+
+// Returns a figure from one tree's row of the catalog.
+pub fn figure(tab: BrowserTab, tree: Str, selector: Str) -> Text {
+  row = listed(tab).find(tree) else panic("that tree isn't listed")
+  tab.texts(css(".catalog {selector}"))[row]
+}
+
+pub fn enter(tab: BrowserTab, field: Str, text: Str) {
+  tab.type(field, text)
+  tab.press("enter")
+}

@@ -1,0 +1,87 @@
+// The ranked list of trees.
+import fields
+import extra/data_table
+import ../rules/assessment { Assessment }
+import ../rules/growth
+import ../rules/species { Species }
+import ../state
+import ../words
+
+data Entry { place: Int, species: Species, name: Text, percent: F64, trees: Int, liters: Int }
+Entry is fields.Fields
+
+fn to_entry(index: Int, found: Assessment) -> Entry {
+  Entry {
+    place: index + 1,
+    species: found.species,
+    name: found.species.label,
+    percent: found.percent(),
+    trees: found.trees,
+    liters: found.daily_liters,
+  }
+}
+
+pub view Catalog() {
+  live entries = List.filled_by(state.ranked.size, i => to_entry(i, state.ranked[i]))
+  live columns = [
+    data_table.column("place", "#"),
+    data_table.column("name", "Tree"),
+    data_table.column("percent", "Shade"),
+    data_table.column("liters", "Water"),
+  ]
+  live ranking =
+    data_table.table(@entries, entry => entry.species.name, @columns, default_sort: "place")
+
+  <section class="panel catalog">
+    <header>
+      <h2>"Ranked by sidewalk shade"</h2>
+      <p>
+        "Shade is the average share of the sidewalk in your hours. Water is for the block, per day."
+      </p>
+    </header>
+    <AgeField/>
+    if @entries.is_empty() {
+      <p class="empty">"No tree in the catalog suits this street."</p>
+    } else {
+      <data_table.Table table={@ranking} label="Ranked trees" cards={false}>
+        view cell(entry, field) { <Cell entry={entry} field={field}/> }
+      </data_table.Table>
+    }
+  </section>
+}
+
+view AgeField() {
+  <div class="field">
+    <div class="field-top">
+      <span>"Time since planting"</span>
+      <output id="age">{words.years(state.age)}</output>
+    </div>
+    <input
+      type="range"
+      aria-label="Years since planting"
+      min="0"
+      max={growth.max_age}
+      value={state.age}
+      on.input={state.set_age(value)}
+    />
+  </div>
+}
+
+view Cell(entry: Entry, field: Str) {
+  match field {
+    "place" => <span class="place">"{entry.place}"</span>
+    "name" => {
+      <span class="tree-name">{entry.name}</span>
+      <small>"{entry.species.salt.label} salt · {entry.species.soil} m³ roots"</small>
+    }
+    "percent" => {
+      <span class="shade-figure">{words.percent(entry.percent)}</span>
+      <span class="bar"><span style.width="{entry.percent}%"></span></span>
+    }
+    "liters" => {
+      <span class="water-figure">{words.liters(entry.liters)}</span>
+      <small class="tree-count">{entry.trees.with_noun("tree", "trees")}</small>
+    }
+    else => {}
+  }
+}

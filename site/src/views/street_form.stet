@@ -1,0 +1,60 @@
+// The street's direction and size.
+import ../rules/street { Heading, Street }
+import ../state
+import ../words
+import ./length_field { LengthField }
+
+fn turn_to(heading: Int) { state.set_street(Street { ..state.street, heading }) }
+
+pub view StreetForm() {
+  live heading = state.street.heading
+
+  // A street runs both ways, so the slider has half a turn, and the side supplies the other half.
+  live bearing = @heading % 180
+
+  <section class="settings">
+    <h2>"Street"</h2>
+    <div class="field">
+      <div class="field-top">
+        <span>"Direction"</span>
+        <output id="direction">"{words.street_direction(@heading)}, {@bearing}°"</output>
+      </div>
+      <input
+        type="range"
+        aria-label="Street direction"
+        min="0"
+        max="179"
+        value={@bearing}
+        on.input={turn_to(@heading - @bearing + value)}
+      />
+    </div>
+    <div class="segmented" role="group" aria-label="Side of the road">
+      for side, option in [@bearing, @bearing + 180] key side {
+        <button aria-pressed={option == @heading} on.click={turn_to(option)}>
+          {words.capitalized(words.sidewalk_side(Heading(option)))}
+        </button>
+      }
+    </div>
+    <LengthField measure={:sidewalk} label="Sidewalk width"/>
+    <LengthField measure={:strip} label="Planting strip"/>
+    <LengthField measure={:block} label="Block length" step={1.0}/>
+    <SpacingField/>
+  </section>
+}
+
+view SpacingField() {
+  <label>
+    <input
+      type="checkbox"
+      role="switch"
+      checked={state.street.is_spacing_fixed}
+      on.change={state.set_street(Street { ..state.street, is_spacing_fixed: checked })}
+    />
+    "Same spacing for every tree"
+  </label>
+  if state.street.is_spacing_fixed {
+    <LengthField measure={:spacing} label="Tree spacing"/>
+  } else {
+    <small>"Each species is spaced so that its mature crowns just touch."</small>
+  }
+}

@@ -1,0 +1,36 @@
+// How figures and directions are written.
+import ./rules/street { Heading }
+
+const compass_points: List<Text> = [
+  "north", "northeast", "east", "southeast", "south", "southwest", "west", "northwest",
+]
+
+// Returns the nearest of the eight points.
+pub fn compass_point(bearing: Int) -> Text {
+  compass_points[(bearing.floor_mod(360) + 22) / 45 % 8]
+}
+
+pub fn street_direction(heading: Heading) -> Text {
+  "{compass_point(heading % 180)}–{compass_point(heading % 180 + 180)}"
+}
+
+pub fn sidewalk_side(heading: Heading) -> Text { "{compass_point(heading + 90)} side" }
+
+pub fn capitalized(text: Str) -> Text { text[..1].upper_ascii() + text[1..] }
+
+pub fn percent(share: F64) -> Text { "{share.to_fixed(1)}%" }
+pub fn liters(amount: Int) -> Text { "{amount.with_commas()} L" }
+pub fn years(age: Int) -> Text { age.with_noun("year", "years") }
+
+test street_direction {
+  0   => "north–south"
+  22  => "north–south"
+  23  => "northeast–southwest"
+  270 => "east–west"
+}
+
+test sidewalk_side {
+  0   => "east side"
+  90  => "south side"
+  260 => "north side"
+}
