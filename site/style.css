@@ -14,6 +14,13 @@
   --paper: light-dark(#f6efe2, #171512);
   --panel: light-dark(#fffcf6, #211e1a);
   --rule: light-dark(#e5d9c3, #3a352d);
+
+  /* The drawings are of a street in daylight, so these are the same in dark mode. */
+  --sand: #ecd9b2;
+  --asphalt: #9a9591;
+  --soil: #b99a68;
+  --paving: #ffe3a1;
+  --shaded-paving: #27897f;
 }
 
 body { background: var(--paper) }

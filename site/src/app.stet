@@ -1,4 +1,5 @@
 import ./views/catalog { Catalog }
+import ./views/stage { Stage }
 import ./views/street_form { StreetForm }
 
 view Page() {
@@ -12,6 +13,6 @@ view Page() {
       </hgroup>
     </header>
     <aside class="sidebar" aria-label="Your street"><StreetForm/></aside>
-    <main class="results"><Catalog/></main>
+    <main class="results"><Stage/><Catalog/></main>
   </div>
 }

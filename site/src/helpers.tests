@@ -10,6 +10,12 @@ pub fn is_about(shown: Str, percent: F64) -> Bool {
   (number - percent).abs() < tolerance
 }
 
+// An area may be out by a part in two hundred, and by its rounding.
+pub fn is_about_area(shown: Str, square_meters: F64) -> Bool {
+  number = shown.strip_suffix(" m²")?.to_float() else return false
+  (number - square_meters).abs() <= 0.5 + square_meters / 200.0
+}
+
 pub fn text_of(tab: BrowserTab, selector: Str) -> Text { tab.texts(css(selector)).join(" | ") }
 
 pub fn listed(tab: BrowserTab) -> List<Text> { tab.texts(css(".catalog .tree-name")) }

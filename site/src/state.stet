@@ -1,10 +1,12 @@
 // The study that's on the page, and what follows from it.
 import ./rules/growth { Age }
 import ./rules/ranking
+import ./rules/species { Species }
 import ./rules/street { Street }
 import ./rules/study { Study }
 
 var study = Study {}
+var picked: Species? = none
 
 pub live street = @study.street
 pub live times = @study.times
@@ -14,5 +16,9 @@ pub live filters = @study.filters
 pub live suns = @times.suns()
 pub live ranked = ranking.rank(@street, @age, @suns, @filters)
 
+// The tree on show is the one that was picked, for as long as it's listed, or else the best.
+pub live featured = @ranked.first_where(found => found.species == @picked) else @ranked.first()
+
+pub fn pick(tree: Species) { @picked = tree }
 pub fn set_street(changed: Street) { @study.street = changed }
 pub fn set_age(years: Age) { @study.age = years }

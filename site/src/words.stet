@@ -1,4 +1,5 @@
 // How figures and directions are written.
+import ./rules/shade
 import ./rules/street { Heading }
 
 const compass_points: List<Text> = [
@@ -21,6 +22,13 @@ pub fn capitalized(text: Str) -> Text { text[..1].upper_ascii() + text[1..] }
 pub fn percent(share: F64) -> Text { "{share.to_fixed(1)}%" }
 pub fn liters(amount: Int) -> Text { "{amount.with_commas()} L" }
 pub fn years(age: Int) -> Text { age.with_noun("year", "years") }
+pub fn clock_time(minute: Int) -> Text { "{(minute / 60).zero_pad(2)}:{(minute % 60).zero_pad(2)}" }
+
+pub fn square_meters(amount: F64) -> Text { "{amount.round().to_int_clamped().with_commas()} m²" }
+
+pub fn area(squares: Int) -> Text {
+  square_meters(F64(squares) / F64(shade.squares_per_square_meter))
+}
 
 test street_direction {
   0   => "north–south"

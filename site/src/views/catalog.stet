@@ -71,7 +71,13 @@ view Cell(entry: Entry, field: Str) {
   match field {
     "place" => <span class="place">"{entry.place}"</span>
     "name" => {
-      <span class="tree-name">{entry.name}</span>
+      <button
+        class="plain row-link tree-name"
+        aria-current={if state.featured?.species == entry.species { "true" }}
+        on.click={state.pick(entry.species)}
+      >
+        {entry.name}
+      </button>
       <small>"{entry.species.salt.label} salt · {entry.species.soil} m³ roots"</small>
     }
     "percent" => {

@@ -1,0 +1,19 @@
+// Where the parts of a street lie, in meters from the line of trunks toward the buildings.
+import ../rules/meters { to_float }
+import ../rules/shade
+import ../rules/street { Street }
+
+pub data Edges { far_curb: F64, curb: F64, sidewalk: F64, back: F64, wall: F64 }
+
+pub fn Edges.new(street: Street) -> Edges {
+  half_strip = to_float(street.strip) / 2.0
+  Edges {
+    far_curb: -half_strip - to_float(shade.road_width),
+    curb: -half_strip,
+    sidewalk: half_strip,
+    back: half_strip + to_float(street.sidewalk),
+    wall: half_strip + to_float(street.sidewalk + street.setback),
+  }
+}
+
+pub fn Edges.road_middle(self) -> F64 { (@far_curb + @curb) / 2.0 }

@@ -1,0 +1,49 @@
+// The street and its shadows, seen from above. The units are meters, with x from the start of the
+// block and y from the line of trunks.
+import ../rules/meters { to_float }
+import ../rules/snapshot { Snapshot }
+import ./edges { Edges }
+
+// The desert and the road run this far past the block, which is beyond the edge of any drawing.
+const far = 500.0
+
+pub view Ground(moment: Snapshot) {
+  live at = Edges(moment.street)
+  live length = to_float(moment.street.block)
+  live width = to_float(moment.street.sidewalk)
+
+  <rect class="sand" x={-far} y={-far} width={2.0 * far} height={2.0 * far}/>
+  <rect class="plots" y={@at.wall} width={@length} height={far}/>
+  <path class="wall-line" d="M 0 {@at.wall} h {@length}"/>
+  <rect class="road" x={-far} y={@at.far_curb} width={2.0 * far} height={@at.curb - @at.far_curb}/>
+  <path class="lane-line" d="M -100 {@at.road_middle()} H {far}"/>
+  <rect class="strip" y={@at.curb} width={@length} height={@at.sidewalk - @at.curb}/>
+  <path class="curb" d="M 0 {@at.curb} h {@length} M -100 {@at.far_curb} H {far}"/>
+  <g class="missed-shade"><Shadows moment={moment}/></g>
+
+  // An inner svg cuts off whatever lies outside it, so only the shade that counts is colored.
+  <svg
+    class="sidewalk"
+    y={@at.sidewalk}
+    width={@length}
+    height={@width}
+    viewBox="0 {@at.sidewalk} {@length} {@width}"
+  >
+    <rect class="paving" y={@at.sidewalk} width={@length} height={@width}/>
+    <g class="counted-shade"><Shadows moment={moment}/></g>
+    <path class="joints" stroke-width={@width} d="M 0 {@at.sidewalk + @width / 2.0} h {@length}"/>
+  </svg>
+}
+
+view Shadows(moment: Snapshot) {
+  shadow = moment.shadow else return
+
+  for i, trunk in moment.trees.trunks() key i {
+    (x, y) = ((to_float(trunk) + shadow.x).to_fixed(2), shadow.y.to_fixed(2))
+    <ellipse
+      rx={shadow.reach.round_to(2)}
+      ry={shadow.breadth.round_to(2)}
+      transform="translate({x} {y}) rotate({shadow.degrees.to_fixed(1)})"
+    />
+  }
+}

@@ -1,0 +1,37 @@
+// One block at one moment, which is all that a drawing of it needs.
+import ./growth { Age, Crown }
+import ./row { Row }
+import ./shade
+import ./shadow { Shadow }
+import ./species { Species }
+import ./street { Street }
+import ./sun { Sun }
+
+// There's no `shadow` while the sun is down. `on_sidewalk` and `on_road` count shaded squares.
+pub data Snapshot {
+  species: Species,
+  street: Street,
+  crown: Crown,
+  trees: Row,
+  shadow: Shadow?,
+  on_sidewalk: Int,
+  on_road: Int,
+}
+
+pub fn Snapshot.new(species: Species, street: Street, age: Age, sun: Sun?) -> Snapshot {
+  (crown, trees) = (growth.crown_at(species, age), row.plant(species, street))
+  cast = sun.map(it => shadow.cast(crown, it, street.heading))
+  Snapshot {
+    species,
+    street,
+    crown,
+    trees,
+    shadow: cast,
+    on_sidewalk: cast.map(it => shade.on_sidewalk(it, trees, street)) else 0,
+    on_road: cast.map(it => shade.on_road(it, trees, street)) else 0,
+  }
+}
+
+pub fn Snapshot.percent(self) -> F64 {
+  100.0 * F64(@on_sidewalk) / F64(shade.sidewalk_squares(@street))
+}

@@ -1,0 +1,63 @@
+// The tree that's on show, at one time of day.
+import icons { Icon }
+import ../drawings/plan { Plan }
+import ../rules/snapshot { Snapshot }
+import ../clock
+import ../state
+import ../words
+
+pub view Stage() {
+  <section class="panel stage" id="stage">
+    if state.featured is some(found) {
+      moment = Snapshot(found.species, state.street, state.age, clock.sun_now)
+      <header>
+        <h2>{found.species.label}</h2>
+        <p id="planting">
+          "{found.trees.with_noun("tree", "trees")}, {moment.trees.spacing} m apart. "
+          "At {words.years(state.age)}, {moment.crown.top} m tall and {moment.crown.width} m across."
+        </p>
+      </header>
+      <Plan moment={moment}/>
+      <Readout moment={moment}/>
+      <TimeField/>
+    } else {
+      <p class="empty">"There's no tree to show until one suits the street."</p>
+    }
+  </section>
+}
+
+view Readout(moment: Snapshot) {
+  <p class="readout">
+    if moment.shadow is none {
+      <span>"The sun is down."</span>
+    } else {
+      <span class="key counted">
+        <strong>{words.area(moment.on_sidewalk)}</strong>
+        " on the sidewalk (" <span id="share-now">{words.percent(moment.percent())}</span> ")"
+      </span>
+      <span class="key missed"><strong>{words.area(moment.on_road)}</strong>" on the road"</span>
+    }
+  </p>
+}
+
+view TimeField() {
+  <div class="time-field">
+    <button
+      class="icon"
+      aria-label={if clock.is_playing { "Pause" } else { "Play the day" }}
+      on.click={clock.toggle_play()}
+    >
+      if clock.is_playing { <Icon name={icons.pause}/> } else { <Icon name={icons.play}/> }
+    </button>
+    <input
+      type="range"
+      aria-label="Time of day"
+      aria-valuetext={words.clock_time(clock.minute)}
+      min={clock.first_minute}
+      max={clock.last_minute}
+      value={clock.minute}
+      on.input={clock.set(value)}
+    />
+    <span id="time">{words.clock_time(clock.minute)}</span>
+  </div>
+}

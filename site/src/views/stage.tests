@@ -1,0 +1,65 @@
+import test_tabs { css, open_tab, wait }
+import ../helpers { enter, is_about, is_about_area, text_of }
+
+with test_tabs
+
+test "the best tree is on show until another is picked" {
+  tab = open_tab("/")
+  expect text_of(tab, ".stage h2") == "Wadi Parasol"
+  expect text_of(tab, "#planting")
+    == "12 trees, 10.0 m apart. At 15 years, 6.5 m tall and 9.1 m across."
+  tab.click("West side")
+  expect text_of(tab, ".stage h2") == "Copper Flame"
+  tab.click("Shamal Spire")
+  tab.click("East side")
+  expect text_of(tab, ".stage h2") == "Shamal Spire"
+}
+
+test "a picked tree leaves the stage when it no longer fits" {
+  tab = open_tab("/")
+  tab.click("Copper Flame")
+  enter(tab, "Planting strip", "1.9")
+  expect text_of(tab, ".stage h2") == "Wadi Parasol"
+  enter(tab, "Planting strip", "0.5")
+  expect tab.is_visible("There's no tree to show until one suits the street.")
+}
+
+test "the readout follows the shade from the road to the sidewalk" {
+  tab = open_tab("/")
+  tab.type("Time of day", "540")
+  expect text_of(tab, "#time") == "09:00"
+  expect text_of(tab, ".counted") == "0 m² on the sidewalk (0.0%)"
+  expect is_about_area(text_of(tab, ".missed strong"), 686.9)
+  tab.type("Time of day", "930")
+  expect is_about_area(text_of(tab, ".counted strong"), 301.4)
+  expect is_about(text_of(tab, "#share-now"), 83.73)
+  expect text_of(tab, ".missed") == "0 m² on the road"
+}
+
+test "the plan draws each tree, and each shadow where the sun throws it" {
+  tab = open_tab("/")
+  expect tab.count(css(".stage .plan .crown")) == 12
+  expect tab.attribute(css(".stage .plan .sidewalk"), "viewBox") == "0 1 120 3"
+  first = css(".stage .plan .counted-shade ellipse:first-of-type")
+
+  // The crown's middle is 4.65 m up, and the sun is 48° high at a bearing of 274°.
+  expect tab.attribute(first, "transform") == "translate(4.71 4.16) rotate(94.0)"
+  expect tab.attribute(first, "ry") == "4.55"
+}
+
+test "the day plays round, and stops when it's paused or the time is set" {
+  tab = open_tab("/")
+  tab.type("Time of day", "1130")
+  tab.click("Play the day")
+  wait(1s)
+  tab.click("Pause")
+  paused_at = text_of(tab, "#time")
+  expect "06:30" < paused_at < "06:45"
+  wait(1s)
+  expect text_of(tab, "#time") == paused_at
+
+  tab.click("Play the day")
+  tab.type("Time of day", "720")
+  wait(1s)
+  expect text_of(tab, "#time") == "12:00" and tab.is_visible("Play the day")
+}
