@@ -9,5 +9,5 @@
 .joints { stroke: #5b421822; stroke-dasharray: 0.05 1.45 }
 
 /* The opacity is on the group, so shadows that overlap are no darker than one. */
-.missed-shade { fill: #221c38; opacity: 0.36 }
+.missed-shade { fill: #221c38; opacity: 0.3 }
 .counted-shade { fill: var(--shaded-paving) }

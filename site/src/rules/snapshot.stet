@@ -1,5 +1,6 @@
 // One block at one moment, which is all that a drawing of it needs.
 import ./growth { Age, Crown }
+import ./meters { to_float }
 import ./row { Row }
 import ./shade
 import ./shadow { Shadow }
@@ -34,4 +35,11 @@ pub fn Snapshot.new(species: Species, street: Street, age: Age, sun: Sun?) -> Sn
 
 pub fn Snapshot.percent(self) -> F64 {
   100.0 * F64(@on_sidewalk) / F64(shade.sidewalk_squares(@street))
+}
+
+// The point is in meters, from the start of the block and from the line of trunks.
+pub fn Snapshot.is_sunny_at(self, x: F64, y: F64) -> Bool {
+  cast = @shadow else return false
+  (from, to) = cast.chord(y) else return true
+  not @trees.trunks().any(trunk => from < x - to_float(trunk) < to)
 }

@@ -1,6 +1,8 @@
 // The tree that's on show, at one time of day.
 import icons { Icon }
+import ../drawings/looks
 import ../drawings/plan { Plan }
+import ../drawings/scene { Scene }
 import ../rules/snapshot { Snapshot }
 import ../clock
 import ../state
@@ -12,11 +14,13 @@ pub view Stage() {
       moment = Snapshot(found.species, state.street, state.age, clock.sun_now)
       <header>
         <h2>{found.species.label}</h2>
+        <p class="description">{looks.description(found.species)}</p>
         <p id="planting">
           "{found.trees.with_noun("tree", "trees")}, {moment.trees.spacing} m apart. "
           "At {words.years(state.age)}, {moment.crown.top} m tall and {moment.crown.width} m across."
         </p>
       </header>
+      <Scene moment={moment} sun={clock.sun_now}/>
       <Plan moment={moment}/>
       <Readout moment={moment}/>
       <TimeField/>

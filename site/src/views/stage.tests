@@ -63,3 +63,15 @@ test "the day plays round, and stops when it's paused or the time is set" {
   wait(1s)
   expect text_of(tab, "#time") == "12:00" and tab.is_visible("Play the day")
 }
+
+test "the people in the scene put up umbrellas wherever there's no shade" {
+  tab = open_tab("/")
+  tab.click("Wadi Parasol")
+  tab.click("Same spacing for every tree")
+  enter(tab, "Tree spacing", "3")
+  expect tab.count(css(".scene .walker")) == 5 and tab.count(css(".umbrella")) == 0
+  expect tab.texts(css(".scene text")) == ["← south", "north →"]
+  tab.click("West side")
+  expect tab.count(css(".umbrella")) == 5
+  expect tab.texts(css(".scene text")) == ["← north", "south →"]
+}
