@@ -1,6 +1,7 @@
 import ./views/catalog { Catalog }
 import ./views/stage { Stage }
 import ./views/street_form { StreetForm }
+import ./views/times_form { TimesForm }
 
 view Page() {
   <div class="app">
@@ -12,7 +13,7 @@ view Page() {
         </p>
       </hgroup>
     </header>
-    <aside class="sidebar" aria-label="Your street"><StreetForm/></aside>
+    <aside class="sidebar" aria-label="Your street"><TimesForm/><StreetForm/></aside>
     <main class="results"><Stage/><Catalog/></main>
   </div>
 }

@@ -4,6 +4,7 @@ import ./rules/ranking
 import ./rules/species { Species }
 import ./rules/street { Street }
 import ./rules/study { Study }
+import ./rules/times { Hour, Times }
 
 var study = Study {}
 var picked: Species? = none
@@ -21,4 +22,6 @@ pub live featured = @ranked.first_where(found => found.species == @picked) else 
 
 pub fn pick(tree: Species) { @picked = tree }
 pub fn set_street(changed: Street) { @study.street = changed }
+pub fn set_times(changed: Times) { @study.times = changed }
+pub fn toggle_hour(hour: Hour) { @study.times.toggle(hour) }
 pub fn set_age(years: Age) { @study.age = years }

@@ -1,6 +1,7 @@
 // How figures and directions are written.
 import ./rules/shade
 import ./rules/street { Heading }
+import ./rules/times { Hour }
 
 const compass_points: List<Text> = [
   "north", "northeast", "east", "southeast", "south", "southwest", "west", "northwest",
@@ -19,10 +20,24 @@ pub fn sidewalk_side(heading: Heading) -> Text { "{compass_point(heading + 90)} 
 
 pub fn capitalized(text: Str) -> Text { text[..1].upper_ascii() + text[1..] }
 
-pub fn percent(share: F64) -> Text { "{share.to_fixed(1)}%" }
+pub fn percent(share: F64?) -> Text { share.map(it => "{it.to_fixed(1)}%") else "–" }
 pub fn liters(amount: Int) -> Text { "{amount.with_commas()} L" }
 pub fn years(age: Int) -> Text { age.with_noun("year", "years") }
 pub fn clock_time(minute: Int) -> Text { "{(minute / 60).zero_pad(2)}:{(minute % 60).zero_pad(2)}" }
+
+// Hours that follow one another are joined into one span.
+pub fn hours(chosen: [Hour]) -> Text {
+  var spans = List<(Int, Int)>()
+  for hour in times.all_hours.filter(it => chosen.has(it)) {
+    if edit spans.last() is some(span) and span.1 == hour {
+      span.1 += 1
+    } else {
+      spans.push((hour, hour + 1))
+    }
+  }
+
+  spans.map(((from, to)) => "{clock_time(from * 60)}–{clock_time(to * 60)}").join(", ")
+}
 
 pub fn square_meters(amount: F64) -> Text { "{amount.round().to_int_clamped().with_commas()} m²" }
 

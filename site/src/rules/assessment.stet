@@ -49,15 +49,13 @@ pub fn assess(species: Species, street: Street, age: Age, suns: [Sun]) -> Assess
   }
 }
 
-// The share of the sidewalk that's in shade, on average. It's zero if the sun is never up.
-pub fn Assessment.percent(self) -> F64 {
-  if @samples == 0 { 0.0 } else { 100.0 * F64(@shaded) / F64(@possible) }
+// The share of the sidewalk that's in shade, on average, or none if the sun is never up.
+pub fn Assessment.percent(self) -> F64? {
+  if @samples == 0 { return none }
+  100.0 * F64(@shaded) / F64(@possible)
 }
 
-pub fn Assessment.square_meters(self) -> F64 {
-  if @samples == 0 {
-    0.0
-  } else {
-    F64(@shaded) / F64(@samples * shade.squares_per_square_meter)
-  }
+pub fn Assessment.square_meters(self) -> F64? {
+  if @samples == 0 { return none }
+  F64(@shaded) / F64(@samples * shade.squares_per_square_meter)
 }

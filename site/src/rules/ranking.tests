@@ -24,5 +24,5 @@ test "each filter keeps the trees that just meet it" {
 test "when no tree gives any shade, the one that needs least water is first" {
   listed = rank(Street {}, 40, [], Filters { salt: :extreme })
   expect listed.map(it => (it.species, it.daily_liters, it.percent()))
-    == [(:sabkha_feather, 20 * 25, 0.0), (:corniche_fan, 34 * 50, 0.0)]
+    == [(:sabkha_feather, 20 * 25, none), (:corniche_fan, 34 * 50, none)]
 }

@@ -7,7 +7,7 @@ import ../rules/species { Species }
 import ../state
 import ../words
 
-data Entry { place: Int, species: Species, name: Text, percent: F64, trees: Int, liters: Int }
+data Entry { place: Int, species: Species, name: Text, percent: F64?, trees: Int, liters: Int }
 Entry is fields.Fields
 
 fn to_entry(index: Int, found: Assessment) -> Entry {
@@ -40,6 +40,7 @@ pub view Catalog() {
       </p>
     </header>
     <AgeField/>
+    if state.suns.is_empty() { <NoSun/> }
     if @entries.is_empty() {
       <p class="empty">"No tree in the catalog suits this street."</p>
     } else {
@@ -48,6 +49,16 @@ pub view Catalog() {
       </data_table.Table>
     }
   </section>
+}
+
+view NoSun() {
+  <p class="alert warning" role="alert">
+    if state.times.hours.is_empty() {
+      "Choose the hours when people walk here, to rank these by shade."
+    } else {
+      "The sun is down in all of your hours in {state.times.month.label}, so there's no shade to rank."
+    }
+  </p>
 }
 
 view AgeField() {
@@ -82,7 +93,7 @@ view Cell(entry: Entry, field: Str) {
     }
     "percent" => {
       <span class="shade-figure">{words.percent(entry.percent)}</span>
-      <span class="bar"><span style.width="{entry.percent}%"></span></span>
+      <span class="bar"><span style.width="{entry.percent else 0.0}%"></span></span>
     }
     "liters" => {
       <span class="water-figure">{words.liters(entry.liters)}</span>

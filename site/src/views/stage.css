@@ -1,3 +1,4 @@
+.stage { --play-width: 2.9rem; --time-width: 3.6rem }
 h2 { font-size: 1.5rem }
 
 .readout { display: flex; flex-wrap: wrap; gap: 0.2rem 1.2rem; margin: 0; font-variant-numeric: tabular-nums }
@@ -5,6 +6,20 @@ h2 { font-size: 1.5rem }
 .counted::before { background: var(--shaded-paving) }
 .missed::before { background: #6b6672 }
 
-.time-field { display: flex; gap: 0.7rem; align-items: center }
-.time-field input { flex: 1; min-width: 0; accent-color: var(--sun); --primary: var(--sun) }
-.time-field span { font-size: 1.15rem; font-weight: 700; font-variant-numeric: tabular-nums }
+.time-field { display: grid; grid-template-columns: var(--play-width) 1fr var(--time-width); align-items: center }
+.time-field button { justify-self: start }
+.time-field input { width: 100%; min-width: 0; margin: 0 }
+.time-field span { font-size: 1.15rem; font-weight: 700; font-variant-numeric: tabular-nums; text-align: end }
+
+.better-side {
+  display: flex;
+  gap: 0.8rem;
+  align-items: center;
+  justify-content: space-between;
+  margin: 0;
+  padding: 0.6rem 0.8rem;
+  background: color-mix(in srgb, var(--sun) 18%, transparent);
+  border-radius: 8px;
+}
+
+.better-side button { flex: none; background: var(--panel) }

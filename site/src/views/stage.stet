@@ -3,10 +3,12 @@ import icons { Icon }
 import ../drawings/looks
 import ../drawings/plan { Plan }
 import ../drawings/scene { Scene }
+import ../rules/assessment { Assessment, assess }
 import ../rules/snapshot { Snapshot }
 import ../clock
 import ../state
 import ../words
+import ./day_bars { DayBars }
 
 pub view Stage() {
   <section class="panel stage" id="stage">
@@ -23,7 +25,11 @@ pub view Stage() {
       <Scene moment={moment} sun={clock.sun_now}/>
       <Plan moment={moment}/>
       <Readout moment={moment}/>
-      <TimeField/>
+      <div>
+        <DayBars tree={found.species}/>
+        <TimeField/>
+      </div>
+      <BetterSide here={found}/>
     } else {
       <p class="empty">"There's no tree to show until one suits the street."</p>
     }
@@ -64,4 +70,23 @@ view TimeField() {
     />
     <span id="time">{words.clock_time(clock.minute)}</span>
   </div>
+}
+
+// The other side is only worth a mention if it gains this many points.
+const notable_gain = 5.0
+
+view BetterSide(here: Assessment) {
+  live across = state.street.other_side()
+  live share = assess(here.species, @across, state.age, state.suns)?.percent()
+
+  if @share is some(there) and here.percent() is some(percent) and there >= percent + notable_gain {
+    <p class="better-side">
+      <span>
+        "In your hours, it shades {words.percent(percent)} of this sidewalk, and would shade "
+        <strong>{words.percent(there)}</strong>
+        " of one on the {words.sidewalk_side(@across.heading)}."
+      </span>
+      <button class="small" on.click={state.set_street(@across)}>"Cross the road"</button>
+    </p>
+  }
 }

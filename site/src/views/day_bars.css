@@ -1,0 +1,22 @@
+/* The margins line the bars up with the thumb of the slider under them. */
+.day {
+  display: grid;
+  grid-template-columns: repeat(13, minmax(0, 1fr));
+  margin: 0 calc(var(--time-width) + 8px) 0 calc(var(--play-width) + 8px);
+  padding: 0;
+  list-style: none;
+}
+
+li { position: relative; display: grid; gap: 2px; margin: 0; padding: 0 1px; color: var(--muted-foreground); font-size: 0.7rem; text-align: center }
+.well { display: grid; align-items: end; height: 2.6rem; overflow: hidden; background: color-mix(in srgb, var(--sun) 16%, transparent); border-radius: 4px }
+.well span { background: color-mix(in srgb, var(--shade) 35%, transparent) }
+.well.night { background: var(--rule) }
+
+.chosen { color: var(--shade); font-weight: 700 }
+.chosen .well:not(.night) { background: color-mix(in srgb, var(--sun) 45%, transparent) }
+.chosen .well span { background: var(--shade) }
+
+@media (width < 36rem) {
+  .day { margin-inline: 0 }
+  li { font-size: 0.62rem }
+}

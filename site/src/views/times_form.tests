@@ -1,0 +1,62 @@
+import test_tabs { css, open_tab, role }
+import ../helpers { figure, is_about, text_of }
+
+with test_tabs
+
+test "the shade is averaged over just the hours that are chosen" {
+  tab = open_tab("/")
+  expect text_of(tab, "#hours") == "14:00–17:00, on the 21st"
+  tab.click("11:00–12:00")
+  tab.click("16:00–17:00")
+  expect text_of(tab, "#hours") == "11:00–12:00, 14:00–16:00, on the 21st"
+  expect tab.texts(css(".day .chosen .hour")) == ["11", "14", "15"]
+  expect is_about(figure(tab, "Wadi Parasol", ".shade-figure"), 72.81)
+}
+
+test "the month and the city move the sun" {
+  tab = open_tab("/")
+  tab.type("Month", "December")
+  expect is_about(figure(tab, "Wadi Parasol", ".shade-figure"), 38.36)
+  tab.type("City", "Fujairah")
+  expect is_about(figure(tab, "Wadi Parasol", ".shade-figure"), 33.75)
+}
+
+test "each hour's bar has that hour's shade" {
+  tab = open_tab("/")
+  expected = [0.0, 0.0, 0.0, 0.66, 17.31, 46.44, 72.71, 84.98, 89.03, 82.96, 46.88, 1.08, 0.0]
+  for i, percent in expected {
+    style = tab.attribute(css(".day li:nth-of-type({i + 1}) .well span"), "style") else ""
+    height = style.replace("height:", "").replace(";", "").trim()
+    expect is_about(height, percent)
+    rounded = height.replace("%", "").to_float()?.to_fixed(0) else ""
+    expect tab.texts(css(".day .share"))[i] == "{rounded}%"
+  }
+
+  tab.type("Month", "December")
+  expect text_of(tab, ".day li:has(.night) .hour") == "6 | 18"
+}
+
+test "with no hours, or only dark ones, there's a reason in place of the shade" {
+  tab = open_tab("/")
+  for hour in ["14:00–15:00", "15:00–16:00", "16:00–17:00"] { tab.click(hour) }
+  expect tab.texts(role(:alert))
+    == ["Choose the hours when people walk here, to rank these by shade."]
+  expect figure(tab, "Wadi Parasol", ".shade-figure") == "–"
+
+  tab.click("18:00–19:00")
+  expect tab.count(role(:alert)) == 0
+  tab.type("Month", "December")
+  expect tab.texts(role(:alert))
+    == ["The sun is down in all of your hours in December, so there's no shade to rank."]
+}
+
+test "the page points out when the other side of the road would do better" {
+  tab = open_tab("/")
+  tab.click("Wadi Parasol")
+  expect tab.count(css(".better-side")) == 0
+  tab.click("West side")
+  expect is_about(text_of(tab, ".better-side strong"), 72.96)
+  tab.click("Cross the road")
+  expect tab.attribute("East side", "aria-pressed") == "true"
+    and tab.count(css(".better-side")) == 0
+}
