@@ -53,7 +53,18 @@ output { font-variant-numeric: tabular-nums; font-weight: 600 }
   p { margin: 0.2rem 0 0; color: var(--muted-foreground) }
 }
 
-.sidebar { display: grid; gap: 1.25rem }
+/* The settings stay in reach while the results scroll. The padding leaves room for focus rings. */
+.sidebar {
+  position: sticky;
+  top: 0;
+  display: grid;
+  gap: 1.25rem;
+  max-height: 100dvh;
+  margin: -0.5rem -0.75rem;
+  padding: 0.5rem 0.75rem 1rem;
+  overflow-y: auto;
+  scrollbar-width: thin;
+}
 
 .results {
   display: grid;
@@ -61,6 +72,8 @@ output { font-variant-numeric: tabular-nums; font-weight: 600 }
   gap: 1rem;
   align-items: start;
 }
+
+.room { grid-column: 1 / -1 }
 
 .panel {
   display: grid;
@@ -85,6 +98,16 @@ output { font-variant-numeric: tabular-nums; font-weight: 600 }
   h2 { padding-bottom: 0.3rem; border-bottom: 1px solid var(--rule) }
   .segmented { display: flex; width: 100% }
   .segmented button { flex: 1; padding-inline: 0.3rem }
+}
+
+.direction {
+  display: grid;
+  grid-template-columns: 8rem minmax(0, 1fr);
+  gap: 0.7rem;
+  align-items: center;
+
+  /* There's room for two lines, so that the slider stays put while it's dragged. */
+  output { min-height: 2lh }
 }
 
 .field { display: grid; gap: 0.1rem }

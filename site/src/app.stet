@@ -1,4 +1,6 @@
 import ./views/catalog { Catalog }
+import ./views/clearance_form { ClearanceForm }
+import ./views/room { Room }
 import ./views/stage { Stage }
 import ./views/street_form { StreetForm }
 import ./views/times_form { TimesForm }
@@ -13,7 +15,9 @@ view Page() {
         </p>
       </hgroup>
     </header>
-    <aside class="sidebar" aria-label="Your street"><TimesForm/><StreetForm/></aside>
-    <main class="results"><Stage/><Catalog/></main>
+    <aside class="sidebar" aria-label="Your street">
+      <TimesForm/><StreetForm/><ClearanceForm/>
+    </aside>
+    <main class="results"><Stage/><Catalog/><Room/></main>
   </div>
 }

@@ -1,4 +1,5 @@
 // The study that's on the page, and what follows from it.
+import ./rules/clearance
 import ./rules/growth { Age }
 import ./rules/ranking
 import ./rules/species { Species }
@@ -16,6 +17,7 @@ pub live filters = @study.filters
 
 pub live suns = @times.suns()
 pub live ranked = ranking.rank(@street, @age, @suns, @filters)
+pub live excluded = Species.all.filter(tree => not clearance.fits(tree, @street))
 
 // The tree on show is the one that was picked, for as long as it's listed, or else the best.
 pub live featured = @ranked.first_where(found => found.species == @picked) else @ranked.first()

@@ -1,6 +1,8 @@
 // How figures and directions are written.
+import ./rules/clearance { Clearance }
 import ./rules/shade
-import ./rules/street { Heading }
+import ./rules/species { Species }
+import ./rules/street { Heading, Street }
 import ./rules/times { Hour }
 
 const compass_points: List<Text> = [
@@ -13,7 +15,8 @@ pub fn compass_point(bearing: Int) -> Text {
 }
 
 pub fn street_direction(heading: Heading) -> Text {
-  "{compass_point(heading % 180)}–{compass_point(heading % 180 + 180)}"
+  ["north–south", "northeast–southwest", "east–west", "northwest–southeast"][(heading + 22) / 45
+    % 4]
 }
 
 pub fn sidewalk_side(heading: Heading) -> Text { "{compass_point(heading + 90)} side" }
@@ -45,10 +48,22 @@ pub fn area(squares: Int) -> Text {
   square_meters(F64(squares) / F64(shade.squares_per_square_meter))
 }
 
+pub fn breach(broken: Clearance, tree: Species, street: Street) -> Text {
+  gauge = broken.gauge(tree, street)
+  match broken {
+    :strip => "Needs a strip of {gauge.tree} m, and has {gauge.limit} m."
+    :pipes => "Roots reach {gauge.tree} m, with pipes at {gauge.limit} m."
+    :wall => "Spreads {gauge.tree} m, and the wall leaves room for {gauge.limit} m."
+    :height => "Grows to {gauge.tree} m, over the limit of {gauge.limit} m."
+    :headroom => "Leaves {gauge.tree} m of headroom, and you need {gauge.limit} m."
+  }
+}
+
 test street_direction {
   0   => "north–south"
   22  => "north–south"
   23  => "northeast–southwest"
+  162 => "north–south"
   270 => "east–west"
 }
 

@@ -48,6 +48,11 @@ pub view Catalog() {
         view cell(entry, field) { <Cell entry={entry} field={field}/> }
       </data_table.Table>
     }
+    if not state.excluded.is_empty() {
+      <a href="#room">
+        "{state.excluded.size.with_noun("tree is", "trees are")} excluded by the clearances."
+      </a>
+    }
   </section>
 }
 

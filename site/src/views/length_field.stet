@@ -3,7 +3,7 @@ import ../rules/meters { Meters }
 import ../rules/street { Measure }
 import ../state
 
-pub view LengthField(measure: Measure, label: Str, hint: Str = "", step: Meters = 0.1) {
+pub view LengthField(measure: Measure, label: Str, step: Meters = 0.1) {
   live length = state.street.length_of(measure)
 
   // This is the length that was kept when an entry was refused. The warning goes once it changes.
@@ -39,8 +39,6 @@ pub view LengthField(measure: Measure, label: Str, hint: Str = "", step: Meters 
       <small class="danger" role="alert">
         "Enter {measure.low} to {measure.high} m. It's still {@length} m."
       </small>
-    } else if not hint.is_empty() {
-      <small>{hint}</small>
     }
   </div>
 }

@@ -79,6 +79,12 @@ view BetterSide(here: Assessment) {
   live across = state.street.other_side()
   live share = assess(here.species, @across, state.age, state.suns)?.percent()
 
+  // The tree is picked so that it stays on show, even if another is better over there.
+  fn cross() {
+    state.pick(here.species)
+    state.set_street(@across)
+  }
+
   if @share is some(there) and here.percent() is some(percent) and there >= percent + notable_gain {
     <p class="better-side">
       <span>
@@ -86,7 +92,7 @@ view BetterSide(here: Assessment) {
         <strong>{words.percent(there)}</strong>
         " of one on the {words.sidewalk_side(@across.heading)}."
       </span>
-      <button class="small" on.click={state.set_street(@across)}>"Cross the road"</button>
+      <button class="small" on.click={cross()}>"Cross the road"</button>
     </p>
   }
 }

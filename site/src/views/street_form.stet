@@ -2,23 +2,33 @@
 import ../rules/street { Heading, Street }
 import ../state
 import ../words
+import ./compass { Compass }
 import ./length_field { LengthField }
 
 fn turn_to(heading: Int) { state.set_street(Street { ..state.street, heading }) }
 
 pub view StreetForm() {
+  <section class="settings">
+    <h2>"Street"</h2>
+    <DirectionField/>
+    <LengthField measure={:sidewalk} label="Sidewalk width"/>
+    <LengthField measure={:strip} label="Planting strip"/>
+    <LengthField measure={:block} label="Block length" step={1.0}/>
+    <SpacingField/>
+  </section>
+}
+
+view DirectionField() {
   live heading = state.street.heading
 
   // A street runs both ways, so the slider has half a turn, and the side supplies the other half.
   live bearing = @heading % 180
 
-  <section class="settings">
-    <h2>"Street"</h2>
+  <div class="direction">
+    <Compass/>
     <div class="field">
-      <div class="field-top">
-        <span>"Direction"</span>
-        <output id="direction">"{words.street_direction(@heading)}, {@bearing}°"</output>
-      </div>
+      <span>"Direction"</span>
+      <output id="direction">"{words.street_direction(@heading)}, {@bearing}°"</output>
       <input
         type="range"
         aria-label="Street direction"
@@ -27,19 +37,16 @@ pub view StreetForm() {
         value={@bearing}
         on.input={turn_to(@heading - @bearing + value)}
       />
+      <small>"Or drag the compass."</small>
     </div>
-    <div class="segmented" role="group" aria-label="Side of the road">
-      for side, option in [@bearing, @bearing + 180] key side {
-        <button aria-pressed={option == @heading} on.click={turn_to(option)}>
-          {words.capitalized(words.sidewalk_side(Heading(option)))}
-        </button>
-      }
-    </div>
-    <LengthField measure={:sidewalk} label="Sidewalk width"/>
-    <LengthField measure={:strip} label="Planting strip"/>
-    <LengthField measure={:block} label="Block length" step={1.0}/>
-    <SpacingField/>
-  </section>
+  </div>
+  <div class="segmented" role="group" aria-label="Side of the road">
+    for side, option in [@bearing, @bearing + 180] key side {
+      <button aria-pressed={option == @heading} on.click={turn_to(option)}>
+        {words.capitalized(words.sidewalk_side(Heading(option)))}
+      </button>
+    }
+  </div>
 }
 
 view SpacingField() {

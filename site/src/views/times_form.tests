@@ -52,11 +52,11 @@ test "with no hours, or only dark ones, there's a reason in place of the shade" 
 
 test "the page points out when the other side of the road would do better" {
   tab = open_tab("/")
-  tab.click("Wadi Parasol")
   expect tab.count(css(".better-side")) == 0
   tab.click("West side")
-  expect is_about(text_of(tab, ".better-side strong"), 72.96)
+  expect is_about(text_of(tab, ".better-side strong"), 68.61)
   tab.click("Cross the road")
+  expect text_of(tab, ".stage h2") == "Copper Flame"
   expect tab.attribute("East side", "aria-pressed") == "true"
     and tab.count(css(".better-side")) == 0
 }

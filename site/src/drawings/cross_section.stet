@@ -1,0 +1,98 @@
+// A slice across the street, with one mature tree and the clearances round it.
+import ../rules/clearance { Clearance }
+import ../rules/growth
+import ../rules/meters { to_float }
+import ../rules/species { Species }
+import ../rules/street { Street }
+import ./edges { Edges }
+import ./figures { Walker }
+import ./tree { Outline, Tree }
+
+const width = 600.0
+const height = 340.0
+
+// The foot of the trunk is at this point of the picture.
+const trunk_x = 260.0
+const ground_y = 276.0
+
+fn pixels_per_meter(species: Species, street: Street) -> F64 {
+  tallest = to_float(max(species.top, street.height_limit))
+  rightmost = max(Edges(street).wall + 2.0, to_float(max(species.roots, street.root_room)) + 1.0)
+  min(22.0, min((ground_y - 28.0) / tallest, (width - trunk_x) / rightmost))
+}
+
+pub view CrossSection(species: Species, street: Street) {
+  live scale = pixels_per_meter(species, street)
+  live at = Edges(street)
+
+  <svg
+    class="cross-section"
+    viewBox="{-trunk_x} {-ground_y} {width} {height}"
+    role="img"
+    aria-label="A mature {species.label} and the street's clearances"
+  >
+    <g transform="scale({@scale})">
+      <rect class="earth" x="-40" width="80" height="10"/>
+      <rect class="building" x={@at.wall} y="-40" width="40" height="40"/>
+      for floor in 1..=8 {
+        <path class="windows" d="M {@at.wall + 1.2} {1.2 - 3.4 * F64(floor)} h 40"/>
+      }
+      <rect class="road" x={@at.far_curb} width={@at.curb - @at.far_curb} height="0.35"/>
+      <rect class="strip" x={@at.curb} width={to_float(street.strip)} height="0.35"/>
+      <rect class="paving" x={@at.sidewalk} width={to_float(street.sidewalk)} height="0.35"/>
+      <path class="roots" d={roots(to_float(species.roots))}/>
+      <Tree species={species} outline={Outline(growth.crown_at(species, growth.max_age), 0.0)}/>
+      <g transform="translate({(@at.sidewalk + @at.back) / 2.0} 0)">
+        <Walker dress={:kandura} is_in_sun={false}/>
+      </g>
+    </g>
+    for limit in Clearance.all {
+      <g class="limit {limit.name}-limit" class.broken={limit.is_broken(species, street)}>
+        <Limit limit={limit} street={street} scale={@scale}/>
+      </g>
+    }
+  </svg>
+}
+
+fn roots(reach: F64) -> Text {
+  var path = ""
+  for side in [-reach, reach] {
+    for (part, depth) in [(1.0, 0.9), (0.8, 1.4), (0.5, 1.8), (0.2, 2.0)] {
+      path.add("M 0 0 Q {side * part * 0.15} {depth * 0.85} {side * part} {depth} ")
+    }
+  }
+
+  path
+}
+
+view Limit(limit: Clearance, street: Street, scale: F64) {
+  live at = Edges(street)
+  live left = 12.0 - trunk_x
+
+  match limit {
+    :strip => <path
+      class="solid"
+      d="M {@at.curb * scale} 8 v -16 M {@at.sidewalk * scale} 8 v -16"
+    />
+    :pipes => {
+      x = to_float(street.root_room) * scale
+      <path d="M {x} 8 V 44 M {-x} 8 V 44"/>
+      <circle cx={x + 8.0} cy="26" r="6"/>
+      <text x={x} y="58" text-anchor="middle">"Pipes {street.root_room} m"</text>
+    }
+    :wall => {
+      <path d="M {@at.wall * scale} 0 V {-ground_y}"/>
+      <text x={@at.wall * scale + 6.0} y="-5">"Wall"</text>
+    }
+    :height => {
+      y = -to_float(street.height_limit) * scale
+      <path d="M {@left} {y} H {@at.wall * scale}"/>
+      <text x={@left} y={y - 6.0}>"Height limit {street.height_limit} m"</text>
+    }
+    :headroom => {
+      y = -to_float(street.headroom) * scale
+      <path d="M {@left} {y} H {@at.back * scale}"/>
+      <text x={@left} y={y + 15.0}>"Headroom {street.headroom} m"</text>
+    }
+  }
+}

@@ -1,0 +1,12 @@
+// The room that a mature tree has to stay within.
+import ./length_field { LengthField }
+
+pub view ClearanceForm() {
+  <section class="settings">
+    <h2>"Clearances at full size"</h2>
+    <LengthField measure={:root_room} label="Trunk to buried pipes"/>
+    <LengthField measure={:setback} label="Sidewalk to wall"/>
+    <LengthField measure={:height_limit} label="Height limit"/>
+    <LengthField measure={:headroom} label="Headroom under crown"/>
+  </section>
+}

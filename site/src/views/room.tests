@@ -1,0 +1,63 @@
+import test_tabs { BrowserTab, css, open_tab }
+import ../helpers { enter, listed, text_of }
+
+with test_tabs
+
+fn excluded(tab: BrowserTab) -> List<Text> { tab.texts(css(".excluded button")) }
+
+test "each excluded tree is named, with every clearance that it breaks" {
+  tab = open_tab("/")
+  expect excluded(tab) == ["Creek Saltwood", "Diver's Fig", "Courtyard Star", "Caravan Giant"]
+  expect tab.texts(css(".excluded li:nth-of-type(3) small"))
+    == ["Leaves 1.9 m of headroom, and you need 2.4 m."]
+  expect tab.texts(css(".excluded li:nth-of-type(4) small")) == [
+    "Needs a strip of 2.6 m, and has 2.0 m.",
+    "Roots reach 6.0 m, with pipes at 4.5 m.",
+    "Spreads 16.0 m, and the wall leaves room for 12.0 m.",
+    "Grows to 17.0 m, over the limit of 15.0 m.",
+  ]
+  expect tab.is_visible("4 trees are excluded by the clearances.")
+}
+
+test "a clearance excludes a tree as a sapling too, and not if it's just met" {
+  tab = open_tab("/")
+  tab.type("Years since planting", "0")
+  for (field, tree, just_met, too_tight) in [
+    ("Trunk to buried pipes", "Majlis Dome", "4.0", "3.9"),
+    ("Sidewalk to wall", "Copper Flame", "1.5", "1.4"),
+    ("Height limit", "Dhow Sail", "14.0", "13.9"),
+    ("Headroom under crown", "Wadi Parasol", "3.0", "3.1"),
+  ] {
+    enter(tab, field, too_tight)
+    expect excluded(tab).has(tree) and not listed(tab).has(tree)
+    enter(tab, field, just_met)
+    expect listed(tab).has(tree) and not excluded(tab).has(tree)
+  }
+}
+
+test "the cross section shows an excluded tree on request, and marks what it breaks" {
+  tab = open_tab("/")
+  expect text_of(tab, ".room figcaption")
+    == "Wadi Parasol fits. After 22 years it's 7.0 m tall and 10.0 m across, with 3.0 m under its crown, and roots that reach 3.5 m."
+  expect tab.count(css(".broken")) == 0
+
+  tab.click("See why Creek Saltwood is excluded")
+  expect text_of(tab, ".room figcaption strong") == "Creek Saltwood doesn't fit."
+  expect text_of(tab, ".broken") == "Pipes 4.5 m"
+  expect text_of(tab, ".stage h2") == "Wadi Parasol"
+
+  tab.click("Oryx Thorn")
+  expect text_of(tab, ".room figcaption strong") == "Oryx Thorn fits."
+}
+
+test "a street with room for every tree says so" {
+  tab = open_tab("/")
+  for (field, length) in [
+    ("Planting strip", "3"), ("Trunk to buried pipes", "8"), ("Sidewalk to wall", "3.5"),
+    ("Height limit", "17"), ("Headroom under crown", "1.9"),
+  ] {
+    enter(tab, field, length)
+  }
+
+  expect listed(tab).size == 16 and tab.is_visible("None. Every tree in the catalog fits.")
+}
