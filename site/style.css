@@ -68,9 +68,8 @@ output { font-variant-numeric: tabular-nums; font-weight: 600 }
 
 .results {
   display: grid;
-  grid-template-columns: minmax(0, 1fr) 26rem;
+  grid-template-columns: minmax(0, 1fr) clamp(28rem, 32vw, 33rem);
   gap: 1rem;
-  align-items: start;
 }
 
 .room { grid-column: 1 / -1 }
@@ -79,6 +78,7 @@ output { font-variant-numeric: tabular-nums; font-weight: 600 }
   display: grid;
   grid-template-columns: minmax(0, 1fr);
   gap: 0.8rem;
+  align-content: start;
   padding: 1rem;
   background: var(--panel);
   border: 1px solid var(--rule);

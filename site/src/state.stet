@@ -1,7 +1,7 @@
 // The study that's on the page, and what follows from it.
 import ./rules/clearance
 import ./rules/growth { Age }
-import ./rules/ranking
+import ./rules/ranking { Filters }
 import ./rules/species { Species }
 import ./rules/street { Street }
 import ./rules/study { Study }
@@ -18,6 +18,7 @@ pub live filters = @study.filters
 pub live suns = @times.suns()
 pub live ranked = ranking.rank(@street, @age, @suns, @filters)
 pub live excluded = Species.all.filter(tree => not clearance.fits(tree, @street))
+pub live filtered_out = Species.all.size - @excluded.size - @ranked.size
 
 // The tree on show is the one that was picked, for as long as it's listed, or else the best.
 pub live featured = @ranked.first_where(found => found.species == @picked) else @ranked.first()
@@ -26,4 +27,5 @@ pub fn pick(tree: Species) { @picked = tree }
 pub fn set_street(changed: Street) { @study.street = changed }
 pub fn set_times(changed: Times) { @study.times = changed }
 pub fn toggle_hour(hour: Hour) { @study.times.toggle(hour) }
+pub fn set_filters(changed: Filters) { @study.filters = changed }
 pub fn set_age(years: Age) { @study.age = years }

@@ -97,3 +97,13 @@ fn fronds(outline: Outline, count: Int, spread: F64) -> Text {
 
   path
 }
+
+// A small picture of a mature tree. It fills its box, so it shows the shape and not the size.
+pub view Portrait(species: Species) {
+  live outline = Outline(growth.crown_at(species, growth.max_age), 0.0)
+  live side = max(@outline.top(), 2.0 * @outline.across) * 1.06
+
+  <svg class="portrait" viewBox="{-@side / 2.0} {-@side} {@side} {@side}" aria-hidden="true">
+    <Tree species={species} outline={@outline}/>
+  </svg>
+}

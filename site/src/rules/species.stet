@@ -1,12 +1,8 @@
 // The nursery's catalog. Every tree in it is made up, and every figure is for a mature tree.
 import ./meters { Meters }
 
-pub table Salt | label: Str {
-  low          | "Low"
-  moderate     | "Moderate"
-  high         | "High"
-  extreme      | "Extreme"
-}
+// How much salt a tree tolerates, from least to most.
+pub type Salt = low | moderate | high | extreme
 
 // `width` is the crown's diameter, and `base` and `top` are the heights of its two ends. `roots` is
 // how far the roots reach from the trunk, and `strip` is the narrowest strip that holds their

@@ -1,4 +1,14 @@
-.catalog :global(:is(th, td)) { padding-inline: 0.4rem }
+.catalog { display: flex; flex-direction: column; gap: 0.6rem }
+.catalog :global(:is(th, td)) { padding-inline: 0.3rem }
+.ranking { --row-background: var(--panel); min-height: 0; overflow: auto; scrollbar-width: thin }
+footer { display: flex; flex-wrap: wrap; gap: 0.2rem 0.8rem; margin-top: auto; font-size: 0.82rem }
+
+/* Beside the stage, the list takes its height and scrolls, so that a picked tree is in view. */
+@media (width >= 75rem) {
+  .catalog { contain: size; min-height: 42rem }
+}
+
+.name-cell { display: flex; gap: 0.45rem; align-items: center }
 
 small { display: block }
 .place { color: var(--muted-foreground) }

@@ -1,11 +1,14 @@
 // The ranked list of trees.
 import fields
 import extra/data_table
+import ../drawings/tree { Portrait }
 import ../rules/assessment { Assessment }
 import ../rules/growth
+import ../rules/ranking { Filters }
 import ../rules/species { Species }
 import ../state
 import ../words
+import ./filter_form { FilterForm }
 
 data Entry { place: Int, species: Species, name: Text, percent: F64?, trees: Int, liters: Int }
 Entry is fields.Fields
@@ -29,7 +32,7 @@ pub view Catalog() {
     data_table.column("percent", "Shade"),
     data_table.column("liters", "Water"),
   ]
-  live ranking =
+  live rows =
     data_table.table(@entries, entry => entry.species.name, @columns, default_sort: "place")
 
   <section class="panel catalog">
@@ -40,20 +43,42 @@ pub view Catalog() {
       </p>
     </header>
     <AgeField/>
-    if state.suns.is_empty() { <NoSun/> }
+    <FilterForm/>
     if @entries.is_empty() {
-      <p class="empty">"No tree in the catalog suits this street."</p>
+      <p class="empty">
+        if state.filtered_out > 0 {
+          "No tree that fits this street passes your filters."
+        } else {
+          "No tree in the catalog suits this street."
+        }
+      </p>
     } else {
-      <data_table.Table table={@ranking} label="Ranked trees" cards={false}>
+      if state.suns.is_empty() { <NoSun/> }
+      <data_table.Table table={@rows} label="Ranked trees" cards={false} class="ranking">
         view cell(entry, field) { <Cell entry={entry} field={field}/> }
       </data_table.Table>
     }
+    <LeftOut/>
+  </section>
+}
+
+view LeftOut() {
+  <footer>
     if not state.excluded.is_empty() {
       <a href="#room">
         "{state.excluded.size.with_noun("tree is", "trees are")} excluded by the clearances."
       </a>
     }
-  </section>
+    if state.filtered_out > 0 {
+      <span>
+        <span id="filtered">
+          "{state.filtered_out.with_noun("more is", "more are")} filtered out."
+        </span>
+        " "
+        <button class="link" on.click={state.set_filters(Filters {})}>"Clear filters"</button>
+      </span>
+    }
+  </footer>
 }
 
 view NoSun() {
@@ -86,16 +111,7 @@ view AgeField() {
 view Cell(entry: Entry, field: Str) {
   match field {
     "place" => <span class="place">"{entry.place}"</span>
-    "name" => {
-      <button
-        class="plain row-link tree-name"
-        aria-current={if state.featured?.species == entry.species { "true" }}
-        on.click={state.pick(entry.species)}
-      >
-        {entry.name}
-      </button>
-      <small>"{entry.species.salt.label} salt · {entry.species.soil} m³ roots"</small>
-    }
+    "name" => <NameCell tree={entry.species}/>
     "percent" => {
       <span class="shade-figure">{words.percent(entry.percent)}</span>
       <span class="bar"><span style.width="{entry.percent else 0.0}%"></span></span>
@@ -106,4 +122,20 @@ view Cell(entry: Entry, field: Str) {
     }
     else => {}
   }
+}
+
+view NameCell(tree: Species) {
+  <div class="name-cell">
+    <Portrait species={tree}/>
+    <div>
+      <button
+        class="plain row-link tree-name"
+        aria-current={if state.featured?.species == tree { "true" }}
+        on.click={state.pick(tree)}
+      >
+        {tree.label}
+      </button>
+      <small class="needs">"{tree.liters} L · {tree.salt.name} salt · {tree.soil} m³"</small>
+    </div>
+  </div>
 }

@@ -1,0 +1,57 @@
+// Narrows the catalog by what a mature tree needs.
+import ../rules/ranking { Filters, most_liters, most_soil }
+import ../rules/species { Salt }
+import ../state
+
+table at_least(salt: Salt) -> Str {
+  :low      => "Any"
+  :moderate => "Moderate or more"
+  :high     => "High or more"
+  :extreme  => "Extreme"
+}
+
+pub view FilterForm() {
+  live now = state.filters
+
+  <div class="filters" role="group" aria-label="Filters">
+    <Filter
+      label="Water use"
+      reading={if @now.liters == most_liters { "Any" } else { "Up to {@now.liters} L a day" }}
+      level={@now.liters}
+      max={most_liters}
+      step={5}
+      on.slide={state.set_filters(Filters { ..@now, liters: value })}
+    />
+    <Filter
+      label="Salt tolerance"
+      reading={at_least(@now.salt)}
+      level={Int(@now.salt)}
+      max={Salt.all.size - 1}
+      on.slide={state.set_filters(Filters { ..@now, salt: Salt.all[value] })}
+    />
+    <Filter
+      label="Root space"
+      reading={if @now.soil == most_soil { "Any" } else { "Up to {@now.soil} m³" }}
+      level={@now.soil}
+      max={most_soil}
+      on.slide={state.set_filters(Filters { ..@now, soil: value })}
+    />
+  </div>
+}
+
+view Filter(label: Str, reading: Str, level: Int, max: Int, step: Int = 1, on.slide: Int) {
+  <div class="field">
+    <span>{label}</span>
+    <input
+      type="range"
+      aria-label={label}
+      aria-valuetext={reading}
+      min="0"
+      max={max}
+      step={step}
+      value={level}
+      on.input={on.slide(value)}
+    />
+    <small>{reading}</small>
+  </div>
+}
