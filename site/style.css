@@ -72,7 +72,13 @@ output { font-variant-numeric: tabular-nums; font-weight: 600 }
   gap: 1rem;
 }
 
-.room { grid-column: 1 / -1 }
+.finalists, .room { grid-column: 1 / -1 }
+
+/* Each finalist has a color, on its card and in the charts. */
+.series-0 { --series: light-dark(#c8501e, #f58f5e) }
+.series-1 { --series: light-dark(#6d49b8, #b79cf5) }
+.series-2 { --series: light-dark(#4a7d1c, #9bd164) }
+.series-3 { --series: light-dark(#c02f7a, #f58cc2) }
 
 .panel {
   display: grid;

@@ -1,5 +1,7 @@
+import widgets/toasts
 import ./views/catalog { Catalog }
 import ./views/clearance_form { ClearanceForm }
+import ./views/finalists { Finalists }
 import ./views/room { Room }
 import ./views/stage { Stage }
 import ./views/street_form { StreetForm }
@@ -18,6 +20,7 @@ view Page() {
     <aside class="sidebar" aria-label="Your street">
       <TimesForm/><StreetForm/><ClearanceForm/>
     </aside>
-    <main class="results"><Stage/><Catalog/><Room/></main>
+    <main class="results"><Stage/><Catalog/><Finalists/><Room/></main>
+    <toasts.ToastList/>
   </div>
 }

@@ -59,3 +59,11 @@ pub fn Assessment.square_meters(self) -> F64? {
   if @samples == 0 { return none }
   F64(@shaded) / F64(@samples * shade.squares_per_square_meter)
 }
+
+pub fn Assessment.yearly_cubic_meters(self) -> F64 { F64(@daily_liters * 365) / 1000.0 }
+
+// The water that each square meter of shade takes a day, or none if there's no shade.
+pub fn Assessment.liters_per_square_meter(self) -> F64? {
+  if @shaded == 0 { return none }
+  F64(@daily_liters) / try @square_meters()
+}

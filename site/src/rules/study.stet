@@ -1,6 +1,7 @@
 // Everything that a planner has entered.
 import ./growth { Age }
 import ./ranking { Filters }
+import ./shortlist { Shortlist }
 import ./street { Street }
 import ./times { Times }
 
@@ -9,4 +10,5 @@ pub data Study {
   times: Times = Times {},
   age: Age = 15,
   filters: Filters = Filters {},
+  finalists: Shortlist = Shortlist(),
 }

@@ -27,3 +27,7 @@ small { display: block }
 }
 
 .bar span { display: block; height: 100%; background: var(--shade) }
+
+.star { position: relative; z-index: 1; background: none }
+.star[aria-pressed="true"] { color: light-dark(#b87400, var(--sun)) }
+.star[aria-pressed="true"] :global(svg) { fill: var(--sun) }

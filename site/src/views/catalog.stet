@@ -1,5 +1,6 @@
 // The ranked list of trees.
 import fields
+import icons { Icon }
 import extra/data_table
 import ../drawings/tree { Portrait }
 import ../rules/assessment { Assessment }
@@ -31,6 +32,7 @@ pub view Catalog() {
     data_table.column("name", "Tree"),
     data_table.column("percent", "Shade"),
     data_table.column("liters", "Water"),
+    data_table.actions_column("Finalist", width: 48),
   ]
   live rows =
     data_table.table(@entries, entry => entry.species.name, @columns, default_sort: "place")
@@ -64,6 +66,11 @@ pub view Catalog() {
 
 view LeftOut() {
   <footer>
+    if not state.finalists.is_empty() {
+      <a href="#finalists">
+        <strong>"See {state.finalists.size.with_noun("finalist", "finalists")} ↓"</strong>
+      </a>
+    }
     if not state.excluded.is_empty() {
       <a href="#room">
         "{state.excluded.size.with_noun("tree is", "trees are")} excluded by the clearances."
@@ -120,7 +127,7 @@ view Cell(entry: Entry, field: Str) {
       <span class="water-figure">{words.liters(entry.liters)}</span>
       <small class="tree-count">{entry.trees.with_noun("tree", "trees")}</small>
     }
-    else => {}
+    else => <Star tree={entry.species}/>
   }
 }
 
@@ -138,4 +145,15 @@ view NameCell(tree: Species) {
       <small class="needs">"{tree.liters} L · {tree.salt.name} salt · {tree.soil} m³"</small>
     </div>
   </div>
+}
+
+view Star(tree: Species) {
+  <button
+    class="ghost icon small star"
+    aria-label="Compare {tree.label}"
+    aria-pressed={state.finalists.has(tree)}
+    on.click={state.toggle_finalist(tree)}
+  >
+    <Icon name={icons.star}/>
+  </button>
 }

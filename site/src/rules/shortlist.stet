@@ -1,0 +1,51 @@
+// The finalists that a planner is comparing, and what each of them is best at.
+import ./assessment { Assessment }
+import ./species { Species }
+
+pub const max_finalists = 4
+
+pub type Shortlist { pub readonly trees: List<Species> }
+  where trees.size <= max_finalists and every later in 0..trees.size {
+    every earlier in 0..later { trees[earlier] != trees[later] }
+  }
+
+pub fn Shortlist.new() -> Shortlist { Shortlist { trees: [] } }
+
+// Adds a tree or removes it. Returns false if there's no room to add it.
+pub fn Shortlist.toggle(edit self, tree: Species) -> Bool {
+  claim result == (old @trees.has(tree) or old @trees.size < max_finalists)
+  claim every other: Species {
+    @trees.has(other)
+      == if result and other == tree { not old @trees.has(other) } else { old @trees.has(other) }
+  }
+
+  if @trees.find(tree) is some(at) {
+    @trees.remove(at)
+  } else if @trees.size < max_finalists {
+    @trees.push(tree)
+  } else {
+    return false
+  }
+
+  true
+}
+
+pub table Merit | label: Str {
+  shade         | "Most shade"
+  water         | "Least water"
+  thrift        | "Most shade per liter"
+}
+
+// Finalists that tie share a merit. A tree that shades nothing has none, however little it drinks.
+pub fn merits(one: Assessment, finalists: [Assessment]) -> List<Merit> {
+  if finalists.size < 2 or one.shaded == 0 { return [] }
+  Merit.all.filter(merit => finalists.all(other => is_as_good(merit, one, other)))
+}
+
+fn is_as_good(merit: Merit, one: Assessment, other: Assessment) -> Bool {
+  match merit {
+    :shade => one.shaded >= other.shaded
+    :water => one.daily_liters <= other.daily_liters
+    :thrift => one.shaded * other.daily_liters >= other.shaded * one.daily_liters
+  }
+}

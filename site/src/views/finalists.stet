@@ -1,0 +1,101 @@
+// The finalists, side by side.
+import icons { Icon }
+import ../clock
+import ../drawings/plan { Plan }
+import ../drawings/tree { Portrait }
+import ../rules/assessment { Assessment }
+import ../rules/clearance
+import ../rules/growth
+import ../rules/shortlist { max_finalists }
+import ../rules/snapshot { Snapshot }
+import ../rules/species { Species }
+import ../state
+import ../words
+
+pub view Finalists() {
+  <section class="panel finalists" id="finalists" tabindex="-1">
+    <header>
+      <h2>"Finalists"</h2>
+      <p>
+        "For the whole {state.street.block} m block, {words.years(state.age)} after planting. "
+        "The figures are for your hours, and the pictures for {words.clock_time(clock.minute)}."
+      </p>
+    </header>
+    if state.finalists.is_empty() {
+      <div class="invitation">
+        <span>
+          "Star up to {max_finalists} trees in the ranking to weigh their shade against their water."
+        </span>
+        if state.ranked.size >= 2 {
+          <button class="primary" on.click={state.shortlist_leaders()}>
+            "Compare the leaders"
+          </button>
+        }
+      </div>
+    } else {
+      <div class="cards">
+        for place, tree in state.finalists key tree { <Card tree={tree} place={place}/> }
+      </div>
+    }
+  </section>
+}
+
+view Card(tree: Species, place: Int) {
+  <article class="finalist series-{place}">
+    <header>
+      <Portrait species={tree}/>
+      <h3>{tree.label}</h3>
+      <button
+        class="ghost icon small"
+        aria-label="Remove {tree.label}"
+        on.click={state.toggle_finalist(tree)}
+      >
+        <Icon name={icons.x}/>
+      </button>
+    </header>
+    if state.compared.first_where(found => found.species == tree) is some(found) {
+      <Plan moment={Snapshot(tree, state.street, state.age, clock.sun_now)} span={44.0}/>
+      <Figures found={found}/>
+      <div class="merits">
+        for merit in shortlist.merits(found, state.compared) {
+          <span class="badge success">{merit.label}</span>
+        }
+        if not state.filters.allow(tree) {
+          <span class="badge warning">"Outside your filters"</span>
+        }
+      </div>
+    } else {
+      <strong class="danger">"Excluded from this street"</strong>
+      for broken in clearance.broken_by(tree, state.street) {
+        <small>{words.breach(broken, tree, state.street)}</small>
+      }
+    }
+  </article>
+}
+
+view Figures(found: Assessment) {
+  <dl>
+    <div>
+      <dt>"Shaded sidewalk"</dt>
+      <dd class="big shade">{words.percent(found.percent())}</dd>
+      <dd class="area">{found.square_meters().map(words.square_meters) else "–"}</dd>
+    </div>
+    <div>
+      <dt>"Water a day"</dt>
+      <dd class="big water">{words.liters(found.daily_liters)}</dd>
+      <dd class="sum">
+        "{found.trees.with_noun("tree", "trees")} × {words.liters(growth.daily_liters(found.species, state.age))}"
+      </dd>
+    </div>
+    <div class="line">
+      <dt>"Water a year"</dt>
+      <dd class="yearly">"{found.yearly_cubic_meters().to_fixed(0)} m³"</dd>
+    </div>
+    <div class="line">
+      <dt>"Per m² of shade"</dt>
+      <dd class="cost">
+        {found.liters_per_square_meter().map(it => "{it.to_fixed(1)} L a day") else "–"}
+      </dd>
+    </div>
+  </dl>
+}
