@@ -1,4 +1,5 @@
 import widgets/toasts
+import widgets/tooltips
 import ./views/catalog { Catalog }
 import ./views/clearance_form { ClearanceForm }
 import ./views/finalists { Finalists }
@@ -22,5 +23,6 @@ view Page() {
     </aside>
     <main class="results"><Stage/><Catalog/><Finalists/><Room/></main>
     <toasts.ToastList/>
+    <tooltips.Tooltips/>
   </div>
 }

@@ -11,6 +11,7 @@ import ../rules/snapshot { Snapshot }
 import ../rules/species { Species }
 import ../state
 import ../words
+import ./charts { Charts }
 
 pub view Finalists() {
   <section class="panel finalists" id="finalists" tabindex="-1">
@@ -36,6 +37,7 @@ pub view Finalists() {
       <div class="cards">
         for place, tree in state.finalists key tree { <Card tree={tree} place={place}/> }
       </div>
+      if not state.compared.is_empty() and not state.suns.is_empty() { <Charts/> }
     }
   </section>
 }
