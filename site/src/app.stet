@@ -3,6 +3,7 @@ import widgets/tooltips
 import ./views/catalog { Catalog }
 import ./views/clearance_form { ClearanceForm }
 import ./views/finalists { Finalists }
+import ./views/masthead { Masthead }
 import ./views/room { Room }
 import ./views/stage { Stage }
 import ./views/street_form { StreetForm }
@@ -10,14 +11,7 @@ import ./views/times_form { TimesForm }
 
 view Page() {
   <div class="app">
-    <header class="masthead">
-      <hgroup>
-        <h1>"Trees That Shade the Sidewalk"</h1>
-        <p>
-          "A tree can thrive and still drop its shade on the traffic. Find the one that shades the people."
-        </p>
-      </hgroup>
-    </header>
+    <Masthead/>
     <aside class="sidebar" aria-label="Your street">
       <TimesForm/><StreetForm/><ClearanceForm/>
     </aside>

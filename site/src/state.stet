@@ -1,4 +1,5 @@
-// The study that's on the page, and what follows from it.
+// The study that's on the page, which is saved in the browser, and what follows from it.
+import storage
 import widgets/toasts
 import ./rules/assessment { assess }
 import ./rules/clearance
@@ -10,14 +11,15 @@ import ./rules/street { Street }
 import ./rules/study { Study }
 import ./rules/times { Hour, Times }
 
-var study = Study {}
+live saved = storage.slot("study", Study {})
 var picked: Species? = none
 
-pub live street = @study.street
-pub live times = @study.times
-pub live age = @study.age
-pub live filters = @study.filters
-pub live finalists = @study.finalists.trees
+pub live current = @saved.value
+pub live street = @current.street
+pub live times = @current.times
+pub live age = @current.age
+pub live filters = @current.filters
+pub live finalists = @current.finalists.trees
 
 pub live suns = @times.suns()
 pub live ranked = ranking.rank(@street, @age, @suns, @filters)
@@ -30,15 +32,20 @@ pub live compared = @finalists.filter_map(tree => assess(tree, @street, @age, @s
 // The tree on show is the one that was picked, for as long as it's listed, or else the best.
 pub live featured = @ranked.first_where(found => found.species == @picked) else @ranked.first()
 
+pub fn load(whole: Study) {
+  @saved.set(whole)
+  @picked = none
+}
+
 pub fn pick(tree: Species) { @picked = tree }
-pub fn set_street(changed: Street) { @study.street = changed }
-pub fn set_times(changed: Times) { @study.times = changed }
-pub fn toggle_hour(hour: Hour) { @study.times.toggle(hour) }
-pub fn set_filters(changed: Filters) { @study.filters = changed }
-pub fn set_age(years: Age) { @study.age = years }
+pub fn set_street(changed: Street) { @saved.change(it => it.street = changed) }
+pub fn set_times(changed: Times) { @saved.change(it => it.times = changed) }
+pub fn toggle_hour(hour: Hour) { @saved.change(it => it.times.toggle(hour)) }
+pub fn set_filters(changed: Filters) { @saved.change(it => it.filters = changed) }
+pub fn set_age(years: Age) { @saved.change(it => it.age = years) }
 
 pub fn toggle_finalist(tree: Species) {
-  if not @study.finalists.toggle(tree) {
+  if not @saved.change(it => it.finalists.toggle(tree)) {
     toasts.show("You can compare {max_finalists} trees at a time. Remove one first.")
   }
 }

@@ -1,4 +1,5 @@
 // The finalists that a planner is comparing, and what each of them is best at.
+import json { Json }
 import ./assessment { Assessment }
 import ./species { Species }
 
@@ -8,6 +9,8 @@ pub type Shortlist { pub readonly trees: List<Species> }
   where trees.size <= max_finalists and every later in 0..trees.size {
     every earlier in 0..later { trees[earlier] != trees[later] }
   }
+
+pub Shortlist is Json
 
 pub fn Shortlist.new() -> Shortlist { Shortlist { trees: [] } }
 

@@ -1,4 +1,6 @@
 // Everything that a planner has entered.
+import codec
+import json { Json }
 import ./growth { Age }
 import ./ranking { Filters }
 import ./shortlist { Shortlist }
@@ -11,4 +13,24 @@ pub data Study {
   age: Age = 15,
   filters: Filters = Filters {},
   finalists: Shortlist = Shortlist(),
+}
+
+pub Study is Json
+
+pub fn Study.to_link(self) -> Text { codec.base64_url(json.encode(self)) }
+
+// Returns none if the text is damaged, or has a value that's out of range.
+pub fn Study.from_link(code: Str) -> Study? {
+  bytes = try codec.from_base64_exact(code, codec.base64_url_safe)
+  json.try_decode<Study>(try bytes.utf8())
+}
+
+test "any study reads back from its link" (study: Study) {
+  expect Study.from_link(study.to_link()) == study
+}
+
+test "a link can't hold the same finalist twice" {
+  expect Study.from_link(codec.base64_url(`{"finalists":{"trees":["oryx_thorn"]}}`)) is not none
+  expect Study.from_link(codec.base64_url(`{"finalists":{"trees":["oryx_thorn","oryx_thorn"]}}`))
+    is none
 }
