@@ -53,20 +53,8 @@ output { font-variant-numeric: tabular-nums; font-weight: 600 }
   p { margin: 0.2rem 0 0; color: var(--muted-foreground) }
 }
 
-/* The settings stay in reach while the results scroll. The padding leaves room for focus rings. */
-.sidebar {
-  position: sticky;
-  top: 0;
-  display: grid;
-  gap: 1.25rem;
-  max-height: 100dvh;
-  margin: -0.5rem -0.75rem;
-  padding: 0.5rem 0.75rem 1rem;
-  overflow-y: auto;
-  scrollbar-width: thin;
-}
-
 .results {
+  grid-column: -2;
   display: grid;
   grid-template-columns: minmax(0, 1fr) clamp(28rem, 32vw, 33rem);
   gap: 1rem;
@@ -91,6 +79,17 @@ output { font-variant-numeric: tabular-nums; font-weight: 600 }
   border-radius: 14px;
 
   > header p { margin: 0.15rem 0 0; color: var(--muted-foreground); font-size: 0.82rem }
+}
+
+@media (width < 75rem) {
+  .results { grid-template-columns: minmax(0, 1fr) }
+}
+
+@media (width < 56rem) {
+  .app { grid-template-columns: minmax(0, 1fr); padding: 1rem 0.6rem 5rem }
+  .masthead h1 { font-size: 1.6rem }
+  .panel { padding: 0.8rem }
+  .toasts { --toasts-inset: auto 1rem 5rem auto }
 }
 
 /* Settings */

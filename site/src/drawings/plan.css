@@ -1,3 +1,3 @@
 .plan { display: block; width: 100%; border-radius: 8px }
-.crown { fill: #9ccb5a38; stroke: #2c4d1a; stroke-width: 0.8px; vector-effect: non-scaling-stroke }
+.crown { fill: none; stroke: #2c4d1a; stroke-width: 0.8px; vector-effect: non-scaling-stroke }
 .trunk { fill: #4a3220 }

@@ -31,7 +31,7 @@ const walkers: List<(Dress, F64, F64)> = [
 fn pixels_per_meter(moment: Snapshot) -> F64 {
   tallest = Outline(growth.crown_at(moment.species, growth.max_age), tilt).top()
   nearest = (Edges(moment.street).back + 1.5) * squash
-  min(26.0, min((trunk_line - 10.0) / tallest, (height - trunk_line) / nearest))
+  min(26.0, min((trunk_line - 16.0) / tallest, (height - trunk_line) / nearest))
 }
 
 pub view Scene(moment: Snapshot, sun: Sun?) {

@@ -1,6 +1,6 @@
 .catalog { display: flex; flex-direction: column; gap: 0.6rem }
 .catalog :global(:is(th, td)) { padding-inline: 0.3rem }
-.ranking { --row-background: var(--panel); min-height: 0; overflow: auto; scrollbar-width: thin }
+.ranking { --row-background: var(--panel); min-height: 0; overflow: auto; overflow-anchor: none; scrollbar-width: thin }
 footer { display: flex; flex-wrap: wrap; gap: 0.2rem 0.8rem; margin-top: auto; font-size: 0.82rem }
 
 /* Beside the stage, the list takes its height and scrolls, so that a picked tree is in view. */
@@ -11,6 +11,7 @@ footer { display: flex; flex-wrap: wrap; gap: 0.2rem 0.8rem; margin-top: auto; f
 .name-cell { display: flex; gap: 0.45rem; align-items: center }
 
 small { display: block }
+.needs { white-space: normal }
 .place { color: var(--muted-foreground) }
 .tree-name { font-weight: 600 }
 .shade-figure { color: var(--shade); font-weight: 700 }
@@ -31,3 +32,8 @@ small { display: block }
 .star { position: relative; z-index: 1; background: none }
 .star[aria-pressed="true"] { color: light-dark(#b87400, var(--sun)) }
 .star[aria-pressed="true"] :global(svg) { fill: var(--sun) }
+
+@media (width < 30rem) {
+  .name-cell :global(.portrait) { display: none }
+  .bar { width: 3rem }
+}

@@ -131,6 +131,12 @@ view Cell(entry: Entry, field: Str) {
   }
 }
 
+// On a narrow screen the stage is above the list, and is usually out of sight.
+fn show(tree: Species) {
+  state.pick(tree)
+  if Window.matches_media("(max-width: 1199px)") { Window.scroll_to("stage") }
+}
+
 view NameCell(tree: Species) {
   <div class="name-cell">
     <Portrait species={tree}/>
@@ -138,7 +144,7 @@ view NameCell(tree: Species) {
       <button
         class="plain row-link tree-name"
         aria-current={if state.featured?.species == tree { "true" }}
-        on.click={state.pick(tree)}
+        on.click={show(tree)}
       >
         {tree.label}
       </button>

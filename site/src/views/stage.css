@@ -23,3 +23,10 @@ h2 { font-size: 1.5rem }
 }
 
 .better-side button { flex: none; background: var(--panel) }
+
+@media (width < 36rem) {
+  .time-field { margin-top: 0.4rem }
+}
+
+figure { margin: 0 }
+figcaption { margin-top: 0.15rem; color: var(--muted-foreground); font-size: 0.75rem }

@@ -23,7 +23,10 @@ pub view Stage() {
         </p>
       </header>
       <Scene moment={moment} sun={clock.sun_now}/>
-      <Plan moment={moment}/>
+      <figure>
+        <Plan moment={moment}/>
+        <figcaption>"The whole block from above, with a ring for each crown"</figcaption>
+      </figure>
       <Readout moment={moment}/>
       <div>
         <DayBars tree={found.species}/>

@@ -1,0 +1,50 @@
+// The forms, which are a sidebar on a wide screen and a sheet on a narrow one.
+import icons { Icon }
+import widgets/dialog
+import ../state
+import ../words
+import ./clearance_form { ClearanceForm }
+import ./street_form { StreetForm }
+import ./times_form { TimesForm }
+
+pub view Settings() {
+  var is_sheet_open = false
+  live heading = state.street.heading
+
+  fn open_sheet() {
+    Window.scroll_to("stage")
+    @is_sheet_open = true
+  }
+
+  <div class="settings-bar">
+    <span>
+      <strong>
+        "{words.capitalized(words.street_direction(@heading))}, {words.sidewalk_side(@heading)}"
+      </strong>
+      <small>"{state.times.month.label} {words.hours(state.times.hours)}"</small>
+    </span>
+    <button class="primary" on.click={open_sheet()}>
+      <Icon name={icons.sliders_horizontal}/>"Edit street"
+    </button>
+  </div>
+  if @is_sheet_open {
+    <dialog.Sheet
+      side={:bottom}
+      class="settings-sheet"
+      aria-label="Your street"
+      on.close={@is_sheet_open = false}
+    >
+      <header class="sheet-top">
+        <strong>"Your street"</strong>
+        <button class="primary small" on.click={@is_sheet_open = false}>"Done"</button>
+      </header>
+      <Forms/>
+    </dialog.Sheet>
+  } else {
+    <aside class="sidebar" aria-label="Your street"><Forms/></aside>
+  }
+}
+
+view Forms() {
+  <div class="forms"><TimesForm/><StreetForm/><ClearanceForm/></div>
+}

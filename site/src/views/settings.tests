@@ -1,0 +1,48 @@
+import test_tabs { css, open_blank_tab, open_tab, wait }
+import ../helpers { listed, text_of }
+
+with test_tabs
+
+test "on a phone, the street is edited in a sheet" {
+  tab = open_tab("/")
+  tab.resize(390, 800)
+  expect not tab.is_visible("West side")
+  tab.click("Edit street")
+  expect tab.is_visible("West side")
+  tab.click("West side")
+  tab.click("Done")
+  expect text_of(tab, ".settings-bar strong") == "North–south, west side"
+  expect listed(tab)[0] == "Copper Flame"
+}
+
+test "nothing runs off the side of the screen, at any width" {
+  set_time_limit(120s)
+  tab = open_tab("/")
+  tab.click("Compare the leaders")
+  for width in [360, 768, 900, 1200, 1920] {
+    tab.resize(width, 800)
+    expect not tab.overflows_horizontally(css("html"))
+    expect not tab.overflows_horizontally(css(".ranking"))
+  }
+}
+
+test "on a phone, picking a tree brings its picture into view" {
+  tab = open_tab("/")
+  tab.resize(390, 800)
+  tab.click("Corniche Fan")
+  expect 0.0 <= tab.bounding_box(css(".scene")).y < 400.0
+}
+
+test "a finger that drags the compass downward turns the street, and leaves the sheet open" {
+  tab = open_blank_tab()
+  tab.add_touch_screen()
+  tab.resize(390, 900)
+  tab.visit("/")
+  tab.tap("Edit street")
+  wait(1s)
+  tab.finger_down(css(".compass"), 30.0, -30.0)
+  tab.finger_move(css(".compass"), 30.0, 30.0)
+  tab.finger_up()
+  wait(1s)
+  expect tab.is_visible("Done") and text_of(tab, "#direction") == "east–west, 90°"
+}
