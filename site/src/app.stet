@@ -3,6 +3,7 @@ import widgets/tooltips
 import ./views/catalog { Catalog }
 import ./views/finalists { Finalists }
 import ./views/masthead { Masthead }
+import ./views/method { Method }
 import ./views/room { Room }
 import ./views/settings { Settings }
 import ./views/stage { Stage }
@@ -16,6 +17,7 @@ view Page() {
       <Catalog/>
       <Finalists/>
       <Room/>
+      <Method/>
     </main>
     <toasts.ToastList/>
     <tooltips.Tooltips/>

@@ -92,3 +92,29 @@ test "a strip that's too narrow for any tree leaves a sentence" {
   enter(tab, "Planting strip", "0.5")
   expect listed(tab).is_empty() and tab.is_visible("No tree in the catalog suits this street.")
 }
+
+test "the largest street, with every hour and four finalists, still gives the right figures" {
+  set_time_limit(120s)
+  tab = open_tab("/")
+  tab.click("Compare the leaders")
+  tab.click("Compare Oryx Thorn")
+  for hour in [6, 7, 8, 9, 10, 11, 12, 13, 17, 18] {
+    tab.click(css(".hours button", text: "{hour}"))
+  }
+
+  tab.click("Same spacing for every tree")
+  for (field, length) in [("Tree spacing", "3"), ("Sidewalk width", "8"), ("Block length", "300")] {
+    enter(tab, field, length)
+  }
+
+  expect figure(tab, "Wadi Parasol", ".water-figure") == "6,500 L"
+  tab.type("Street direction", "75")
+  expect is_about(figure(tab, "Wadi Parasol", ".shade-figure"), 48.23)
+}
+
+test "no run of clicks and entries breaks the page" {
+  set_time_limit(120s)
+  tab = open_tab("/")
+  tab.run_random_steps(150)
+  expect tab.is_visible("Trees That Shade the Sidewalk")
+}

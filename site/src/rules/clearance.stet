@@ -42,6 +42,16 @@ pub fn fits(species: Species, street: Street) -> Bool {
   not Clearance.all.any(clearance => clearance.is_broken(species, street))
 }
 
+// A young crown hangs lower than a mature one. Returns the first age at which it leaves the
+// headroom, or none if it never does.
+pub fn age_of_headroom(species: Species, street: Street) -> Age? {
+  for age in 0..=growth.max_age {
+    if growth.crown_at(species, age).base >= street.headroom { return age }
+  }
+
+  none
+}
+
 // A tree that fits never grows into the wall or through the height limit, at any age.
 pub proof fn stays_clear(species: Species, street: Street, age: Age) {
   spec crown = growth.crown_at(species, age)

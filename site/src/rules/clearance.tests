@@ -24,3 +24,9 @@ test "a tenth of a meter less rules it out, for that reason alone" {
 test "a tree that's ruled out always has a reason" (species: Species, street: Street) {
   expect fits(species, street) == broken_by(species, street).is_empty()
 }
+
+test age_of_headroom {
+  :wadi_parasol, Street { headroom: 1.8 } => 0
+  :wadi_parasol, Street { headroom: 2.7 } => 11
+  :wadi_parasol, Street { headroom: 3.1 } => none
+}

@@ -35,5 +35,6 @@ small { display: block }
 
 @media (width < 30rem) {
   .name-cell :global(.portrait) { display: none }
-  .bar { width: 3rem }
+  .needs { font-size: 0.7rem }
+  .bar { width: 2.6rem }
 }

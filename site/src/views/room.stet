@@ -55,6 +55,11 @@ view Subject(tree: Species) {
       "After {words.years(tree.years)} it's {tree.top} m tall and {tree.width} m across, with {tree.base} m "
       "under its crown, and roots that reach {tree.roots} m."
     </figcaption>
+    if clearance.age_of_headroom(tree, state.street) is some(age) and age > 0 {
+      <small id="young-crown">
+        "Its crown hangs lower than your headroom until {words.years(age)} after planting."
+      </small>
+    }
   </figure>
 }
 

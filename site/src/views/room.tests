@@ -61,3 +61,11 @@ test "a street with room for every tree says so" {
 
   expect listed(tab).size == 16 and tab.is_visible("None. Every tree in the catalog fits.")
 }
+
+test "a crown that's too low while it's young gets a warning" {
+  tab = open_tab("/")
+  expect text_of(tab, "#young-crown")
+    == "Its crown hangs lower than your headroom until 7 years after planting."
+  enter(tab, "Headroom under crown", "1.8")
+  expect tab.count(css("#young-crown")) == 0
+}
