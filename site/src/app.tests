@@ -1,5 +1,5 @@
 import test_tabs { css, open_tab, role }
-import ./helpers { enter, figure, is_about, listed, text_of }
+import ./helpers { box, enter, figure, is_about, listed, text_of }
 
 with test_tabs
 
@@ -26,6 +26,11 @@ test "the first street ranks the twelve trees that fit it" {
     expect figure(tab, tree, ".water-figure") == water
     expect figure(tab, tree, ".tree-count") == trees
   }
+}
+
+test "a tree's bar is filled to its share of the sidewalk" {
+  tab = open_tab("/")
+  expect is_about("{100.0 * box(tab, ".bar span").width / box(tab, ".bar").width}%", 72.96)
 }
 
 test "on the west side, the afternoon's shade misses the sidewalk" {

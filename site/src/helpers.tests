@@ -1,6 +1,6 @@
 // The figures of shade in the page tests come from a separate program, which traced a ray from each
 // square of ground toward a sun that it placed more exactly than the page does.
-import test_tabs { BrowserTab, css }
+import test_tabs { BoundingBox, BrowserTab, css }
 
 // The two suns differ by a fraction of a degree, which moves a share by less than this.
 const tolerance = 0.3
@@ -30,3 +30,6 @@ pub fn enter(tab: BrowserTab, field: Str, text: Str) {
   tab.type(field, text)
   tab.press("enter")
 }
+
+// Returns the box of the first element that matches.
+pub fn box(tab: BrowserTab, selector: Str) -> BoundingBox { tab.bounding_boxes(css(selector))[0] }

@@ -61,3 +61,10 @@ test "a block that's too short for one tree has no shade and needs no water" {
   enter(tab, "Block length", "10.9")
   expect text_of(tab, ".finalist dd") == "0.0% | 0 m² | 0 L | 0 trees × 170 L | 0 m³ | –"
 }
+
+test "a finalist's picture has its crowns at the chosen age" {
+  tab = open_tab("/")
+  tab.click("Compare Wadi Parasol")
+  tab.type("Years since planting", "11")
+  expect tab.attribute(css(".finalist .crown:first-of-type"), "r") == "3.9"
+}

@@ -1,5 +1,5 @@
 import test_tabs { BrowserTab, css, open_tab }
-import ../helpers { enter, listed, text_of }
+import ../helpers { box, enter, listed, text_of }
 
 with test_tabs
 
@@ -68,4 +68,20 @@ test "a crown that's too low while it's young gets a warning" {
     == "Its crown hangs lower than your headroom until 7 years after planting."
   enter(tab, "Headroom under crown", "1.8")
   expect tab.count(css("#young-crown")) == 0
+}
+
+test "the cross section's lines are where the clearances put them" {
+  tab = open_tab("/")
+
+  // The height limit of 15 m sets the scale, at 248 units above the ground.
+  scale = 248.0 / 15.0
+  wall = 6.0 * scale
+  expect tab.attribute(css(".wall-limit path"), "d") == "M {wall} 0 V -276"
+  expect tab.attribute(css(".height-limit path"), "d") == "M -248 {-15.0 * scale} H {wall}"
+  expect tab.attribute(css(".headroom-limit path"), "d") == "M -248 {-2.4 * scale} H {4.0 * scale}"
+  expect tab.attribute(css(".pipes-limit text"), "x") == "{4.5 * scale}"
+
+  // The roots spread 7 m in all, and the sidewalk is 3 m wide.
+  expect (box(tab, ".roots").width / box(tab, ".cross-section .paving").width - 7.0 / 3.0).abs()
+    < 0.1
 }

@@ -1,5 +1,5 @@
 import test_tabs { css, open_tab, wait }
-import ../helpers { enter, is_about, is_about_area, text_of }
+import ../helpers { box, enter, is_about, is_about_area, text_of }
 
 with test_tabs
 
@@ -45,6 +45,8 @@ test "the plan draws each tree, and each shadow where the sun throws it" {
   // The crown's middle is 4.65 m up, and the sun is 48° high at a bearing of 274°.
   expect tab.attribute(first, "transform") == "translate(4.71 4.16) rotate(94.0)"
   expect tab.attribute(first, "ry") == "4.55"
+  expect tab.attribute(first, "rx") == "4.84"
+  expect tab.attribute(css(".stage .plan .crown:first-of-type"), "r") == "4.55"
 }
 
 test "the day plays round, and stops when it's paused or the time is set" {
@@ -74,4 +76,25 @@ test "the people in the scene put up umbrellas wherever there's no shade" {
   tab.click("West side")
   expect tab.count(css(".umbrella")) == 5
   expect tab.texts(css(".scene text")) == ["← north", "south →"]
+}
+
+test "the scene's trees are drawn to scale, at the chosen age" {
+  tab = open_tab("/")
+  tab.click("Wadi Parasol")
+  for (age, width) in [("0", 1.2), ("11", 7.8)] {
+    tab.type("Years since planting", age)
+    meters = box(tab, ".scene .tree").width / box(tab, ".scene .paving").width * 120.0
+
+    // The leaves make a ragged edge.
+    expect 0.9 < meters / width < 1.1
+  }
+}
+
+test "on a December evening, the sun is down and nothing has a shadow" {
+  tab = open_tab("/")
+  tab.type("Time of day", "1080")
+  expect tab.count(css(".stage .plan .missed-shade ellipse")) == 12
+  tab.type("Month", "December")
+  expect text_of(tab, ".readout") == "The sun is down."
+  expect tab.count(css(".stage .plan .missed-shade ellipse")) == 0
 }
