@@ -24,10 +24,6 @@ pub fn count_shaded(stripes: Stripes, length: Size) -> Size {
   var total = 0, done = 0
   for tree in 0..stripes.count {
     invariant 0 <= total <= done <= length and total == one_by_one(stripes, done)
-    invariant stripes.from >= stripes.to or every earlier in 0..tree {
-      min(stripes.to + earlier * stripes.spacing, length) <= done
-        or stripes.from + earlier * stripes.spacing >= length
-    }
 
     start = max(stripes.from + tree * stripes.spacing, done)
     end = min(stripes.to + tree * stripes.spacing, length)
