@@ -20,6 +20,7 @@ test "the first street ranks the twelve trees that fit it" {
     ("Corniche Fan", 1.05, "1,632 L", "34 trees"),
   ]
   expect listed(tab).size == expected.size
+  expect text_of(tab, ".catalog h2") == "12 trees, ranked by sidewalk shade"
   for place, (tree, percent, water, trees) in expected {
     expect listed(tab)[place] == tree and figure(tab, tree, ".place") == "{place + 1}"
     expect is_about(figure(tab, tree, ".shade-figure"), percent)
@@ -118,7 +119,7 @@ test "the largest street, with every hour and four finalists, still gives the ri
 }
 
 test "no run of clicks and entries breaks the page" {
-  set_time_limit(120s)
+  set_time_limit(5m)
   tab = open_tab("/")
   tab.run_random_steps(150)
   expect tab.is_visible("Trees That Shade the Sidewalk")

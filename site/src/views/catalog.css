@@ -11,7 +11,7 @@ footer { display: flex; flex-wrap: wrap; gap: 0.2rem 0.8rem; margin-top: auto; f
 .name-cell { display: flex; gap: 0.45rem; align-items: center }
 
 small { display: block }
-.needs { white-space: normal }
+.needs { font-size: 0.72rem; white-space: normal }
 .place { color: var(--muted-foreground) }
 .tree-name { font-weight: 600 }
 .shade-figure { color: var(--shade); font-weight: 700 }
@@ -19,7 +19,7 @@ small { display: block }
 
 .bar {
   display: block;
-  width: 4rem;
+  width: 3rem;
   height: 6px;
   margin: 0.3rem 0 0.25rem auto;
   overflow: hidden;
@@ -35,6 +35,4 @@ small { display: block }
 
 @media (width < 30rem) {
   .name-cell :global(.portrait) { display: none }
-  .needs { font-size: 0.7rem }
-  .bar { width: 2.6rem }
 }

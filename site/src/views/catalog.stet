@@ -39,7 +39,7 @@ pub view Catalog() {
 
   <section class="panel catalog">
     <header>
-      <h2>"Ranked by sidewalk shade"</h2>
+      <h2>"{@entries.size.with_noun("tree", "trees")}, ranked by sidewalk shade"</h2>
       <p>
         "Shade is the average share of the sidewalk in your hours. Water is for the block, per day."
       </p>

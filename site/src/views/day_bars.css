@@ -1,3 +1,5 @@
+p { margin: 0 0 0.35rem; padding-top: 0.6rem; font-weight: 500; border-top: 1px solid var(--rule) }
+
 /* The margins line the bars up with the thumb of the slider under them. */
 .day {
   display: grid;
@@ -18,5 +20,4 @@ li { position: relative; display: grid; gap: 2px; margin: 0; padding: 0 1px; col
 
 @media (width < 36rem) {
   .day { margin-inline: 0 }
-  li { font-size: 0.62rem }
 }

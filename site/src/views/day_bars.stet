@@ -6,7 +6,8 @@ import ../state
 import ../words
 
 pub view DayBars(tree: Species) {
-  <ol class="day" aria-label="Sidewalk shade in each hour">
+  <p id="day-title">"Percent of the sidewalk in shade, hour by hour"</p>
+  <ol class="day" aria-labelledby="day-title">
     for hour in times.all_hours { <HourBar tree={tree} hour={hour}/> }
   </ol>
 }
@@ -17,7 +18,7 @@ view HourBar(tree: Species, hour: Hour) {
   <li class.chosen={state.times.hours.has(hour)}>
     <span class="sr-only">"{words.hours([hour])}: "</span>
     <span class="share">
-      if @share is some(percent) { "{percent.to_fixed(0)}%" } else { "dark" }
+      if @share is some(percent) { "{percent.to_fixed(0)}" } else { "–" }
     </span>
     <span class="well" class.night={@share is none}>
       <span style.height="{@share else 0.0}%"></span>

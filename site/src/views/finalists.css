@@ -17,13 +17,13 @@
   display: grid;
   gap: 0.6rem;
   align-content: start;
-  max-width: 32rem;
   padding: 0.7rem;
   border: 1px solid var(--rule);
   border-top: 4px solid var(--series);
   border-radius: 10px;
 }
 
+.finalist:only-of-type { max-width: 24rem }
 .finalist header { display: flex; gap: 0.5rem; align-items: center }
 h3 { flex: 1; font-size: 1.1rem }
 

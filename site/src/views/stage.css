@@ -30,3 +30,4 @@ h2 { font-size: 1.5rem }
 
 figure { margin: 0 }
 figcaption { margin-top: 0.15rem; color: var(--muted-foreground); font-size: 0.75rem }
+.stage:has(> .empty) { align-content: center }

@@ -18,14 +18,20 @@ pub view Stage() {
         <h2>{found.species.label}</h2>
         <p class="description">{looks.description(found.species)}</p>
         <p id="planting">
-          "{found.trees.with_noun("tree", "trees")}, {moment.trees.spacing} m apart. "
+          match found.trees {
+            0 => "The block is too short for one at a spacing of {moment.trees.spacing} m. "
+            1 => "The block has room for just one. "
+            else => "{found.trees} trees, {moment.trees.spacing} m apart. "
+          }
           "At {words.years(state.age)}, {moment.crown.top} m tall and {moment.crown.width} m across."
         </p>
       </header>
       <Scene moment={moment} sun={clock.sun_now}/>
       <figure>
         <Plan moment={moment}/>
-        <figcaption>"The whole block from above, with a ring for each crown"</figcaption>
+        <figcaption>
+          "The whole block from above at {words.clock_time(clock.minute)}, with a ring for each crown"
+        </figcaption>
       </figure>
       <Readout moment={moment}/>
       <div>
@@ -34,7 +40,9 @@ pub view Stage() {
       </div>
       <BetterSide here={found}/>
     } else {
-      <p class="empty">"There's no tree to show until one suits the street."</p>
+      <p class="empty">
+        "There's no tree to show. Try a wider strip, more clearance or looser filters."
+      </p>
     }
   </section>
 }

@@ -21,7 +21,9 @@ test "a picked tree leaves the stage when it no longer fits" {
   enter(tab, "Planting strip", "1.9")
   expect text_of(tab, ".stage h2") == "Wadi Parasol"
   enter(tab, "Planting strip", "0.5")
-  expect tab.is_visible("There's no tree to show until one suits the street.")
+  expect tab.is_visible(
+    "There's no tree to show. Try a wider strip, more clearance or looser filters."
+  )
 }
 
 test "the readout follows the shade from the road to the sidewalk" {
@@ -97,4 +99,14 @@ test "on a December evening, the sun is down and nothing has a shadow" {
   tab.type("Month", "December")
   expect text_of(tab, ".readout") == "The sun is down."
   expect tab.count(css(".stage .plan .missed-shade ellipse")) == 0
+}
+
+test "a short block says how many trees it has room for" {
+  tab = open_tab("/")
+  tab.click("Copper Flame")
+  enter(tab, "Block length", "11")
+  expect text_of(tab, "#planting").starts_with("The block has room for just one.")
+  enter(tab, "Block length", "10.9")
+  expect text_of(tab, "#planting")
+    .starts_with("The block is too short for one at a spacing of 11.0 m.")
 }

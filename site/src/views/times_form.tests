@@ -29,7 +29,7 @@ test "each hour's bar has that hour's shade" {
     height = style.replace("height:", "").replace(";", "").trim()
     expect is_about(height, percent)
     rounded = height.replace("%", "").to_float()?.to_fixed(0) else ""
-    expect tab.texts(css(".day .share"))[i] == "{rounded}%"
+    expect tab.texts(css(".day .share"))[i] == rounded
   }
 
   tab.type("Month", "December")
