@@ -7,9 +7,10 @@ import ./sun { Sun }
 type Altitude = Int where 2 <= it <= 90
 type ShortBlock = Int where 10 <= it <= 30
 
-// Follows a ray from a point on the ground toward the sun, and says whether it meets a crown that
-// stands at the origin. It works in east, north and up, and knows nothing of ellipses.
-fn is_ray_blocked(east: F64, north: F64, sun: Sun, crown: Crown) -> Bool {
+// Follows a ray from a point on the ground toward the sun, past a crown that stands at the origin.
+// The result is under one if it meets the crown. It works in east, north and up, and knows nothing
+// of ellipses.
+fn closest_approach(east: F64, north: F64, sun: Sun, crown: Crown) -> F64 {
   radius = F64(crown.width.units) / 20.0
   half_depth = F64(crown.top.units - crown.base.units) / 20.0
   middle = F64(crown.top.units + crown.base.units) / 20.0
@@ -21,27 +22,52 @@ fn is_ray_blocked(east: F64, north: F64, sun: Sun, crown: Crown) -> Bool {
   dy = altitude.cos() * azimuth.cos() / radius
   dz = altitude.sin() / half_depth
   along = x * dx + y * dy + z * dz
-  x * x + y * y + z * z - along * along / (dx * dx + dy * dy + dz * dz) < 1.0
+  x * x + y * y + z * z - along * along / (dx * dx + dy * dy + dz * dz)
 }
 
+// A square whose center is exactly on a shadow's edge may count either way.
+const rounding = 1e-9
+
 // Traces a ray from each square of a band that starts `near` meters to the right of the trunks.
-fn traced(near: F64, width: Meters, crown: Crown, sun: Sun, trees: Row, street: Street) -> Int {
+// Returns how many are in shade, first without those on an edge and then with them.
+fn traced(
+  near: F64,
+  width: Meters,
+  crown: Crown,
+  sun: Sun,
+  trees: Row,
+  street: Street,
+) -> (Int, Int) {
   (sin, cos) = (F64(street.heading).to_radians().sin(), F64(street.heading).to_radians().cos())
   trunks = trees.trunks()
-  var total = 0
+  var inside = 0, touched = 0
   for line in 0..width.units {
     right = near + F64(line) / 10.0 + 0.05
     for square in 0..street.block.units {
-      is_blocked = trunks.any(trunk => {
+      var closest = F64.infinity()
+      for trunk in trunks {
         ahead = F64(square - trunk.units) / 10.0 + 0.05
-        is_ray_blocked(ahead * sin + right * cos, ahead * cos - right * sin, sun, crown)
-      })
+        (east, north) = (ahead * sin + right * cos, ahead * cos - right * sin)
+        closest = min(closest, closest_approach(east, north, sun, crown))
+      }
 
-      if is_blocked { total += 1 }
+      if closest < 1.0 - rounding { inside += 1 }
+      if closest < 1.0 + rounding { touched += 1 }
     }
   }
 
-  total
+  (inside, touched)
+}
+
+fn expect_traced_shade(species: Species, age: Age, site: Street, sun: Sun) {
+  (crown, trees) = (growth.crown_at(species, age), row.plant(species, site))
+  cast = shadow.cast(crown, sun, site.heading)
+  half_strip = F64(site.strip.units) / 20.0
+
+  sidewalk = traced(half_strip, site.sidewalk, crown, sun, trees, site)
+  expect sidewalk.0 <= on_sidewalk(cast, trees, site) <= sidewalk.1
+  road = traced(-half_strip - 7.0, 7.0, crown, sun, trees, site)
+  expect road.0 <= on_road(cast, trees, site) <= road.1
 }
 
 test "the shade is what a ray from each square finds" (
@@ -54,14 +80,14 @@ test "the shade is what a ray from each square finds" (
 ) {
   set_time_limit(120s)
   site = Street { ..any_street, block: Meters.units(block * 10) }
-  sun = Sun { altitude: F64(altitude), azimuth: F64(azimuth) }
-  (crown, trees) = (growth.crown_at(species, age), row.plant(species, site))
-  cast = shadow.cast(crown, sun, site.heading)
-  half_strip = F64(site.strip.units) / 20.0
+  expect_traced_shade(species, age, site, Sun { altitude: F64(altitude), azimuth: F64(azimuth) })
+}
 
-  expect on_sidewalk(cast, trees, site)
-    == traced(half_strip, site.sidewalk, crown, sun, trees, site)
-  expect on_road(cast, trees, site) == traced(-half_strip - 7.0, 7.0, crown, sun, trees, site)
+// The shadow's radius is 2.75 m, and there are squares 1.65 m along from the trunk and 2.2 m
+// across.
+test "a shadow's edge can pass through the very center of a square" {
+  site = Street { sidewalk: 2.0, strip: 0.5, block: 10.0 }
+  expect_traced_shade(:barjeel_palm, 25, site, Sun { altitude: 90.0, azimuth: 0.0 })
 }
 
 const short_street = Street { block: 20.0, strip: 2.0, sidewalk: 4.0 }
