@@ -28,6 +28,17 @@ pub fn Clearance.is_broken(self, species: Species, street: Street) -> Bool {
 }
 
 pub fn broken_by(species: Species, street: Street) -> List<Clearance> {
+  // An excluded tree always has a reason, and a tree that fits never does.
+  claim result.is_empty() == fits(species, street)
+
+  // Each reason is given once, and exactly when it's true.
+  claim every clearance: Clearance { result.count(it => it == clearance) <= 1 }
+  claim result.has(:strip) == (species.strip > street.strip)
+  claim result.has(:pipes) == (species.roots > street.root_room)
+  claim result.has(:wall) == (species.width > street.strip + (street.sidewalk + street.setback) * 2)
+  claim result.has(:height) == (species.top > street.height_limit)
+  claim result.has(:headroom) == (species.base < street.headroom)
+
   Clearance.all.filter(clearance => clearance.is_broken(species, street))
 }
 

@@ -22,8 +22,26 @@ pub data Filters {
   soil: SoilLimit = most_soil,
 }
 
+// The levels are spelled out, so that the claim doesn't depend on the order of Salt's cases.
+spec fn tolerates(tree: Salt, site: Salt) -> Bool {
+  match site {
+    :low => true
+    :moderate => tree is :moderate | :high | :extreme
+    :high => tree is :high | :extreme
+    :extreme => tree is :extreme
+  }
+}
+
 pub fn Filters.allow(self, species: Species) -> Bool {
+  claim result
+    == (species.liters <= @liters and tolerates(species.salt, @salt) and species.soil <= @soil)
+
   species.liters <= @liters and Int(species.salt) >= Int(@salt) and species.soil <= @soil
+}
+
+// A tree that passes the water filter never drinks more than the planner allowed, at any age.
+pub proof fn stays_within_water(filters: Filters, species: Species, age: Age) {
+  claim if filters.allow(species) { growth.daily_liters(species, age) <= filters.liters }
 }
 
 spec fn belongs(species: Species, street: Street, filters: Filters) -> Bool {
