@@ -56,8 +56,24 @@ pub fn fits(species: Species, street: Street) -> Bool {
 // A young crown hangs lower than a mature one. Returns the first age at which it leaves the
 // headroom, or none if it never does.
 pub fn age_of_headroom(species: Species, street: Street) -> Age? {
+  // The crown is too low in every year before that age, and in none from then on.
+  claim every age: Age {
+    spec is_clear = growth.crown_at(species, age).base >= street.headroom
+    is_clear == (result is some(first) and age >= first)
+  }
+
+  claim if fits(species, street) { result is not none }
+
   for age in 0..=growth.max_age {
-    if growth.crown_at(species, age).base >= street.headroom { return age }
+    if growth.crown_at(species, age).base >= street.headroom {
+      prove every later: Age {
+        later < age or growth.crown_at(species, later).base >= street.headroom
+      } by {
+        if later >= age { growth.never_shrinks(species, age, later) }
+      }
+
+      return age
+    }
   }
 
   none

@@ -28,6 +28,8 @@ fn between(young: Meters, mature: Meters, part: Thousandths) -> Meters {
 pub fn crown_at(species: Species, age: Age) -> Crown {
   // Clearances are checked on the mature tree, which is only safe if it's never bigger than that.
   claim 0 < result.width <= species.width and result.top <= species.top
+  claim 0 < result.base < result.top
+  claim if age == 0 { result == Crown { width: 1.2, base: 1.8, top: 3.0 } }
   claim if age >= species.years {
     result == Crown { width: species.width, base: species.base, top: species.top }
   }
@@ -44,6 +46,17 @@ pub fn crown_at(species: Species, age: Age) -> Crown {
 pub fn daily_liters(species: Species, age: Age) -> Int {
   claim 0 < result <= species.liters
   claim if age >= species.years { result == species.liters }
+  claim if age == 0 { species.liters <= result * 4 < species.liters + 4 }
 
   (species.liters * (1000 + 3 * progress(species, age))).ceil_div(4000)
+}
+
+// An older tree is never smaller, never hangs lower and never drinks less.
+pub proof fn never_shrinks(species: Species, younger: Age, older: Age) {
+  require younger <= older
+
+  spec before = crown_at(species, younger)
+  spec after = crown_at(species, older)
+  claim before.width <= after.width and before.base <= after.base and before.top <= after.top
+  claim daily_liters(species, younger) <= daily_liters(species, older)
 }

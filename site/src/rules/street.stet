@@ -64,6 +64,10 @@ pub fn Street.resized(self, measure: Measure, length: Meters) -> Street? {
     }
   }
 
+  claim if result is some(street) {
+    street.heading == @heading and street.is_spacing_fixed == @is_spacing_fixed
+  }
+
   match measure {
     :sidewalk => Street { ..self, sidewalk: try SidewalkWidth.of(length) }
     :strip => Street { ..self, strip: try StripWidth.of(length) }
@@ -80,4 +84,9 @@ pub fn Street.resized(self, measure: Measure, length: Meters) -> Street? {
 pub fn Street.crown_room(self) -> Meters { @strip + (@sidewalk + @setback) * 2 }
 
 // The same street, with its sidewalk and trees on the other side of the road.
-pub fn Street.other_side(self) -> Street { Street { ..self, heading: (@heading + 180) % 360 } }
+pub fn Street.other_side(self) -> Street {
+  claim (result.heading - @heading).abs() == 180
+  claim Street { ..result, heading: @heading } == self
+
+  Street { ..self, heading: (@heading + 180) % 360 }
+}
