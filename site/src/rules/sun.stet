@@ -36,6 +36,17 @@ const lowest_altitude = 1.0
 
 // `minute` counts from midnight by the local clock. Returns none if the sun is down.
 pub fn position(city: City, month: Month, minute: Int) -> Sun? {
+  spec in_sky = locate(city, month, minute)
+  claim (result is none) == (in_sky.altitude < 1.0)
+  claim if result is some(sun) { identical(sun, in_sky) }
+
+  sun = locate(city, month, minute)
+  if sun.altitude < lowest_altitude { return none }
+  sun
+}
+
+// At night, the altitude is negative.
+fn locate(city: City, month: Month, minute: Int) -> Sun {
   (declination, minutes_fast) = season(month.day)
   solar_minute = F64(minute) + minutes_fast + 4.0 * (city.longitude - clock_longitude)
   hour_angle = (solar_minute / 4.0 - 180.0).to_radians()
@@ -47,7 +58,6 @@ pub fn position(city: City, month: Month, minute: Int) -> Sun? {
   up = latitude.sin() * declination.sin() + latitude.cos() * outward
 
   altitude = up.atan2(east.hypot(north)).to_degrees()
-  if altitude < lowest_altitude { return none }
   Sun { altitude, azimuth: east.atan2(north).to_degrees().floor_mod(360.0) }
 }
 
