@@ -10,14 +10,20 @@ import ./street { Street }
 import ./sun { Sun }
 
 // `shaded` and `possible` count the sidewalk's squares, once for each of the `samples` of the sun.
-pub data Assessment {
-  species: Species,
-  trees: Size,
-  daily_liters: Int,
-  shaded: Int,
-  possible: Int,
-  samples: Size,
+// Other files can't make or change one, so each is what `assess` gave.
+pub type Assessment {
+  pub readonly species: Species,
+  pub readonly trees: Size,
+  pub readonly liters_each: Int,
+  pub readonly daily_liters: Int,
+  pub readonly shaded: Int,
+  pub readonly possible: Int,
+  pub readonly samples: Size,
 }
+  // The sum on a finalist's card multiplies out to its total.
+  claim @trees * @liters_each == @daily_liters
+  // The shade is never more than the sidewalk, and a share is never divided by zero.
+  claim 0 <= @shaded <= @possible and (@possible == 0) == (@samples == 0)
 
 // Returns none for a tree that's excluded, so that it has no figures to rank or compare.
 pub fn assess(species: Species, street: Street, age: Age, suns: [Sun]) -> Assessment? {
@@ -27,19 +33,25 @@ pub fn assess(species: Species, street: Street, age: Age, suns: [Sun]) -> Assess
     spec crown = growth.crown_at(species, age)
     found.species == species
       and found.trees == trees.count
+      and found.liters_each == growth.daily_liters(species, age)
       and found.daily_liters == trees.count * growth.daily_liters(species, age)
       and found.shaded == suns.sum(
         sun => shade.on_sidewalk(shadow.cast(crown, sun, street.heading), trees, street)
       )
   }
 
-  claim if result is some(found) { 0 <= found.shaded <= found.possible }
+  // Shade is out of the whole sidewalk at every sun, including the suns that leave it bare.
+  claim if result is some(found) {
+    found.samples == suns.size
+      and found.possible == suns.size * street.sidewalk.units * street.block.units
+  }
 
   if not clearance.fits(species, street) { return none }
   (trees, crown) = (row.plant(species, street), growth.crown_at(species, age))
   Assessment {
     species,
     trees: trees.count,
+    liters_each: growth.daily_liters(species, age),
     daily_liters: trees.daily_liters(species, age),
     shaded: suns.sum(
       sun => shade.on_sidewalk(shadow.cast(crown, sun, street.heading), trees, street)
@@ -51,11 +63,23 @@ pub fn assess(species: Species, street: Street, age: Age, suns: [Sun]) -> Assess
 
 // The share of the sidewalk that's in shade, on average, or none if the sun is never up.
 pub fn Assessment.percent(self) -> F64? {
+  claim (result is none) == (@samples == 0)
+  claim if result is some(percent) {
+    (percent * F64(@possible) - 100.0 * F64(@shaded)).abs() <= 1e-12 * F64(@shaded)
+  }
+
+  claim if result is some(percent) { 0.0 <= percent <= 100.000001 }
+
   if @samples == 0 { return none }
   100.0 * F64(@shaded) / F64(@possible)
 }
 
 pub fn Assessment.square_meters(self) -> F64? {
+  claim (result is none) == (@samples == 0)
+  claim if result is some(area) {
+    (area * 100.0 * F64(@samples) - F64(@shaded)).abs() <= 1e-14 * F64(@shaded)
+  }
+
   if @samples == 0 { return none }
   F64(@shaded) / F64(@samples * shade.squares_per_square_meter)
 }
@@ -64,6 +88,8 @@ pub fn Assessment.yearly_cubic_meters(self) -> F64 { F64(@daily_liters * 365) / 
 
 // The water that each square meter of shade takes a day, or none if there's no shade.
 pub fn Assessment.liters_per_square_meter(self) -> F64? {
+  claim (result is none) == (@shaded == 0)
+
   if @shaded == 0 { return none }
   F64(@daily_liters) / try @square_meters()
 }

@@ -12,6 +12,9 @@ pub const squares_per_square_meter = 100
 // Returns the squares that the row shades in one line along the street. Lines are numbered from the
 // edge where the strip meets the sidewalk, so the strip's and the road's are negative.
 pub fn stripes_in(line: Int, shadow: Shadow, row: Row, street: Street) -> Stripes {
+  // Every tree of the row casts its shadow, and no other does.
+  claim result.count == row.count and result.spacing == row.spacing.units
+
   y = to_float(street.strip) / 2.0 + (F64(line) + 0.5) / 10.0
   (from, to) = shadow.chord(y) else (0.0, 0.0)
   Stripes {

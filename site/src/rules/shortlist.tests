@@ -1,6 +1,4 @@
-fn giving(shaded: Int, daily_liters: Int) -> Assessment {
-  Assessment { species: :oryx_thorn, trees: 1, daily_liters, shaded, possible: 1000, samples: 1 }
-}
+import ./assessment { giving }
 
 test "each merit goes to the finalist that's best at it" {
   all = [giving(900, 300), giving(100, 50), giving(500, 100)]

@@ -5,7 +5,6 @@ import ../drawings/plan { Plan }
 import ../drawings/tree { Portrait }
 import ../rules/assessment { Assessment }
 import ../rules/clearance
-import ../rules/growth
 import ../rules/shortlist { max_finalists }
 import ../rules/snapshot { Snapshot }
 import ../rules/species { Species }
@@ -86,7 +85,7 @@ view Figures(found: Assessment) {
       <dt>"Water a day"</dt>
       <dd class="big water">{words.liters(found.daily_liters)}</dd>
       <dd class="sum">
-        "{found.trees.with_noun("tree", "trees")} × {words.liters(growth.daily_liters(found.species, state.age))}"
+        "{found.trees.with_noun("tree", "trees")} × {words.liters(found.liters_each)}"
       </dd>
     </div>
     <div class="line">

@@ -1,0 +1,27 @@
+// Makes up an assessment of one tree at one sun, for tests of what's done with its figures.
+pub fn giving(shaded: Int, daily_liters: Int) -> Assessment {
+  Assessment {
+    species: :oryx_thorn,
+    trees: 1,
+    liters_each: daily_liters,
+    daily_liters,
+    shaded,
+    possible: 1000,
+    samples: 1,
+  }
+}
+
+test "each figure is worked out from the squares and the liters" {
+  found = Assessment { ..giving(9000, 600), possible: 36000, samples: 3 }
+  expect found.percent() == 25.0 and found.square_meters() == 30.0
+  expect found.yearly_cubic_meters() == 219.0 and found.liters_per_square_meter() == 20.0
+}
+
+test "a sun that leaves the sidewalk bare halves the average" {
+  (west, east) = (Sun { altitude: 45.0, azimuth: 270.0 }, Sun { altitude: 20.0, azimuth: 90.0 })
+  alone = assess(:wadi_parasol, Street {}, 15, [west]) else panic("it fits")
+  both = assess(:wadi_parasol, Street {}, 15, [west, east]) else panic("it fits")
+  expect alone.shaded > 0 and both.shaded == alone.shaded
+  expect both.percent() == alone.percent().map(it => it / 2.0)
+  expect both.square_meters() == alone.square_meters().map(it => it / 2.0)
+}
