@@ -4,13 +4,13 @@ import ./shadow
 import ./species { Species }
 import ./sun { Sun }
 
-type Altitude = Int where 2 <= it <= 90
+pub type Altitude = Int where 1 <= it <= 90
 type ShortBlock = Int where 10 <= it <= 30
 
 // Follows a ray from a point on the ground toward the sun, past a crown that stands at the origin.
 // The result is under one if it meets the crown. It works in east, north and up, and knows nothing
 // of ellipses.
-fn closest_approach(east: F64, north: F64, sun: Sun, crown: Crown) -> F64 {
+pub fn closest_approach(east: F64, north: F64, sun: Sun, crown: Crown) -> F64 {
   radius = F64(crown.width.units) / 20.0
   half_depth = F64(crown.top.units - crown.base.units) / 20.0
   middle = F64(crown.top.units + crown.base.units) / 20.0
@@ -26,7 +26,7 @@ fn closest_approach(east: F64, north: F64, sun: Sun, crown: Crown) -> F64 {
 }
 
 // A square whose center is exactly on a shadow's edge may count either way.
-const rounding = 1e-9
+pub const rounding = 1e-9
 
 // Traces a ray from each square of a band that starts `near` meters to the right of the trunks.
 // Returns how many are in shade, first without those on an edge and then with them.

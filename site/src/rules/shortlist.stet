@@ -41,6 +41,16 @@ pub table Merit | label: Str {
 
 // Finalists that tie share a merit. A tree that shades nothing has none, however little it drinks.
 pub fn merits(one: Assessment, finalists: [Assessment]) -> List<Merit> {
+  spec is_in_running = finalists.size >= 2 and one.shaded > 0
+  claim result.has(:shade)
+    == (is_in_running and not any other in finalists { other.shaded > one.shaded })
+  claim result.has(:water)
+    == (is_in_running and not any other in finalists { other.daily_liters < one.daily_liters })
+  claim result.has(:thrift)
+    == (is_in_running and not any other in finalists {
+      other.shaded * one.daily_liters > one.shaded * other.daily_liters
+    })
+
   if finalists.size < 2 or one.shaded == 0 { return [] }
   Merit.all.filter(merit => finalists.all(other => is_as_good(merit, one, other)))
 }

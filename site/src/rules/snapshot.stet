@@ -1,4 +1,5 @@
 // One block at one moment, which is all that a drawing of it needs.
+import ./assessment
 import ./growth { Age, Crown }
 import ./meters { to_float }
 import ./row { Row }
@@ -20,6 +21,14 @@ pub data Snapshot {
 }
 
 pub fn Snapshot.new(species: Species, street: Street, age: Age, sun: Sun?) -> Snapshot {
+  claim (result.shadow is none) == (sun is none)
+  claim if sun is none { result.on_sidewalk == 0 and result.on_road == 0 }
+
+  // A drawing has the trees and the shade that the ranking counts for the same sun.
+  claim if sun is some(up) and assessment.assess(species, street, age, [up]) is some(found) {
+    result.on_sidewalk == found.shaded and result.trees.count == found.trees
+  }
+
   (crown, trees) = (growth.crown_at(species, age), row.plant(species, street))
   cast = sun.map(it => shadow.cast(crown, it, street.heading))
   Snapshot {

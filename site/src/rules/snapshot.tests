@@ -1,0 +1,39 @@
+import ./shade { Altitude, closest_approach, rounding }
+
+// The one tree stands 5 m along, and its shadow is centered 10 m beyond that.
+test "a shadow that falls ahead of a tree leaves the ground behind it in the sun" {
+  moment =
+    Snapshot(:wadi_parasol, Street { block: 10.0 }, 40, Sun { altitude: 26.565, azimuth: 180.0 })
+  expect not moment.is_sunny_at(15.0, 2.0)
+  expect moment.is_sunny_at(-5.0, 2.0) and moment.is_sunny_at(5.0, 2.0)
+  expect moment.is_sunny_at(15.0, 5.1)
+}
+
+test "nobody is in the sun at night, even on a street with no trees" {
+  expect not Snapshot(:caravan_giant, Street { block: 10.0 }, 40, none).is_sunny_at(5.0, 2.0)
+}
+
+test "a point is sunny exactly when its ray misses every crown" (
+  species: Species,
+  age: Age,
+  site: Street,
+  altitude: Altitude,
+  azimuth: street.Heading,
+) {
+  sun = Sun { altitude: F64(altitude), azimuth: F64(azimuth) }
+  moment = Snapshot(species, site, age, sun)
+  (sin, cos) = (F64(site.heading).to_radians().sin(), F64(site.heading).to_radians().cos())
+  for step in 0..=40 {
+    for across in -4..=10 {
+      (x, y) = (to_float(site.block) * F64(step) / 40.0, F64(across))
+      var closest = F64.infinity()
+      for trunk in moment.trees.trunks() {
+        ahead = x - to_float(trunk)
+        (east, north) = (ahead * sin + y * cos, ahead * cos - y * sin)
+        closest = min(closest, closest_approach(east, north, sun, moment.crown))
+      }
+
+      if (closest - 1.0).abs() > rounding { expect moment.is_sunny_at(x, y) == (closest > 1.0) }
+    }
+  }
+}
