@@ -33,3 +33,24 @@ pub fn enter(tab: BrowserTab, field: Str, text: Str) {
 
 // Returns the box of the first element that matches.
 pub fn box(tab: BrowserTab, selector: Str) -> BoundingBox { tab.bounding_boxes(css(selector))[0] }
+
+// Returns whether each of the people in the scene has an umbrella up, from left to right.
+pub fn umbrellas(tab: BrowserTab) -> List<Bool> {
+  List.filled_by(tab.count(css(".scene .walker")), i => {
+    tab.count(css(".scene g:nth-child({i + 1} of :has(> .walker)) .umbrella")) == 1
+  })
+}
+
+pub fn number(text: Str) -> F64 { text.to_float() else panic("that isn't a number") }
+
+pub fn attribute_of(tab: BrowserTab, selector: Str, name: Str) -> Text {
+  tab.attribute(css(selector), name) else panic("it hasn't got that attribute")
+}
+
+// Returns the points of a polyline.
+pub fn points_of(tab: BrowserTab, selector: Str) -> List<(F64, F64)> {
+  attribute_of(tab, selector, "points").words().list().map(point => {
+    (x, y) = point.cut(',')
+    (number(x), number(y else ""))
+  })
+}

@@ -1,10 +1,23 @@
 import test_tabs { BrowserTab, css, open_tab }
-import ../helpers { text_of }
+import ../helpers { points_of, text_of }
 
 with test_tabs
 
 // The point is measured from the middle of the compass, with south as positive y.
 fn point(tab: BrowserTab, x: F64, y: F64) { tab.point_at(css(".compass"), x, y) }
+
+// The one chosen hour runs between these points, to within half a degree of sky, and is a part of
+// the whole day's path.
+fn expect_path(tab: BrowserTab, start: (F64, F64), end: (F64, F64)) {
+  hour = points_of(tab, ".chosen-path")
+  expect hour.size == 7
+  for (drawn, expected) in [(hour[0], start), (hour[6], end)] {
+    expect (drawn.0 - expected.0).hypot(drawn.1 - expected.1) < 0.22
+  }
+
+  day = points_of(tab, ".sun-path")
+  expect hour.all(it => day.has(it))
+}
 
 test "dragging turns the street by as much as the pointer, until it's let go" {
   tab = open_tab("/")
@@ -33,4 +46,15 @@ test "the afternoon sun is in the west, a little over halfway up the sky" {
   expect tab.attribute(css(".compass .sun"), "cx") == "-18.6"
   expect tab.attribute(css(".compass .sun"), "cy") == "-1.3"
   expect tab.count(css(".chosen-path")) == 3
+}
+
+test "the sun's path is for the chosen month and city" {
+  tab = open_tab("/")
+  tab.click("15:00–16:00")
+  tab.click("16:00–17:00")
+  expect_path(tab, (-9.45, 1.02), (-15.56, -0.32))
+  tab.type("Month", "December")
+  expect_path(tab, (-11.44, 20.91), (-18.31, 20.33))
+  tab.type("City", "Fujairah")
+  expect_path(tab, (-12.38, 21.13), (-19.27, 20.47))
 }

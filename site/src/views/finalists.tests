@@ -68,3 +68,17 @@ test "a finalist's picture has its crowns at the chosen age" {
   tab.type("Years since planting", "11")
   expect tab.attribute(css(".finalist .crown:first-of-type"), "r") == "3.9"
 }
+
+test "a finalist's water is for the chosen age, and its sum multiplies out" {
+  tab = open_tab("/")
+  tab.click("Compare Wadi Parasol")
+  for (age, sum, total, yearly) in [
+    ("0", "12 trees × 18 L", "216 L", "79 m³"),
+    ("11", "12 trees × 57 L", "684 L", "250 m³"),
+    ("40", "12 trees × 70 L", "840 L", "307 m³"),
+  ] {
+    tab.type("Years since planting", age)
+    expect text_of(tab, ".sum") == sum and text_of(tab, ".finalist .water") == total
+    expect text_of(tab, ".yearly") == yearly
+  }
+}

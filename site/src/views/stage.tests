@@ -1,5 +1,5 @@
 import test_tabs { css, open_tab, wait }
-import ../helpers { box, enter, is_about, is_about_area, text_of }
+import ../helpers { box, enter, is_about, is_about_area, text_of, umbrellas }
 
 with test_tabs
 
@@ -109,4 +109,29 @@ test "a short block says how many trees it has room for" {
   enter(tab, "Block length", "10.9")
   expect text_of(tab, "#planting")
     .starts_with("The block is too short for one at a spacing of 11.0 m.")
+}
+
+test "the readout is for the chosen city's sun" {
+  tab = open_tab("/")
+  tab.click("Wadi Parasol")
+  tab.type("Month", "December")
+  expect is_about(text_of(tab, "#share-now"), 26.99)
+  tab.type("City", "Fujairah")
+  expect is_about(text_of(tab, "#share-now"), 12.79)
+
+  // At 17:25 the sun has set in Fujairah, and is still two degrees high in Abu Dhabi.
+  tab.type("Time of day", "1045")
+  expect text_of(tab, ".readout") == "The sun is down."
+  tab.type("City", "Abu Dhabi")
+  expect text_of(tab, ".counted") == "0 m² on the sidewalk (0.0%)"
+}
+
+// A winter sun throws the shadows along the street, so it matters which way they fall.
+test "between young trees, just the people who are in a gap put up umbrellas" {
+  tab = open_tab("/")
+  tab.click("Wadi Parasol")
+  tab.type("Month", "December")
+  tab.type("Years since planting", "8")
+  tab.type("Time of day", "780")
+  expect umbrellas(tab) == [false, true, false, true, false]
 }

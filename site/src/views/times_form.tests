@@ -1,7 +1,9 @@
-import test_tabs { css, open_tab, role }
+import test_tabs { BrowserTab, css, open_tab, role }
 import ../helpers { figure, is_about, text_of }
 
 with test_tabs
+
+fn bar_at(tab: BrowserTab, hour: Int) -> Text { tab.texts(css(".day .share"))[hour - 6] }
 
 test "the shade is averaged over just the hours that are chosen" {
   tab = open_tab("/")
@@ -59,4 +61,24 @@ test "the page points out when the other side of the road would do better" {
   expect text_of(tab, ".stage h2") == "Copper Flame"
   expect tab.attribute("East side", "aria-pressed") == "true"
     and tab.count(css(".better-side")) == 0
+}
+
+test "the hour bars follow the age, the month and the city" {
+  tab = open_tab("/")
+  tab.click("Wadi Parasol")
+  tab.type("Years since planting", "4")
+  expect [12, 14, 16].map(hour => bar_at(tab, hour)) == ["9", "32", "20"]
+  tab.type("Month", "December")
+  tab.type("City", "Fujairah")
+  expect [12, 14, 16].map(hour => bar_at(tab, hour)) == ["15", "38", "0"]
+}
+
+test "both sides of the road are compared at the chosen age" {
+  tab = open_tab("/")
+  tab.click("Wadi Parasol")
+  tab.click("West side")
+  tab.type("Years since planting", "4")
+  expect is_about(text_of(tab, ".better-side strong"), 29.37)
+  expect text_of(tab, ".better-side span").starts_with("In your hours, it shades 0.0% of this")
+  expect text_of(tab, ".better-side span").ends_with("of one on the east side.")
 }
