@@ -1,0 +1,267 @@
+// Works every control in a random order, and after each one reads the whole page back. What it
+// should show is worked out here from the rules, which have their own proofs and tests, so this
+// catches a view that gives a rule the wrong street, age, city, month or time.
+import random
+import test_tabs { BrowserTab, css, open_tab }
+import ./helpers { enter, listed, text_of }
+import ./rules/assessment { Assessment, assess }
+import ./rules/clearance
+import ./rules/growth
+import ./rules/meters { Meters }
+import ./rules/ranking
+import ./rules/row
+import ./rules/shortlist
+import ./rules/snapshot { Snapshot }
+import ./rules/species { Salt, Species }
+import ./rules/street { Measure }
+import ./rules/study { Study }
+import ./rules/sun { City, Month, Sun }
+import ./rules/times
+import ./words
+
+with test_tabs
+
+// All that the planner has chosen so far.
+data Choices { study: Study = Study {}, minute: Int = 15 * 60 + 30, picked: Species? = none }
+
+fn Choices.assess(self, tree: Species) -> Assessment? {
+  assess(tree, @study.street, @study.age, @study.times.suns())
+}
+
+fn Choices.ranked(self) -> List<Assessment> {
+  ranking.rank(@study.street, @study.age, @study.times.suns(), @study.filters)
+}
+
+fn Choices.featured(self) -> Species? {
+  trees = @ranked().map(found => found.species)
+  trees.first_where(tree => tree == @picked) else trees.first()
+}
+
+fn Choices.compared(self) -> List<Assessment> {
+  @study.finalists.trees.filter_map(tree => @assess(tree))
+}
+
+fn Choices.sun(self) -> Sun? { sun.position(@study.times.city, @study.times.month, @minute) }
+
+fn Choices.moment(self, tree: Species) -> Snapshot {
+  Snapshot(tree, @study.street, @study.age, @sun())
+}
+
+type Control =
+  | direction
+  | side
+  | hour
+  | month
+  | city
+  | age
+  | time
+  | pick
+  | star
+  | water
+  | salt
+  | soil
+  | fixed_spacing
+
+// These ranges leave room for some trees, so that there's usually something to read.
+table Field    | label: Str              | measure: Measure | low: Meters | high: Meters {
+  sidewalk     | "Sidewalk width"        | :sidewalk        | 1.0         | 8.0
+  strip        | "Planting strip"        | :strip           | 1.2         | 3.5
+  block        | "Block length"          | :block           | 10.0        | 90.0
+  spacing      | "Tree spacing"          | :spacing         | 3.0         | 20.0
+  setback      | "Sidewalk to wall"      | :setback         | 0.0         | 5.0
+  root_room    | "Trunk to buried pipes" | :root_room       | 2.5         | 9.0
+  height_limit | "Height limit"          | :height_limit    | 7.0         | 20.0
+  headroom     | "Headroom under crown"  | :headroom        | 1.5         | 2.8
+}
+
+type Step = work(Control) | fill(Field)
+
+// Each of these changes something on the page and in `choices`. `dice` decides its new value.
+fn Choices.fill(edit self, tab: BrowserTab, field: Field, dice: Int) {
+  if field is :spacing and not @study.street.is_spacing_fixed { @work(tab, :fixed_spacing, dice) }
+  length = field.low + Meters.units(dice % ((field.high - field.low).units + 1))
+  enter(tab, field.label, "{length}")
+  @study.street = @study.street.resized(field.measure, length) else panic("it's in range")
+}
+
+fn Choices.work(edit self, tab: BrowserTab, control: Control, dice: Int) {
+  match control {
+    :direction => {
+      @study.street.heading = @study.street.heading / 180 * 180 + dice % 180
+      tab.type("Street direction", "{dice % 180}")
+    }
+    :side => {
+      @study.street = @study.street.other_side()
+      tab.click(css(".segmented [aria-pressed=false]"))
+    }
+    :hour => {
+      @study.times.toggle(6 + dice % 13)
+      tab.click(css(".hours button", text: "{6 + dice % 13}"))
+    }
+    :month => {
+      @study.times.month = Month.all[dice % 12]
+      tab.type("Month", @study.times.month.label)
+    }
+    :city => {
+      @study.times.city = City.all[1 + dice % 5]
+      tab.type("City", @study.times.city.label)
+    }
+    :age => {
+      @study.age = dice % 41
+      tab.type("Years since planting", "{@study.age}")
+    }
+    // The slider is on the stage, which is empty if no tree is listed.
+    :time => if @featured() is not none {
+      @minute = 6 * 60 + dice % (13 * 60 + 1)
+      tab.type("Time of day", "{@minute}")
+    }
+    :pick => if @any_listed(dice) is some(tree) {
+      @picked = tree
+      tab.click(css(".tree-name", text: tree.label))
+    }
+    :star => if @any_listed(dice) is some(tree) {
+      _ = @study.finalists.toggle(tree)
+      tab.click("Compare {tree.label}")
+    }
+    :water => {
+      @study.filters.liters = 50 + dice % 39 * 5
+      tab.type("Water use", "{@study.filters.liters}")
+    }
+    :salt => {
+      @study.filters.salt = Salt.all[dice % 3]
+      tab.type("Salt tolerance", "{dice % 3}")
+    }
+    :soil => {
+      @study.filters.soil = 12 + dice % 49
+      tab.type("Root space", "{@study.filters.soil}")
+    }
+    :fixed_spacing => {
+      @study.street.is_spacing_fixed = not @study.street.is_spacing_fixed
+      tab.click("Same spacing for every tree")
+    }
+  }
+}
+
+fn Choices.any_listed(self, dice: Int) -> Species? {
+  ranked = @ranked()
+  if ranked.is_empty() { return none }
+  ranked[dice % ranked.size].species
+}
+
+// A walk takes seconds, so there are only a few. The last goes through a street with no trees
+// listed.
+const seeds: List<u32> = [1, 2, 3, 4, 5, 1242522777]
+
+test "after any control is worked, all that the page shows is for the current choices" {
+  set_time_limit(5m)
+  var dice = random.new(each(seeds)), choices = Choices {}
+  var steps: List<Step> = Control.all.map(it => Step.work(it)) + Field.all.map(it => Step.fill(it))
+  dice.shuffle(edit steps)
+
+  tab = open_tab("/")
+  for _ in 0..3 { choices.work(tab, :star, dice.below(1000)) }
+  for step in steps {
+    match step {
+      :work(control) => choices.work(tab, control, dice.below(100000))
+      :fill(field) => choices.fill(tab, field, dice.below(100000))
+    }
+
+    expect_catalog(tab, choices)
+    expect_finalists(tab, choices)
+    if choices.featured() is some(tree) {
+      expect_stage(tab, choices, tree)
+    } else {
+      expect tab.count(css(".stage h2")) == 0
+    }
+  }
+}
+
+fn texts(tab: BrowserTab, selector: Str) -> List<Text> { tab.texts(css(selector)) }
+
+fn reasons(choices: Choices, trees: [Species]) -> List<Text> {
+  site = choices.study.street
+  trees.flat_map(tree => clearance.broken_by(tree, site).map(it => words.breach(it, tree, site)))
+}
+
+fn expect_catalog(tab: BrowserTab, choices: Choices) {
+  ranked = choices.ranked()
+  expect listed(tab) == ranked.map(it => Text(it.species.label))
+  expect texts(tab, ".shade-figure") == ranked.map(it => words.percent(it.percent()))
+  expect texts(tab, ".water-figure") == ranked.map(it => words.liters(it.daily_liters))
+  expect texts(tab, ".tree-count") == ranked.map(it => it.trees.with_noun("tree", "trees"))
+  expect text_of(tab, "#age") == words.years(choices.study.age)
+
+  excluded = Species.all.filter(tree => choices.assess(tree) is none)
+  expect texts(tab, ".excluded button") == excluded.map(tree => Text(tree.label))
+  expect texts(tab, ".excluded small") == reasons(choices, excluded)
+
+  filtered =
+    Species.all.count(tree => not excluded.has(tree) and not choices.study.filters.allow(tree))
+  expect text_of(tab, "#filtered").cut(' ').0 == if filtered == 0 { "" } else { "{filtered}" }
+}
+
+fn expect_finalists(tab: BrowserTab, choices: Choices) {
+  (chosen, compared) = (choices.study.finalists.trees, choices.compared())
+  expect texts(tab, ".finalist h3") == chosen.map(tree => Text(tree.label))
+  expect texts(tab, ".finalist small") == reasons(choices, chosen)
+  expect text_of(tab, ".finalists > header p")
+    == "For the whole {choices.study.street.block} m block, {words.years(choices.study.age)} after planting. "
+      + "The figures are for your hours, and the pictures for {words.clock_time(choices.minute)}."
+
+  for found in compared {
+    card = ".finalist.series-{chosen.find(found.species) else panic("it's a finalist")}"
+    liters_each = growth.daily_liters(found.species, choices.study.age)
+    expect texts(tab, "{card} dd") == [
+      words.percent(found.percent()),
+      found.square_meters().map(words.square_meters) else "–",
+      words.liters(found.trees * liters_each),
+      "{found.trees.with_noun("tree", "trees")} × {liters_each} L",
+      "{found.yearly_cubic_meters().to_fixed(0)} m³",
+      found.liters_per_square_meter().map(it => "{it.to_fixed(1)} L a day") else "–",
+    ]
+    expect texts(tab, "{card} .success")
+      == shortlist.merits(found, compared).map(it => Text(it.label))
+    expect (tab.count(css("{card} .warning")) == 0) == choices.study.filters.allow(found.species)
+  }
+
+  expect tab.count(css(".finalist dl")) == compared.size
+}
+
+fn expect_stage(tab: BrowserTab, choices: Choices, tree: Species) {
+  (study, moment) = (choices.study, choices.moment(tree))
+  expect text_of(tab, ".stage h2") == tree.label
+  planting = text_of(tab, "#planting")
+  expect planting.ends_with(
+    "At {words.years(study.age)}, {moment.crown.top} m tall and {moment.crown.width} m across."
+  )
+  if moment.trees.count > 1 {
+    expect planting.starts_with("{moment.trees.count} trees, {moment.trees.spacing} m apart.")
+  }
+
+  expect text_of(tab, ".stage figcaption").contains(" at {words.clock_time(choices.minute)},")
+  expect text_of(tab, ".readout > span")
+    == if choices.sun() is some(up) {
+      share = assess(tree, study.street, study.age, [up])?.percent()
+      "{words.area(moment.on_sidewalk)} on the sidewalk ({words.percent(share)}) | {words.area(moment.on_road)} on the road"
+    } else {
+      "The sun is down."
+    }
+
+  expect texts(tab, ".day .share") == times.all_hours.map(hour => {
+    share = assess(tree, study.street, study.age, study.times.suns_in(hour))?.percent()
+    share.map(it => it.to_fixed(0)) else "–"
+  })
+
+  expect texts(tab, ".day .chosen .hour") == study.times.hours.map(hour => "{hour}")
+  expect text_of(tab, ".better-side span") == (advice(choices, tree) else "")
+}
+
+// The other side of the road is mentioned if it would gain five points or more.
+fn advice(choices: Choices, tree: Species) -> Text? {
+  var crossed = choices
+  crossed.study.street = choices.study.street.other_side()
+  (here, there) = (try choices.assess(tree)?.percent(), try crossed.assess(tree)?.percent())
+  if there < here + 5.0 { return none }
+  "In your hours, it shades {words.percent(here)} of this sidewalk, and would shade "
+    + "{words.percent(there)} of one on the {words.sidewalk_side(crossed.study.street.heading)}."
+}
