@@ -3,17 +3,17 @@
 // catches a view that gives a rule the wrong street, age, city, month or time.
 import random
 import test_tabs { BrowserTab, css, open_tab }
-import ./helpers { enter, listed, text_of }
+import ./helpers { attribute_of, enter, listed, number, points_of, text_of, umbrellas }
 import ./rules/assessment { Assessment, assess }
 import ./rules/clearance
 import ./rules/growth
-import ./rules/meters { Meters }
+import ./rules/meters { Meters, to_float }
 import ./rules/ranking
 import ./rules/row
 import ./rules/shortlist
 import ./rules/snapshot { Snapshot }
 import ./rules/species { Salt, Species }
-import ./rules/street { Measure }
+import ./rules/street { Measure, Street }
 import ./rules/study { Study }
 import ./rules/sun { City, Month, Sun }
 import ./rules/times
@@ -166,10 +166,16 @@ test "after any control is worked, all that the page shows is for the current ch
       :fill(field) => choices.fill(tab, field, dice.below(100000))
     }
 
+    expect_controls(tab, choices)
+    expect_compass(tab, choices)
     expect_catalog(tab, choices)
     expect_finalists(tab, choices)
+    expect_charts(tab, choices)
     if choices.featured() is some(tree) {
       expect_stage(tab, choices, tree)
+      expect_plan(tab, ".stage .plan", choices.moment(tree))
+      expect_scene(tab, choices.moment(tree))
+      expect_room(tab, choices.study.street, tree)
     } else {
       expect tab.count(css(".stage h2")) == 0
     }
@@ -210,6 +216,7 @@ fn expect_finalists(tab: BrowserTab, choices: Choices) {
 
   for found in compared {
     card = ".finalist.series-{chosen.find(found.species) else panic("it's a finalist")}"
+    expect_plan(tab, "{card} .plan", choices.moment(found.species))
     liters_each = growth.daily_liters(found.species, choices.study.age)
     expect texts(tab, "{card} dd") == [
       words.percent(found.percent()),
@@ -264,4 +271,139 @@ fn advice(choices: Choices, tree: Species) -> Text? {
   if there < here + 5.0 { return none }
   "In your hours, it shades {words.percent(here)} of this sidewalk, and would shade "
     + "{words.percent(there)} of one on the {words.sidewalk_side(crossed.study.street.heading)}."
+}
+
+fn expect_controls(tab: BrowserTab, choices: Choices) {
+  (site, when) = (choices.study.street, choices.study.times)
+  for field in Field.all {
+    if field is :spacing and not site.is_spacing_fixed { continue }
+    expect tab.value(field.label) == "{site.length_of(field.measure)}"
+  }
+
+  expect tab.is_checked("Same spacing for every tree") == site.is_spacing_fixed
+  expect tab.value("Street direction") == "{site.heading % 180}"
+  expect tab.value("Years since planting") == "{choices.study.age}"
+  expect tab.value("Month") == when.month.name and tab.value("City") == when.city.name
+  expect texts(tab, ".hours [aria-pressed=true]") == when.hours.map(hour => "{hour}")
+}
+
+// Positions are drawn rounded, to a tenth at the coarsest.
+fn is_at(drawn: (F64, F64), expected: (F64, F64)) -> Bool {
+  (drawn.0 - expected.0).abs() < 0.051 and (drawn.1 - expected.1).abs() < 0.051
+}
+
+fn center_of(tab: BrowserTab, circle: Str) -> (F64, F64) {
+  (number(attribute_of(tab, circle, "cx")), number(attribute_of(tab, circle, "cy")))
+}
+
+// North is up, the horizon is 40 from the middle, and the point overhead is at the middle.
+fn on_compass(at: Sun) -> (F64, F64) {
+  (distance, turn) = ((90.0 - at.altitude) * 40.0 / 90.0, (at.azimuth - 90.0).to_radians())
+  (distance * turn.cos(), distance * turn.sin())
+}
+
+fn expect_compass(tab: BrowserTab, choices: Choices) {
+  when = choices.study.times
+  expect attribute_of(tab, ".compass .street", "transform")
+    == "rotate({choices.study.street.heading})"
+  expect tab.count(css(".chosen-path")) == when.hours.size
+
+  path = points_of(tab, ".sun-path")
+  suns = List
+    .filled_by(13 * 6 + 1, i => 6 * 60 + i * 10)
+    .filter_map(minute => sun.position(when.city, when.month, minute))
+  expect path.size == suns.size
+  for i, up in suns { expect is_at(path[i], on_compass(up)) }
+
+  if choices.sun() is some(up) {
+    expect is_at(center_of(tab, ".compass .sun"), on_compass(up))
+  } else {
+    expect tab.count(css(".compass .sun")) == 0
+  }
+}
+
+// The plot is 400 wide from x = 50, and 200 high from y = 212.
+fn on_chart(amount: Int, most: F64, found: Assessment) -> (F64, F64) {
+  percent = found.percent() else panic("the charts need a sun")
+  (50.0 + 400.0 * F64(amount) / most, 212.0 - 2.0 * percent)
+}
+
+fn expect_charts(tab: BrowserTab, choices: Choices) {
+  (study, compared) = (choices.study, choices.compared())
+  if compared.is_empty() or study.times.suns().is_empty() {
+    expect tab.count(css(".charts")) == 0
+    return
+  }
+
+  most = number((texts(tab, ".trade-off .tick").last() else "").replace(",", ""))
+  others = choices.ranked().filter(found => not study.finalists.trees.has(found.species))
+  expect tab.count(css(".trade-off circle")) == others.size + compared.size
+  for i, found in others + compared {
+    dot = ".trade-off circle:nth-of-type({i + 1})"
+    expect F64(found.daily_liters) <= most
+    expect is_at(center_of(tab, dot), on_chart(found.daily_liters, most, found))
+    expect attribute_of(tab, dot, "data-tip")
+      == "{found.species.label}: {words.percent(found.percent())}, {words.liters(found.daily_liters)} a day"
+  }
+
+  for place, tree in study.finalists.trees {
+    found = choices.assess(tree) else continue
+    expect is_at(center_of(tab, ".growth circle.series-{place}"), on_chart(study.age, 40.0, found))
+    line = points_of(tab, ".growth polyline.series-{place}")
+    expect line.first()?.0 == 50.0 and line.last()?.0 == 450.0
+    for point in line {
+      age = ((point.0 - 50.0) / 10.0).round().to_int_clamped()
+      then = assess(tree, study.street, age, study.times.suns()) else panic("it fits at any age")
+      expect is_at(point, on_chart(age, 40.0, then))
+    }
+  }
+}
+
+fn expect_plan(tab: BrowserTab, plan: Str, moment: Snapshot) {
+  (site, count) = (moment.street, moment.trees.count)
+
+  // Shade is only colored inside this box.
+  expect attribute_of(tab, "{plan} .sidewalk", "viewBox").words().list().map(number)
+    == [0.0, to_float(site.strip) / 2.0, to_float(site.block), to_float(site.sidewalk)]
+  expect tab.count(css("{plan} .crown")) == count
+  expect tab.count(css("{plan} .counted-shade ellipse"))
+    == if moment.shadow is none { 0 } else { count }
+
+  last_trunk = to_float(moment.trees.trunks().last() else return)
+  crown = "{plan} .crown:nth-last-of-type(2)"
+  expect number(attribute_of(tab, crown, "cx")) == last_trunk
+  expect number(attribute_of(tab, crown, "r")) == to_float(moment.crown.width) / 2.0
+
+  shadow = moment.shadow else return
+  ellipse = "{plan} .counted-shade ellipse:last-of-type"
+  expect attribute_of(tab, ellipse, "transform")
+    == "translate({(last_trunk + shadow.x).to_fixed(2)} {shadow.y.to_fixed(2)}) rotate({shadow.degrees.to_fixed(1)})"
+  radii = (number(attribute_of(tab, ellipse, "rx")), number(attribute_of(tab, ellipse, "ry")))
+  expect is_at(radii, (shadow.reach, shadow.breadth))
+}
+
+// Each walker is judged at the place where they're drawn. The scene halves distances across the
+// street.
+fn expect_scene(tab: BrowserTab, moment: Snapshot) {
+  site = moment.street
+  for i, has_umbrella in umbrellas(tab) {
+    place = attribute_of(tab, ".scene g:nth-child({i + 1} of :has(> .walker))", "transform")
+    numbers = place.replace("translate(", "").replace(")", "").words().list().map(number)
+    (x, y) = (numbers[0], numbers[1] * 2.0)
+    expect 0.0 <= x <= to_float(site.block)
+    expect 0.0 < y - to_float(site.strip) / 2.0 < to_float(site.sidewalk)
+    expect has_umbrella == moment.is_sunny_at(x, y)
+  }
+}
+
+fn expect_room(tab: BrowserTab, site: Street, tree: Species) {
+  expect text_of(tab, ".room figcaption strong") == "{tree.label} fits."
+  expect tab.count(css(".broken")) == 0
+  age = clearance.age_of_headroom(tree, site) else panic("it fits")
+  expect text_of(tab, "#young-crown")
+    == if age == 0 {
+      ""
+    } else {
+      "Its crown hangs lower than your headroom until {words.years(age)} after planting."
+    }
 }
