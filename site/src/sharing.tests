@@ -1,4 +1,4 @@
-import test_tabs { BrowserTab, css, open_tab }
+import test_tabs { BrowserTab, css, open_tab, wait }
 import ./helpers { enter, text_of }
 
 with test_tabs
@@ -59,6 +59,28 @@ test "a link that replaces someone's own study can be undone" {
   expect tab.value("Block length") == "120.0"
   tab.click("Undo")
   expect results(tab) == own
+}
+
+test "there are ten seconds to undo a link, and then it stays" {
+  tab = open_tab("/")
+  address = copied_address(tab)
+  enter(tab, "Block length", "50")
+  tab.visit(address)
+  wait(9500ms)
+  expect tab.is_visible("Undo")
+  wait(1s)
+  expect not tab.is_visible("Undo") and tab.value("Block length") == "120.0"
+}
+
+test "a link replaces the study in every open tab, and so does undoing it" {
+  (first, second) = (open_tab("/"), open_tab("/"))
+  address = copied_address(first)
+  change_everything(first)
+  own = results(first)
+  second.visit(address)
+  expect first.value("Block length") == "120.0" and results(first) == results(second)
+  second.click("Undo")
+  expect results(first) == own
 }
 
 test "a damaged link changes nothing, and says so" {

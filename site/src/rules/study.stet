@@ -34,3 +34,22 @@ test "a link can't hold the same finalist twice" {
   expect Study.from_link(codec.base64_url(`{"finalists":{"trees":["oryx_thorn","oryx_thorn"]}}`))
     is none
 }
+
+test "a link can hold a value at its limit, but none beyond it" {
+  for (template, allowed, refused) in [
+    (`{"age":?}`, "40", "41"),
+    (`{"street":{"heading":?}}`, "359", "360"),
+    (`{"street":{"block":?}}`, "300", "300.1"),
+    (`{"street":{"spacing":?}}`, "3", "2.9"),
+    (`{"times":{"hours":[?]}}`, "18", "19"),
+    (`{"filters":{"liters":?}}`, "0", "-1"),
+    (
+      `{"finalists":{"trees":["oryx_thorn","dhow_sail","honey_veil",?]}}`,
+      `"divers_fig"`,
+      `"divers_fig","majlis_dome"`,
+    ),
+  ] {
+    expect Study.from_link(codec.base64_url(template.replace("?", allowed))) is not none
+    expect Study.from_link(codec.base64_url(template.replace("?", refused))) is none
+  }
+}
