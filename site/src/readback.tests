@@ -195,6 +195,8 @@ fn expect_catalog(tab: BrowserTab, choices: Choices) {
   expect texts(tab, ".shade-figure") == ranked.map(it => words.percent(it.percent()))
   expect texts(tab, ".water-figure") == ranked.map(it => words.liters(it.daily_liters))
   expect texts(tab, ".tree-count") == ranked.map(it => it.trees.with_noun("tree", "trees"))
+  expect text_of(tab, ".catalog h2").starts_with("{ranked.size} tree")
+  expect text_of(tab, ".tree-name[aria-current]") == (choices.featured()?.label else "")
   expect text_of(tab, "#age") == words.years(choices.study.age)
 
   excluded = Species.all.filter(tree => choices.assess(tree) is none)
@@ -203,7 +205,15 @@ fn expect_catalog(tab: BrowserTab, choices: Choices) {
 
   filtered =
     Species.all.count(tree => not excluded.has(tree) and not choices.study.filters.allow(tree))
-  expect text_of(tab, "#filtered").cut(' ').0 == if filtered == 0 { "" } else { "{filtered}" }
+  expect_count(tab, "#filtered", filtered)
+  expect_count(tab, `.catalog a[href="#room"]`, excluded.size)
+  expect_count(tab, `.catalog a[href="#finalists"]`, choices.study.finalists.trees.size)
+}
+
+// A count of zero isn't mentioned.
+fn expect_count(tab: BrowserTab, selector: Str, count: Int) {
+  numbers = text_of(tab, selector).words().list().filter_map(word => word.to_int())
+  expect numbers == if count == 0 { [] } else { [count] }
 }
 
 fn expect_finalists(tab: BrowserTab, choices: Choices) {

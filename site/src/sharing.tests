@@ -104,6 +104,14 @@ test "starting over can be undone" {
   expect results(tab) == own
 }
 
+test "starting over puts the best tree back on show" {
+  tab = open_tab("/")
+  tab.click("Oryx Thorn")
+  tab.click("West side")
+  tab.click("Start over")
+  expect text_of(tab, ".stage h2") == "Wadi Parasol"
+}
+
 test "a saved study that breaks the rules gives way to a new one" {
   tab = open_tab("/")
   tab.store(:local, "study", `{"street":{"block":-5}}`)

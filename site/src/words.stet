@@ -63,6 +63,7 @@ test street_direction {
   0   => "north–south"
   22  => "north–south"
   23  => "northeast–southwest"
+  135 => "northwest–southeast"
   162 => "north–south"
   270 => "east–west"
 }
@@ -71,4 +72,17 @@ test sidewalk_side {
   0   => "east side"
   90  => "south side"
   260 => "north side"
+}
+
+test "each point of the compass is named for 22 degrees on either side of it" {
+  names = ["north", "northeast", "east", "southeast", "south", "southwest", "west", "northwest"]
+  for i, name in names {
+    for bearing in i * 45 - 22..=i * 45 + 22 { expect compass_point(bearing) == name }
+  }
+}
+
+test area {
+  49     => "0 m²"
+  51     => "1 m²"
+  123456 => "1,235 m²"
 }

@@ -1,5 +1,5 @@
 import test_tabs { BrowserTab, css, open_tab }
-import ../helpers { points_of, text_of }
+import ../helpers { enter, points_of, text_of }
 
 with test_tabs
 
@@ -57,4 +57,15 @@ test "the sun's path is for the chosen month and city" {
   expect_path(tab, (-11.44, 20.91), (-18.31, 20.33))
   tab.type("City", "Fujairah")
   expect_path(tab, (-12.38, 21.13), (-19.27, 20.47))
+}
+
+test "a drag changes nothing but the direction" {
+  tab = open_tab("/")
+  enter(tab, "Sidewalk width", "5.5")
+  point(tab, 40.0, 0.0)
+  tab.pointer_down()
+  point(tab, 0.0, 40.0)
+  tab.pointer_up()
+  expect text_of(tab, "#direction") == "east–west, 90°"
+    and tab.value("Sidewalk width slider") == "5.5"
 }

@@ -82,3 +82,10 @@ test "a finalist's water is for the chosen age, and its sum multiplies out" {
     expect text_of(tab, ".yearly") == yearly
   }
 }
+
+test "if only two trees are listed, those are the leaders" {
+  tab = open_tab("/")
+  tab.type("Salt tolerance", "3")
+  tab.click("Compare the leaders")
+  expect names(tab) == ["Sabkha Feather", "Corniche Fan"]
+}

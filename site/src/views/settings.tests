@@ -46,3 +46,11 @@ test "a finger that drags the compass downward turns the street, and leaves the 
   wait(1s)
   expect tab.is_visible("Done") and text_of(tab, "#direction") == "east–west, 90°"
 }
+
+test "on a phone, the bar names the chosen month and hours" {
+  tab = open_tab("/")
+  tab.type("Month", "March")
+  tab.click("08:00–09:00")
+  tab.resize(390, 800)
+  expect text_of(tab, ".settings-bar small") == "March 08:00–09:00, 14:00–17:00"
+}
