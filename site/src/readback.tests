@@ -16,7 +16,7 @@ import ./rules/species { Salt, Species }
 import ./rules/street { Measure, Street }
 import ./rules/study { Study }
 import ./rules/sun { City, Month, Sun }
-import ./rules/times
+import ./rules/times { Times }
 import ./words
 
 with test_tabs
@@ -312,19 +312,26 @@ fn on_compass(at: Sun) -> (F64, F64) {
   (distance * turn.cos(), distance * turn.sin())
 }
 
+// A path has a point for every ten minutes that the sun is up.
+fn expect_sun_path(tab: BrowserTab, line: Str, when: Times, first_hour: Int, hours: Int) {
+  path = points_of(tab, line)
+  suns = List
+    .filled_by(hours * 6 + 1, i => first_hour * 60 + i * 10)
+    .filter_map(minute => sun.position(when.city, when.month, minute))
+  expect path.size == suns.size
+  for i, up in suns { expect is_at(path[i], on_compass(up)) }
+}
+
 fn expect_compass(tab: BrowserTab, choices: Choices) {
   when = choices.study.times
   expect attribute_of(tab, ".compass .street", "transform")
     == "rotate({choices.study.street.heading})"
   expect tab.count(css(".chosen-path")) == when.hours.size
+  for i, hour in when.hours {
+    expect_sun_path(tab, ".compass :nth-child({i + 1} of .chosen-path)", when, hour, 1)
+  }
 
-  path = points_of(tab, ".sun-path")
-  suns = List
-    .filled_by(13 * 6 + 1, i => 6 * 60 + i * 10)
-    .filter_map(minute => sun.position(when.city, when.month, minute))
-  expect path.size == suns.size
-  for i, up in suns { expect is_at(path[i], on_compass(up)) }
-
+  expect_sun_path(tab, ".sun-path", when, 6, 13)
   if choices.sun() is some(up) {
     expect is_at(center_of(tab, ".compass .sun"), on_compass(up))
   } else {
@@ -356,6 +363,7 @@ fn expect_charts(tab: BrowserTab, choices: Choices) {
       == "{found.species.label}: {words.percent(found.percent())}, {words.liters(found.daily_liters)} a day"
   }
 
+  expect attribute_of(tab, ".growth .today", "d") == "M {50 + 10 * study.age} 212 V 12"
   for place, tree in study.finalists.trees {
     found = choices.assess(tree) else continue
     expect is_at(center_of(tab, ".growth circle.series-{place}"), on_chart(study.age, 40.0, found))
@@ -369,12 +377,25 @@ fn expect_charts(tab: BrowserTab, choices: Choices) {
   }
 }
 
+// A band runs along the street, and starts `near` meters from the trunks.
+fn expect_band(tab: BrowserTab, band: Str, near: F64, width: Meters) {
+  drawn = (number(attribute_of(tab, band, "y")), number(attribute_of(tab, band, "height")))
+  expect is_at(drawn, (near, to_float(width)))
+}
+
 fn expect_plan(tab: BrowserTab, plan: Str, moment: Snapshot) {
   (site, count) = (moment.street, moment.trees.count)
 
   // Shade is only colored inside this box.
   expect attribute_of(tab, "{plan} .sidewalk", "viewBox").words().list().map(number)
     == [0.0, to_float(site.strip) / 2.0, to_float(site.block), to_float(site.sidewalk)]
+  expect_band(tab, "{plan} .sidewalk", to_float(site.strip) / 2.0, site.sidewalk)
+  expect_band(tab, "{plan} .paving", to_float(site.strip) / 2.0, site.sidewalk)
+  expect_band(tab, "{plan} .strip", -to_float(site.strip) / 2.0, site.strip)
+  expect_band(tab, "{plan} .road", -to_float(site.strip) / 2.0 - 7.0, 7.0)
+  wall = to_float(site.strip) / 2.0 + to_float(site.sidewalk + site.setback)
+  expect number(attribute_of(tab, "{plan} .plots", "y")) == wall
+
   expect tab.count(css("{plan} .crown")) == count
   expect tab.count(css("{plan} .counted-shade ellipse"))
     == if moment.shadow is none { 0 } else { count }
@@ -392,23 +413,40 @@ fn expect_plan(tab: BrowserTab, plan: Str, moment: Snapshot) {
   expect is_at(radii, (shadow.reach, shadow.breadth))
 }
 
-// Each walker is judged at the place where they're drawn. The scene halves distances across the
-// street.
+// Returns where each of some things stands in the scene, which halves distances across the street.
+fn places_of(tab: BrowserTab, thing: Str) -> List<(F64, F64)> {
+  List.filled_by(tab.count(css(".scene {thing}")), i => {
+    place = attribute_of(tab, ".scene g:nth-child({i + 1} of :has(> {thing}))", "transform")
+    numbers = place.replace("translate(", "").replace(")", "").words().list().map(number)
+    (numbers[0], numbers[1] * 2.0)
+  })
+}
+
 fn expect_scene(tab: BrowserTab, moment: Snapshot) {
   site = moment.street
-  for i, has_umbrella in umbrellas(tab) {
-    place = attribute_of(tab, ".scene g:nth-child({i + 1} of :has(> .walker))", "transform")
-    numbers = place.replace("translate(", "").replace(")", "").words().list().map(number)
-    (x, y) = (numbers[0], numbers[1] * 2.0)
+  trunks = moment.trees.trunks().map(trunk => (to_float(trunk), 0.0))
+  trees = places_of(tab, ".tree")
+  expect trees.is_empty() == trunks.is_empty() and trees.all(it => trunks.has(it))
+
+  // The eye looks across the road, so it sees the sun when the shadows fall toward it.
+  is_sun_ahead = moment.shadow is some(shadow) and shadow.y > 0.0
+  expect tab.count(css(".scene .sun")) == if is_sun_ahead { 1 } else { 0 }
+  expect (attribute_of(tab, ".scene .dusk", "opacity") == "0.5") == (moment.shadow is none)
+
+  // Each walker is judged at the place where they're drawn.
+  has_umbrella = umbrellas(tab)
+  for i, (x, y) in places_of(tab, ".walker") {
     expect 0.0 <= x <= to_float(site.block)
     expect 0.0 < y - to_float(site.strip) / 2.0 < to_float(site.sidewalk)
-    expect has_umbrella == moment.is_sunny_at(x, y)
+    expect has_umbrella[i] == moment.is_sunny_at(x, y)
   }
 }
 
 fn expect_room(tab: BrowserTab, site: Street, tree: Species) {
   expect text_of(tab, ".room figcaption strong") == "{tree.label} fits."
   expect tab.count(css(".broken")) == 0
+  expect text_of(tab, ".limit text")
+    == "Pipes {site.root_room} m | Wall | Height limit {site.height_limit} m | Headroom {site.headroom} m"
   age = clearance.age_of_headroom(tree, site) else panic("it fits")
   expect text_of(tab, "#young-crown")
     == if age == 0 {

@@ -85,3 +85,22 @@ test "the cross section's lines are where the clearances put them" {
   expect (box(tab, ".roots").width / box(tab, ".cross-section .paving").width - 7.0 / 3.0).abs()
     < 0.1
 }
+
+test "the cross section marks every clearance that a tree breaks" {
+  tab = open_tab("/")
+  tab.click("See why Caravan Giant is excluded")
+  expect text_of(tab, ".broken text") == "Pipes 4.5 m | Wall | Height limit 15.0 m"
+  expect tab.count(css(".strip-limit.broken")) == 1
+  tab.click("See why Courtyard Star is excluded")
+  expect text_of(tab, ".broken") == "Headroom 2.4 m"
+}
+
+test "the cross section has the mature tree, even when the trees are saplings" {
+  tab = open_tab("/")
+  tab.click("Wadi Parasol")
+  tab.type("Years since planting", "0")
+  meters = box(tab, ".cross-section .tree").width / box(tab, ".cross-section .paving").width * 3.0
+
+  // The leaves make a ragged edge.
+  expect 9.0 < meters < 11.0
+}
