@@ -21,3 +21,24 @@ test "no tree shrinks, drinks less or loses its crown from one year to the next"
     }
   }
 }
+
+test "every species follows the same curve, over its own years" {
+  (species, age) = (each(Species.all), each(0..=max_age))
+  years_left = max(0.0, 1.0 - F64(age) / F64(species.years))
+  grown = 1.0 - years_left * years_left
+
+  // Lengths are rounded to a tenth of a meter, and water up to a liter.
+  crown = crown_at(species, age)
+  for (found, young, mature) in [
+    (crown.width, 1.2, species.width),
+    (crown.base, 1.8, species.base),
+    (crown.top, 3.0, species.top),
+  ] {
+    exact = young + (meters.to_float(mature) - young) * grown
+    expect -0.1 < meters.to_float(found) - exact < 0.02
+  }
+
+  expect -0.001
+    < F64(daily_liters(species, age)) - F64(species.liters) * (0.25 + 0.75 * grown)
+    < 1.2
+}

@@ -21,8 +21,15 @@ pub data Snapshot {
 }
 
 pub fn Snapshot.new(species: Species, street: Street, age: Age, sun: Sun?) -> Snapshot {
+  claim result.species == species and result.street == street
+  claim result.crown == growth.crown_at(species, age) and result.trees == row.plant(species, street)
   claim (result.shadow is none) == (sun is none)
   claim if sun is none { result.on_sidewalk == 0 and result.on_road == 0 }
+
+  claim if sun is some(up) and result.shadow is some(drawn) {
+    identical(drawn, shadow.cast(result.crown, up, street.heading))
+      and result.on_road == shade.on_road(drawn, result.trees, street)
+  }
 
   // A drawing has the trees and the shade that the ranking counts for the same sun.
   claim if sun is some(up) and assessment.assess(species, street, age, [up]) is some(found) {
