@@ -22,29 +22,55 @@ Stet's pages are experimental, and this one has only been tried in Chromium.
 
 ## The rules, and how each is checked
 
-The rules are in site/src/rules, which has no vars or views. The proofs are about calls that return.
+The rules are in site/src/rules, which has no vars or views. The proofs are about calls that return,
+and take the catalog's figures as given.
 
 **Only shade on the sidewalk counts, and overlapping shadows count once.** The sidewalk is divided
 into 10 cm squares. Given the squares that each shadow covers, it's proved that the total is the
-number of the sidewalk's own squares that at least one shadow covers, so it's never more than the
-sidewalk. Finding those squares is only tested, against a ray traced from every square on generated
-streets. The sun's position is only tested too, to half a degree at twelve times through the year.
+number of the sidewalk's own squares that at least one of the row's shadows covers, so it's never
+more than the sidewalk. Finding those squares is only tested, against a ray traced from every square
+on generated streets.
+
+**Shade is averaged over the chosen hours.** It's proved that the moments are 10, 30 and 50 minutes
+past each chosen hour, once each, in the chosen city and month, and that a moment is left out
+exactly when the sun is under one degree high. The percentage and the area are proved to be the
+average over all of those moments, out of the whole sidewalk. Where the sun is at a moment is only
+tested, to a quarter of a degree of an almanac's formula, in every city and month at every minute
+from 06:00 to 19:00.
 
 **A tree whose mature roots or crown would break a clearance is excluded at every age.** It's proved
 that a tree is ranked, once, exactly when it meets all five clearances at full size and passes the
-filters, and that an excluded tree gets no figure to rank or compare. It's also proved that a tree
-that fits is never too wide for the wall or too tall for the limit at any age. What the filters let
-through is only tested.
+filters, and that an excluded tree gets no figure to rank or compare. The reasons for excluding it
+are proved to be just the clearances that it breaks, and their wording and numbers are only tested.
+It's also proved that a tree that fits is never too wide for the wall or too tall for the limit at
+any age, and that its crown leaves the headroom from the age that's worked out for it, and not
+before.
+
+**The filters** are proved to pass a tree exactly when it needs no more water or soil than is
+allowed, and tolerates at least the chosen salt. One that passes never drinks more than the limit at
+any age.
 
 **Water totals use the whole number of trees that fit the block.** It's proved that the trees' plots
-fit the block and one more wouldn't, and that the daily total is that count times one tree's water.
-One tree's water is proved to be the catalog's figure at full size and no more before then. Its
-exact value at younger ages is only tested.
+fit the block and one more wouldn't, that the row is centered to within 10 cm, and that the daily
+total is that count times one tree's water at the chosen age. A tree's size and water are proved to
+start at a sapling's, never to fall, and to reach the catalog's figures at full size. The curve in
+between is only tested, for every species at every age. So are the water for a year and for a square
+meter of shade, by examples.
 
-**The ranking** is proved to put more shade first, and less water first between equals.
+**The ranking** is proved to put more shade first, and less water first between equals. Among two or
+more finalists, a badge is proved to go to just those that give some shade and that no other beats.
 
-Everything that the page shows is only tested, including percentages, drawings, charts, saving and
-links. The page tests compare its shade with figures from a separate ray-tracing calculation.
+**The drawings** are proved to be given the same trees and the same count of shade that the ranking
+would use for that sun. Whether a person stands in the sun is only tested, against traced rays.
+
+**A saved study or a link** is checked as it's read, and refused if a value is out of range, or if
+it has over four finalists or one of them twice.
+
+Everything that the page shows is only tested, and so are saving, links, and that each view gives
+the rules the planner's current choices. Some page tests compare its shade with figures from a
+separate ray-tracing calculation. site/src/readback.tests works each setting in six shuffled orders,
+and after each change compares the page's figures, charts and drawings with what the rules give. A
+new figure or setting should be added there.
 
 ## What the brief left open
 
