@@ -34,9 +34,9 @@ on generated streets.
 **Shade is averaged over the chosen hours.** It's proved that the moments are 10, 30 and 50 minutes
 past each chosen hour, once each, in the chosen city and month, and that a moment is left out
 exactly when the sun is under one degree high. The percentage and the area are proved to be the
-average over all of those moments, out of the whole sidewalk. Where the sun is at a moment is only
-tested, to a quarter of a degree of an almanac's formula, in every city and month at every minute
-from 06:00 to 19:00.
+average over all of those moments, out of the whole sidewalk, apart from rounding. Where the sun is
+at a moment is only tested, to a quarter of a degree of an almanac's formula, in every city and
+month at every minute from 06:00 to 19:00.
 
 **A tree whose mature roots or crown would break a clearance is excluded at every age.** It's proved
 that a tree is ranked, once, exactly when it meets all five clearances at full size and passes the
@@ -46,9 +46,9 @@ It's also proved that a tree that fits is never too wide for the wall or too tal
 any age, and that its crown leaves the headroom from the age that's worked out for it, and not
 before.
 
-**The filters** are proved to pass a tree exactly when it needs no more water or soil than is
-allowed, and tolerates at least the chosen salt. One that passes never drinks more than the limit at
-any age.
+**The filters** are proved to pass a tree exactly when, at full size, it needs no more water or soil
+than is allowed, and tolerates at least the chosen salt. One that passes never drinks more than the
+limit at any age.
 
 **Water totals use the whole number of trees that fit the block.** It's proved that the trees' plots
 fit the block and one more wouldn't, that the row is centered to within 10 cm, and that the daily
