@@ -104,3 +104,14 @@ test "the cross section has the mature tree, even when the trees are saplings" {
   // The leaves make a ragged edge.
   expect 9.0 < meters < 11.0
 }
+
+// Its crown is 8 m across, and its roots reach 7 m. The sidewalk ends 4 m from the trunk.
+test "a tree whose roots would pass the wall is excluded, even if its crown stops short" {
+  tab = open_tab("/")
+  enter(tab, "Trunk to buried pipes", "8")
+  for (setback, is_listed) in [("0", false), ("2.9", false), ("3", true)] {
+    enter(tab, "Sidewalk to wall", setback)
+    expect listed(tab).has("Creek Saltwood") == is_listed
+    expect excluded(tab).has("Creek Saltwood") != is_listed
+  }
+}
