@@ -79,12 +79,16 @@ pub fn age_of_headroom(species: Species, street: Street) -> Age? {
   none
 }
 
-// A tree that fits never grows into the wall or through the height limit, at any age.
+// No part of a tree that fits ever grows past the pipes, the wall or the height limit.
 pub proof fn stays_clear(species: Species, street: Street, age: Age) {
   spec crown = growth.crown_at(species, age)
   spec twice_trunk_to_wall = street.strip + (street.sidewalk + street.setback) * 2
 
   claim if fits(species, street) {
     crown.width <= twice_trunk_to_wall and crown.top <= street.height_limit
+  }
+
+  claim if fits(species, street) {
+    species.roots * 2 <= twice_trunk_to_wall and species.roots <= street.root_room
   }
 }
