@@ -43,8 +43,8 @@ that a tree is ranked, once, exactly when it meets all five clearances at full s
 filters, and that an excluded tree gets no figure to rank or compare. The reasons for excluding it
 are proved to be just the clearances that it breaks, and their wording and numbers are only tested.
 It's also proved that a tree that fits is never too wide for the wall or too tall for the limit at
-any age, and that its crown leaves the headroom from the age that's worked out for it, and not
-before.
+any age, that its mature roots pass neither the wall nor the pipes, and that its crown leaves the
+headroom from the age that's worked out for it, and not before.
 
 **The filters** are proved to pass a tree exactly when, at full size, it needs no more water or soil
 than is allowed, and tolerates at least the chosen salt. One that passes never drinks more than the
@@ -75,7 +75,7 @@ new figure or setting should be added there.
 ## What the brief left open
 
 - The five clearances are the strip's width, the distance from trunk to pipes, the wall, a height
-  limit and headroom. A tree that exactly meets one fits.
+  limit and headroom. A tree that exactly meets one fits. The wall stops both crown and roots.
 - Headroom is judged on the mature crown. A young crown hangs lower, and the page says until when.
 - A tree's plot is its mature crown's width, unless you fix the spacing. With a fixed spacing, crowns
   may overlap one another and overhang the block's ends.

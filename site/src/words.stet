@@ -53,6 +53,8 @@ pub fn breach(broken: Clearance, tree: Species, street: Street) -> Text {
   match broken {
     :strip => "Needs a strip of {gauge.tree} m, and has {gauge.limit} m."
     :pipes => "Roots reach {gauge.tree} m, with pipes at {gauge.limit} m."
+    :wall if gauge.tree > tree.width =>
+      "Roots spread {gauge.tree} m, and the wall leaves room for {gauge.limit} m."
     :wall => "Spreads {gauge.tree} m, and the wall leaves room for {gauge.limit} m."
     :height => "Grows to {gauge.tree} m, over the limit of {gauge.limit} m."
     :headroom => "Leaves {gauge.tree} m of headroom, and you need {gauge.limit} m."

@@ -81,7 +81,7 @@ view Limit(limit: Clearance, street: Street, scale: F64) {
       <text x={x} y="58" text-anchor="middle">"Pipes {street.root_room} m"</text>
     }
     :wall => {
-      <path d="M {@at.wall * scale} 0 V {-ground_y}"/>
+      <path d="M {@at.wall * scale} 44 V {-ground_y}"/>
       <text x={@at.wall * scale + 6.0} y="-5">"Wall"</text>
     }
     :height => {

@@ -15,7 +15,7 @@ pub fn Clearance.gauge(self, species: Species, street: Street) -> Gauge {
   match self {
     :strip => Gauge { tree: species.strip, limit: street.strip }
     :pipes => Gauge { tree: species.roots, limit: street.root_room }
-    :wall => Gauge { tree: species.width, limit: street.crown_room() }
+    :wall => Gauge { tree: max(species.width, species.roots * 2), limit: street.wall_room() }
     :height => Gauge { tree: species.top, limit: street.height_limit }
     :headroom => Gauge { tree: species.base, limit: street.headroom }
   }
@@ -35,7 +35,9 @@ pub fn broken_by(species: Species, street: Street) -> List<Clearance> {
   claim every clearance: Clearance { result.count(it => it == clearance) <= 1 }
   claim result.has(:strip) == (species.strip > street.strip)
   claim result.has(:pipes) == (species.roots > street.root_room)
-  claim result.has(:wall) == (species.width > street.strip + (street.sidewalk + street.setback) * 2)
+  spec twice_trunk_to_wall = street.strip + (street.sidewalk + street.setback) * 2
+  claim result.has(:wall)
+    == (species.width > twice_trunk_to_wall or species.roots * 2 > twice_trunk_to_wall)
   claim result.has(:height) == (species.top > street.height_limit)
   claim result.has(:headroom) == (species.base < street.headroom)
 
@@ -47,6 +49,7 @@ pub fn fits(species: Species, street: Street) -> Bool {
     == (species.strip <= street.strip
       and species.roots <= street.root_room
       and species.width <= street.strip + street.sidewalk * 2 + street.setback * 2
+      and species.roots * 2 <= street.strip + street.sidewalk * 2 + street.setback * 2
       and species.top <= street.height_limit
       and species.base >= street.headroom)
 

@@ -6,8 +6,8 @@ fn names(street: Street, age: Age, filters: Filters) -> List<Species> {
 
 test "a sapling that would fit today is excluded for what it grows into" {
   for age in [Age(0), 40] {
-    expect not names(Street { root_room: 6.9 }, age, Filters {}).has(:creek_saltwood)
-    expect names(Street { root_room: 7.0 }, age, Filters {}).has(:creek_saltwood)
+    expect not names(Street { root_room: 6.9, setback: 3.0 }, age, Filters {}).has(:creek_saltwood)
+    expect names(Street { root_room: 7.0, setback: 3.0 }, age, Filters {}).has(:creek_saltwood)
   }
 }
 

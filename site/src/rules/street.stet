@@ -80,8 +80,8 @@ pub fn Street.resized(self, measure: Measure, length: Meters) -> Street? {
   }
 }
 
-// The width of a crown that would just touch the wall.
-pub fn Street.crown_room(self) -> Meters { @strip + (@sidewalk + @setback) * 2 }
+// The width of a crown, or of a spread of roots, that would just touch the wall.
+pub fn Street.wall_room(self) -> Meters { @strip + (@sidewalk + @setback) * 2 }
 
 // The same street, with its sidewalk and trees on the other side of the road.
 pub fn Street.other_side(self) -> Street {

@@ -8,6 +8,10 @@ fn excluded(tab: BrowserTab) -> List<Text> { tab.texts(css(".excluded button")) 
 test "each excluded tree is named, with every clearance that it breaks" {
   tab = open_tab("/")
   expect excluded(tab) == ["Creek Saltwood", "Diver's Fig", "Courtyard Star", "Caravan Giant"]
+  expect tab.texts(css(".excluded li:nth-of-type(1) small")) == [
+    "Roots reach 7.0 m, with pipes at 4.5 m.",
+    "Roots spread 14.0 m, and the wall leaves room for 12.0 m.",
+  ]
   expect tab.texts(css(".excluded li:nth-of-type(3) small"))
     == ["Leaves 1.9 m of headroom, and you need 2.4 m."]
   expect tab.texts(css(".excluded li:nth-of-type(4) small")) == [
@@ -43,7 +47,7 @@ test "the cross section shows an excluded tree on request, and marks what it bre
 
   tab.click("See why Creek Saltwood is excluded")
   expect text_of(tab, ".room figcaption strong") == "Creek Saltwood doesn't fit."
-  expect text_of(tab, ".broken") == "Pipes 4.5 m"
+  expect text_of(tab, ".broken") == "Pipes 4.5 m | Wall"
   expect text_of(tab, ".stage h2") == "Wadi Parasol"
 
   tab.click("Oryx Thorn")
@@ -76,7 +80,7 @@ test "the cross section's lines are where the clearances put them" {
   // The height limit of 15 m sets the scale, at 248 units above the ground.
   scale = 248.0 / 15.0
   wall = 6.0 * scale
-  expect tab.attribute(css(".wall-limit path"), "d") == "M {wall} 0 V -276"
+  expect tab.attribute(css(".wall-limit path"), "d") == "M {wall} 44 V -276"
   expect tab.attribute(css(".height-limit path"), "d") == "M -248 {-15.0 * scale} H {wall}"
   expect tab.attribute(css(".headroom-limit path"), "d") == "M -248 {-2.4 * scale} H {4.0 * scale}"
   expect tab.attribute(css(".pipes-limit text"), "x") == "{4.5 * scale}"
