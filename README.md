@@ -70,7 +70,8 @@ Everything that the page shows is only tested, and so are saving, links, and tha
 the rules the planner's current choices. Some page tests compare its shade with figures from a
 separate ray-tracing calculation. site/src/readback.tests works each setting in six shuffled orders,
 and after each change compares the page's figures, charts and drawings with what the rules give. A
-new figure or setting should be added there.
+new figure or setting should be added there. A new control also belongs in site/src/state.tests,
+which checks that each changes just its own setting, even in a tab that missed another's save.
 
 ## What the brief left open
 

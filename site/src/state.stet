@@ -4,12 +4,14 @@ import widgets/toasts
 import ./rules/assessment { assess }
 import ./rules/clearance
 import ./rules/growth { Age }
-import ./rules/ranking { Filters }
+import ./rules/meters { Meters }
+import ./rules/ranking { Filters, LiterLimit, SoilLimit }
 import ./rules/shortlist { max_finalists }
-import ./rules/species { Species }
-import ./rules/street { Street }
+import ./rules/species { Salt, Species }
+import ./rules/street { Heading, Measure }
 import ./rules/study { Study }
-import ./rules/times { Hour, Times }
+import ./rules/sun { City, Month }
+import ./rules/times { Hour }
 
 live saved = storage.slot("study", Study {})
 var picked: Species? = none
@@ -38,14 +40,35 @@ pub fn load(whole: Study) {
 }
 
 pub fn pick(tree: Species) { @picked = tree }
-pub fn set_street(changed: Street) { @saved.change(it => it.street = changed) }
-pub fn set_times(changed: Times) { @saved.change(it => it.times = changed) }
-pub fn toggle_hour(hour: Hour) { @saved.change(it => it.times.toggle(hour)) }
-pub fn set_filters(changed: Filters) { @saved.change(it => it.filters = changed) }
-pub fn set_age(years: Age) { @saved.change(it => it.age = years) }
 
-pub fn toggle_finalist(tree: Species) {
-  if not @saved.change(it => it.finalists.toggle(tree)) {
+// A tab that was frozen may have missed a save. So each of these writes just one setting into the
+// newest study, and none takes a whole street, or flips a setting that the planner hasn't seen.
+pub fn turn_to(heading: Heading) { @saved.change(it => it.street.heading = heading) }
+pub fn fix_spacing(is_fixed: Bool) { @saved.change(it => it.street.is_spacing_fixed = is_fixed) }
+pub fn set_month(month: Month) { @saved.change(it => it.times.month = month) }
+pub fn set_city(city: City) { @saved.change(it => it.times.city = city) }
+pub fn set_age(years: Age) { @saved.change(it => it.age = years) }
+pub fn limit_water(liters: LiterLimit) { @saved.change(it => it.filters.liters = liters) }
+pub fn require_salt(salt: Salt) { @saved.change(it => it.filters.salt = salt) }
+pub fn limit_soil(soil: SoilLimit) { @saved.change(it => it.filters.soil = soil) }
+pub fn clear_filters() { @saved.change(it => it.filters = Filters {}) }
+
+// Returns false if the length is out of range.
+pub fn resize(measure: Measure, length: Meters) -> Bool {
+  @saved.change(it => {
+    it.street = it.street.resized(measure, length) else return false
+    true
+  })
+}
+
+pub fn set_hour(hour: Hour, is_chosen: Bool) {
+  @saved.change(it => if it.times.hours.has(hour) != is_chosen { it.times.toggle(hour) })
+}
+
+pub fn set_finalist(tree: Species, is_chosen: Bool) {
+  if not @saved.change(
+    it => it.finalists.trees.has(tree) == is_chosen or it.finalists.toggle(tree)
+  ) {
     toasts.show("You can compare {max_finalists} trees at a time. Remove one first.")
   }
 }
@@ -53,5 +76,5 @@ pub fn toggle_finalist(tree: Species) {
 // This leaves one place for a tree of the planner's own choosing.
 pub fn shortlist_leaders() {
   leaders = @ranked[..min(@ranked.size, max_finalists - 1)].map(found => found.species)
-  for tree in leaders { toggle_finalist(tree) }
+  for tree in leaders { set_finalist(tree, true) }
 }

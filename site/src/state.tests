@@ -1,7 +1,8 @@
 import json
 import test_tabs { BrowserTab, css, open_blank_tab, open_tab }
 import ./helpers { enter }
-import ./rules/street { Measure }
+import ./rules/street { Street }
+import ./rules/times { Times }
 
 with test_tabs
 

@@ -5,7 +5,6 @@ import extra/data_table
 import ../drawings/tree { Portrait }
 import ../rules/assessment { Assessment }
 import ../rules/growth
-import ../rules/ranking { Filters }
 import ../rules/species { Species }
 import ../state
 import ../words
@@ -82,7 +81,7 @@ view LeftOut() {
           "{state.filtered_out.with_noun("more is", "more are")} filtered out."
         </span>
         " "
-        <button class="link" on.click={state.set_filters(Filters {})}>"Clear filters"</button>
+        <button class="link" on.click={state.clear_filters()}>"Clear filters"</button>
       </span>
     }
   </footer>
@@ -158,7 +157,7 @@ view Star(tree: Species) {
     class="ghost icon small star"
     aria-label="Compare {tree.label}"
     aria-pressed={state.finalists.has(tree)}
-    on.click={state.toggle_finalist(tree)}
+    on.click={state.set_finalist(tree, not state.finalists.has(tree))}
   >
     <Icon name={icons.star}/>
   </button>

@@ -1,6 +1,5 @@
 // The street from above, under the sun's path. Dragging it round turns the street.
 import ../clock
-import ../rules/street { Street }
 import ../rules/sun { Sun }
 import ../rules/times { Hour }
 import ../state
@@ -35,10 +34,7 @@ pub view Compass() {
 
   fn follow(event: PointerEvent) {
     offset = @grip else return
-    state.set_street(Street {
-      ..state.street,
-      heading: (bearing_of(event) + offset).floor_mod(360),
-    })
+    state.turn_to((bearing_of(event) + offset).floor_mod(360))
   }
 
   <svg

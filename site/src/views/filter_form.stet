@@ -1,5 +1,5 @@
 // Narrows the catalog by what a mature tree needs.
-import ../rules/ranking { Filters, most_liters, most_soil }
+import ../rules/ranking { most_liters, most_soil }
 import ../rules/species { Salt }
 import ../state
 
@@ -20,21 +20,21 @@ pub view FilterForm() {
       level={@now.liters}
       max={most_liters}
       step={5}
-      on.slide={state.set_filters(Filters { ..@now, liters: value })}
+      on.slide={state.limit_water(value)}
     />
     <Filter
       label="Salt tolerance"
       reading={at_least(@now.salt)}
       level={Int(@now.salt)}
       max={Salt.all.size - 1}
-      on.slide={state.set_filters(Filters { ..@now, salt: Salt.all[value] })}
+      on.slide={state.require_salt(Salt.all[value])}
     />
     <Filter
       label="Root space"
       reading={if @now.soil == most_soil { "Any" } else { "Up to {@now.soil} m³" }}
       level={@now.soil}
       max={most_soil}
-      on.slide={state.set_filters(Filters { ..@now, soil: value })}
+      on.slide={state.limit_soil(value)}
     />
   </div>
 }

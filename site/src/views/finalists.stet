@@ -49,7 +49,7 @@ view Card(tree: Species, place: Int) {
       <button
         class="ghost icon small"
         aria-label="Remove {tree.label}"
-        on.click={state.toggle_finalist(tree)}
+        on.click={state.set_finalist(tree, false)}
       >
         <Icon name={icons.x}/>
       </button>

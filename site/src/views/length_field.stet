@@ -10,12 +10,7 @@ pub view LengthField(measure: Measure, label: Str, step: Meters = 0.1) {
   var kept: Meters? = none
 
   fn enter(entered: Meters) {
-    if state.street.resized(measure, entered) is some(resized) {
-      state.set_street(resized)
-      @kept = none
-    } else {
-      @kept = @length
-    }
+    @kept = if state.resize(measure, entered) { none } else { @length }
   }
 
   <div class="field">

@@ -93,7 +93,7 @@ view BetterSide(here: Assessment) {
   // The tree is picked so that it stays on show, even if another is better over there.
   fn cross() {
     state.pick(here.species)
-    state.set_street(@across)
+    state.turn_to(@across.heading)
   }
 
   if @share is some(there) and here.percent() is some(percent) and there >= percent + notable_gain {

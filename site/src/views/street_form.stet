@@ -1,11 +1,9 @@
 // The street's direction and size.
-import ../rules/street { Heading, Street }
+import ../rules/street { Heading }
 import ../state
 import ../words
 import ./compass { Compass }
 import ./length_field { LengthField }
-
-fn turn_to(heading: Int) { state.set_street(Street { ..state.street, heading }) }
 
 pub view StreetForm() {
   <section class="settings">
@@ -35,14 +33,14 @@ view DirectionField() {
         min="0"
         max="179"
         value={@bearing}
-        on.input={turn_to(@heading - @bearing + value)}
+        on.input={state.turn_to(@heading - @bearing + value)}
       />
       <small>"Or drag the compass."</small>
     </div>
   </div>
   <div class="segmented" role="group" aria-label="Side of the road">
     for side, option in [@bearing, @bearing + 180] key side {
-      <button aria-pressed={option == @heading} on.click={turn_to(option)}>
+      <button aria-pressed={option == @heading} on.click={state.turn_to(option)}>
         {words.capitalized(words.sidewalk_side(Heading(option)))}
       </button>
     }
@@ -55,7 +53,7 @@ view SpacingField() {
       type="checkbox"
       role="switch"
       checked={state.street.is_spacing_fixed}
-      on.change={state.set_street(Street { ..state.street, is_spacing_fixed: checked })}
+      on.change={state.fix_spacing(checked)}
     />
     "Same spacing for every tree"
   </label>

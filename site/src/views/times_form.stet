@@ -1,6 +1,6 @@
 // The hours, the month and the city that the shade is judged for.
 import ../rules/sun { City, Month }
-import ../rules/times { Times }
+import ../rules/times
 import ../state
 import ../words
 
@@ -12,7 +12,7 @@ pub view TimesForm() {
         <button
           aria-label={words.hours([hour])}
           aria-pressed={state.times.hours.has(hour)}
-          on.click={state.toggle_hour(hour)}
+          on.click={state.set_hour(hour, not state.times.hours.has(hour))}
         >
           "{hour}"
         </button>
@@ -26,18 +26,10 @@ pub view TimesForm() {
       }
     </small>
     <div class="pair">
-      <select
-        aria-label="Month"
-        value={state.times.month}
-        on.change={state.set_times(Times { ..state.times, month: value })}
-      >
+      <select aria-label="Month" value={state.times.month} on.change={state.set_month(value)}>
         for month in Month.all { <option value={month.name}>{month.label}</option> }
       </select>
-      <select
-        aria-label="City"
-        value={state.times.city}
-        on.change={state.set_times(Times { ..state.times, city: value })}
-      >
+      <select aria-label="City" value={state.times.city} on.change={state.set_city(value)}>
         for city in City.all { <option value={city.name}>{city.label}</option> }
       </select>
     </div>
