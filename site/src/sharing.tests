@@ -1,4 +1,5 @@
-import test_tabs { BrowserTab, css, open_tab, wait }
+import json
+import test_tabs { BrowserTab, css, open_tab, role, wait }
 import ./helpers { enter, text_of }
 
 with test_tabs
@@ -102,6 +103,63 @@ test "starting over can be undone" {
   expect results(tab) == fresh
   tab.click("Undo")
   expect results(tab) == own
+}
+
+// Returns every study that the planner can still get to, by opening each in turn.
+fn reachable(tab: BrowserTab) -> List<Study> {
+  var found: List<Study> = [saved_study(tab)]
+  if not tab.is_visible("Earlier studies") { return found }
+  tab.click("Earlier studies")
+  count = tab.count(role(:menuitem))
+  tab.press("escape")
+
+  // The one that's left goes to the top, so each comes to the bottom in its turn.
+  for _ in 0..count {
+    tab.click("Earlier studies")
+    tab.click(css("[role=menuitem]:last-child"))
+    found.push(saved_study(tab))
+  }
+
+  found
+}
+
+fn saved_study(tab: BrowserTab) -> Study {
+  text = tab.stored(:local, "study") else return Study {}
+  json.try_decode<Study>(text) else panic("the page saved it")
+}
+
+const from_colleague = "/?study={Study { age: 3 }.to_link()}"
+
+test "a link that's opened in a background tab doesn't cost the planner her own study" {
+  tab = open_tab("/")
+  change_everything(tab)
+  own = saved_study(tab)
+  open_tab(from_colleague).hide()
+  wait(1m)
+  tab.reload()
+  expect reachable(tab).has(own)
+}
+
+test "starting over just after a link doesn't cost her the study from before the link" {
+  tab = open_tab("/")
+  enter(tab, "Block length", "50")
+  own = saved_study(tab)
+  tab.visit(from_colleague)
+  tab.click("Start over")
+  tab.click("Undo")
+  expect reachable(tab).has(own)
+}
+
+test "Undo doesn't throw away what was entered since, in this tab or another" {
+  (first, second) = (open_tab("/"), open_tab("/"))
+  enter(first, "Block length", "50")
+  first.click("Start over")
+  enter(first, "Sidewalk width", "4")
+  enter(second, "Block length", "77")
+  since = saved_study(first)
+  first.click("Undo")
+  expect first.value("Block length") == "50.0"
+  expect reachable(first).has(since)
 }
 
 test "starting over puts the best tree back on show" {
