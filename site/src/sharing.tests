@@ -1,6 +1,7 @@
 import json
 import test_tabs { BrowserTab, css, open_tab, role, wait }
 import ./helpers { enter, text_of }
+import ./rules/street { Street }
 
 with test_tabs
 
@@ -175,4 +176,32 @@ test "a saved study that breaks the rules gives way to a new one" {
   tab.store(:local, "study", `{"street":{"block":-5}}`)
   tab.reload()
   expect tab.value("Block length") == "120.0" and tab.count(css(".tree-name")) == 12
+}
+
+type Move = change | link | start_over | undo | reload | linger
+type Moves = List<(Move, Bool)> where it.size <= 8
+
+test "whatever replaces a study, in either of two tabs, it can be opened again" (moves: Moves) {
+  set_time_limit(5m)
+  tabs = [open_tab("/"), open_tab("/")]
+  enter(tabs[0], "Block length", "10")
+  var replaced = List<Study>()
+  for turn, (move, is_second) in moves {
+    tab = tabs[if is_second { 1 } else { 0 }]
+    before = saved_study(tab)
+    match move {
+      :change => enter(tab, "Block length", "{11 + turn}")
+      :link => tab.visit("/?study={Study { age: turn, street: Street { block: 20.0 } }.to_link()}")
+      :start_over => if tab.is_enabled("Start over") { tab.click("Start over") }
+      :undo => if tab.is_visible("Undo") { tab.click("Undo") }
+      :reload => tab.reload()
+      :linger => wait(11s)
+    }
+
+    if move is not :change and before != Study {} { replaced.push(before) }
+  }
+
+  tabs[0].reload()
+  found = reachable(tabs[0])
+  expect replaced.all(study => found.has(study))
 }
