@@ -18,7 +18,7 @@ Stet's pages are experimental, and this one has only been tried in Chromium.
 4. Star up to four finalists, to compare their shaded sidewalk and their water for the block.
 
 "Room to grow" says why each excluded tree doesn't fit. Your work is saved in the browser, and
-"Copy link" puts it in a link.
+"Copy link" puts it in a link. A study that's replaced is kept under "Earlier studies".
 
 ## The rules, and how each is checked
 
@@ -66,6 +66,10 @@ would use for that sun. Whether a person stands in the sun is only tested, again
 **A saved study or a link** is checked as it's read, and refused if a value is out of range, or if
 it has over four finalists or one of them twice.
 
+**A study that's replaced can be opened again.** It's proved that adding a study to the earlier ones
+puts it first and drops no other. That a link, Start over, Undo and reopening each add the study that
+they replace is only tested, on shuffled moves in two tabs.
+
 Everything that the page shows is only tested, and so are saving, links, and that each view gives
 the rules the planner's current choices. Some page tests compare its shade with figures from a
 separate ray-tracing calculation. site/src/readback.tests works each setting in six shuffled orders,
@@ -86,17 +90,18 @@ which checks that each changes just its own setting, even in a tab that missed a
   separate clearance for traffic.
 - The filters go by one mature tree. A finalist that's filtered out keeps its figures, with a warning,
   but one that's excluded loses them.
-- Open tabs share one saved study. A link replaces it, with ten seconds to undo that.
+- Open tabs share one saved study. A link replaces it, with ten seconds to undo that in one click.
+  If the browser has no room to keep the study that would go, the page refuses to replace it.
 
 ## Stet's parts
 
-The page uses the starter's look, extra/data_table, icons, and the dialog, toasts and tooltips widgets.
-These were left out:
+The page uses the starter's look, extra/data_table, icons, and the dialog, menus, toasts and
+tooltips widgets. These were left out:
 
 - widgets/range_slider gives one range, and the hours that matter can be several.
 - extra/data_table isn't used for the finalists, which are cards with pictures.
 - extra/zoomable isn't needed, since the scene is already a close-up of the block's plan.
 - widgets/tabs and extra/panes would hide or squeeze views that are meant to be seen together.
-- extra/undo keeps a history, and only replacing the whole study needs undoing.
+- extra/undo keeps a history of every change, and only a study that's replaced needs keeping.
 
 There's no part for charts, so those are drawn in SVG.

@@ -1,4 +1,4 @@
-// Sends the study in a link, and replaces it with one from a link or with a new one.
+// Sends the study in a link, and replaces it with one from a link, an earlier one or a new one.
 import browser
 import router
 import widgets/toasts
@@ -20,6 +20,8 @@ pub action copy_link() {
 
 pub fn start_over() { replace_study(Study {}, "Started over.") }
 
+pub fn reopen(earlier: Study) { _ = load(earlier) }
+
 task open_link {
   code = router.query("study") else return
 
@@ -35,8 +37,18 @@ task open_link {
 action replace_study(next: Study, notice: Text) {
   restart if running
 
-  previous = state.current
-  state.load(next)
+  previous = load(next) else return
   if previous == next or previous == Study {} { return }
-  if await toasts.show_with_button(notice, "Undo") { state.load(previous) }
+  if await toasts.show_with_button("{notice} What you had is under Earlier studies.", "Undo") {
+    reopen(previous)
+  }
+}
+
+fn load(next: Study) -> Study? {
+  previous = state.load(next)
+  if previous is none {
+    toasts.show("There's no room to keep your present study, so it wasn't replaced.", kind: :error)
+  }
+
+  previous
 }

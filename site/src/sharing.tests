@@ -1,4 +1,5 @@
 import json
+import random
 import test_tabs { BrowserTab, css, open_tab, role, wait }
 import ./helpers { enter, text_of }
 import ./rules/street { Street }
@@ -178,16 +179,62 @@ test "a saved study that breaks the rules gives way to a new one" {
   expect tab.value("Block length") == "120.0" and tab.count(css(".tree-name")) == 12
 }
 
-type Move = change | link | start_over | undo | reload | linger
-type Moves = List<(Move, Bool)> where it.size <= 8
+test "the earlier studies are described, latest first, without the one that's open" {
+  tab = open_tab("/")
+  tab.visit(from_colleague)
+  expect not tab.is_visible("Earlier studies")
+  change_everything(tab)
+  tab.visit(from_colleague)
+  tab.click("Start over")
+  tab.click("Earlier studies")
+  expect text_of(tab, ".summary > *:not(:empty)")
+    == "North–south, east side, 120.0 m | Abu Dhabi, 3 years, July 14:00–17:00 | "
+      + "North–south, west side, 85.5 m | Abu Dhabi, 7 years, March 08:00–09:00, 14:00–17:00 | Oryx Thorn"
+  tab.click(css("[role=menuitem]:last-child"))
+  expect tab.value("Block length") == "85.5"
+  tab.click("Earlier studies")
+  expect tab.count(role(:menuitem)) == 1
+}
 
-test "whatever replaces a study, in either of two tabs, it can be opened again" (moves: Moves) {
-  set_time_limit(5m)
+test "a tab that missed another's save keeps that study when it starts over" {
+  tab = open_tab("/")
+  enter(tab, "Block length", "50")
+  tab.store(:local, "study", `{"age":9}`, is_heard: false)
+  tab.click("Start over")
+  expect reachable(tab).has(Study { age: 9 })
+}
+
+test "a study isn't replaced until there's room to keep it" {
+  tab = open_tab("/")
+  enter(tab, "Block length", "50")
+  tab.set_storage_full(true)
+  enter(tab, "Block length", "150.0")
+  for _ in 0..2 {
+    tab.click("Start over")
+    expect tab.is_visible("There's no room to keep your present study, so it wasn't replaced.")
+    expect tab.value("Block length") == "150.0"
+  }
+
+  tab.set_storage_full(false)
+  tab.click("Start over")
+  tab.reload()
+  expect reachable(tab) == [Study {}, Study { street: Street { block: 150.0 } }]
+}
+
+type Move = change | link | start_over | undo | reload | linger
+
+// A walk takes seconds, so there are only a few. Each has every move twice in each tab.
+test "whatever replaces a study, in either of two tabs, it can be opened again" {
+  set_time_limit(120s)
+  var dice = random.new(each(1..=8))
+  var moves = Move.all.flat_map(move => [(move, 0), (move, 0), (move, 1), (move, 1)])
+  dice.shuffle(edit moves)
+
   tabs = [open_tab("/"), open_tab("/")]
   enter(tabs[0], "Block length", "10")
   var replaced = List<Study>()
-  for turn, (move, is_second) in moves {
-    tab = tabs[if is_second { 1 } else { 0 }]
+  for turn, (move, which) in moves {
+    tab = tabs[which]
     before = saved_study(tab)
     match move {
       :change => enter(tab, "Block length", "{11 + turn}")
@@ -198,7 +245,8 @@ test "whatever replaces a study, in either of two tabs, it can be opened again" 
       :linger => wait(11s)
     }
 
-    if move is not :change and before != Study {} { replaced.push(before) }
+    is_gone = move is not :change and saved_study(tab) != before
+    if is_gone and before != Study {} { replaced.push(before) }
   }
 
   tabs[0].reload()

@@ -6,6 +6,7 @@ import ./rules/clearance
 import ./rules/growth { Age }
 import ./rules/meters { Meters }
 import ./rules/ranking { Filters, LiterLimit, SoilLimit }
+import ./rules/shelf { Shelf }
 import ./rules/shortlist { max_finalists }
 import ./rules/species { Salt, Species }
 import ./rules/street { Heading, Measure }
@@ -14,9 +15,11 @@ import ./rules/sun { City, Month }
 import ./rules/times { Hour }
 
 live saved = storage.slot("study", Study {})
+live shelved = storage.slot("earlier", Shelf())
 var picked: Species? = none
 
 pub live current = @saved.value
+pub live earlier = @shelved.value.studies.filter(study => study != @current)
 pub live street = @current.street
 pub live times = @current.times
 pub live age = @current.age
@@ -34,9 +37,19 @@ pub live compared = @finalists.filter_map(tree => assess(tree, @street, @age, @s
 // The tree on show is the one that was picked, for as long as it's listed, or else the best.
 pub live featured = @ranked.first_where(found => found.species == @picked) else @ranked.first()
 
-pub fn load(whole: Study) {
+// This is the only way to replace the study. It returns the one that was there, which it has put on
+// the shelf unless it's untouched. If the shelf can't be saved, it changes nothing and returns none.
+pub fn load(whole: Study) -> Study? {
+  @saved.read_again()
+  previous = @saved.value
+  if previous != whole and previous != Study {} {
+    @shelved.change(it => it.add(previous))
+    if @shelved.has_failed { return none }
+  }
+
   @saved.set(whole)
   @picked = none
+  previous
 }
 
 pub fn pick(tree: Species) { @picked = tree }

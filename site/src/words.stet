@@ -23,6 +23,10 @@ pub fn sidewalk_side(heading: Heading) -> Text { "{compass_point(heading + 90)} 
 
 pub fn capitalized(text: Str) -> Text { text[..1].upper_ascii() + text[1..] }
 
+pub fn street_title(heading: Heading) -> Text {
+  "{capitalized(street_direction(heading))}, {sidewalk_side(heading)}"
+}
+
 pub fn percent(share: F64?) -> Text { share.map(it => "{it.to_fixed(1)}%") else "–" }
 pub fn liters(amount: Int) -> Text { "{amount.with_commas()} L" }
 pub fn years(age: Int) -> Text { age.with_noun("year", "years") }

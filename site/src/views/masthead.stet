@@ -1,6 +1,7 @@
 // The page's title, with the buttons that act on the whole study.
 import icons { Icon }
 import ../sharing
+import ./earlier { EarlierStudies }
 
 pub view Masthead() {
   <header class="masthead">
@@ -11,6 +12,7 @@ pub view Masthead() {
       </p>
     </hgroup>
     <div class="row">
+      <EarlierStudies/>
       <button class="ghost" on.click={sharing.copy_link()}>
         <Icon name={icons.link}/>"Copy link"
       </button>

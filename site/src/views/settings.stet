@@ -9,7 +9,6 @@ import ./times_form { TimesForm }
 
 pub view Settings() {
   var is_sheet_open = false
-  live heading = state.street.heading
 
   fn open_sheet() {
     Window.scroll_to("stage")
@@ -18,9 +17,7 @@ pub view Settings() {
 
   <div class="settings-bar">
     <span>
-      <strong>
-        "{words.capitalized(words.street_direction(@heading))}, {words.sidewalk_side(@heading)}"
-      </strong>
+      <strong>{words.street_title(state.street.heading)}</strong>
       <small>"{state.times.month.label} {words.hours(state.times.hours)}"</small>
     </span>
     <button class="primary" on.click={open_sheet()}>
