@@ -78,6 +78,12 @@ test "a length that's out of range is refused, with the reason" {
   expect tab.count(role(:alert)) == 0 and tab.value("Sidewalk width slider") == "8"
 }
 
+test "a length can be written to the centimeter, as it is on a drawing" {
+  tab = open_tab("/")
+  enter(tab, "Sidewalk width", "2.50")
+  expect tab.value("Sidewalk width slider") == "2.5" and tab.count(role(:alert)) == 0
+}
+
 test "a length that isn't a number changes nothing" {
   tab = open_tab("/")
   for text in ["", "wide", "2.55"] {
