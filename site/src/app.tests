@@ -72,8 +72,8 @@ test "trees that are crowded together drink more, but their shared shade counts 
 test "a length that's out of range is refused, with the reason" {
   tab = open_tab("/")
   enter(tab, "Sidewalk width", "30")
-  expect tab.texts(role(:alert)) == ["Enter 1.0 to 8.0 m. It's still 3.0 m."]
-  expect tab.value("Sidewalk width") == "3.0"
+  expect tab.texts(role(:alert)) == ["Enter 1.0 to 8.0 m, to the nearest 0.1. It's still 3.0 m."]
+  expect tab.value("Sidewalk width") == "3"
   enter(tab, "Sidewalk width", "8")
   expect tab.count(role(:alert)) == 0 and tab.value("Sidewalk width slider") == "8"
 }

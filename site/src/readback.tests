@@ -287,7 +287,7 @@ fn expect_controls(tab: BrowserTab, choices: Choices) {
   (site, when) = (choices.study.street, choices.study.times)
   for field in Field.all {
     if field is :spacing and not site.is_spacing_fixed { continue }
-    expect tab.value(field.label) == "{site.length_of(field.measure)}"
+    expect Meters.read(tab.value(field.label)) == site.length_of(field.measure)
   }
 
   expect tab.is_checked("Same spacing for every tree") == site.is_spacing_fixed

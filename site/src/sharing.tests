@@ -40,7 +40,7 @@ test "two tabs that take turns keep each other's changes" {
   enter(first, "Sidewalk width", "4")
   enter(second, "Block length", "60")
   expect text_of(first, ".finalist h3") == "Oryx Thorn | Honey Veil"
-  expect second.value("Sidewalk width") == "4.0" and results(first) == results(second)
+  expect second.value("Sidewalk width") == "4" and results(first) == results(second)
 }
 
 test "a link shows a colleague the same results, and a reload keeps their changes" {
@@ -50,7 +50,7 @@ test "a link shows a colleague the same results, and a reload keeps their change
   expect results(colleague) == results(tab)
   enter(colleague, "Block length", "50")
   colleague.reload()
-  expect colleague.value("Block length") == "50.0"
+  expect colleague.value("Block length") == "50"
 }
 
 test "a link that replaces someone's own study can be undone" {
@@ -59,7 +59,7 @@ test "a link that replaces someone's own study can be undone" {
   change_everything(tab)
   own = results(tab)
   tab.visit(address)
-  expect tab.value("Block length") == "120.0"
+  expect tab.value("Block length") == "120"
   tab.click("Undo")
   expect results(tab) == own
 }
@@ -72,7 +72,7 @@ test "there are ten seconds to undo a link, and then it stays" {
   wait(9500ms)
   expect tab.is_visible("Undo")
   wait(1s)
-  expect not tab.is_visible("Undo") and tab.value("Block length") == "120.0"
+  expect not tab.is_visible("Undo") and tab.value("Block length") == "120"
 }
 
 test "a link replaces the study in every open tab, and so does undoing it" {
@@ -81,7 +81,7 @@ test "a link replaces the study in every open tab, and so does undoing it" {
   change_everything(first)
   own = results(first)
   second.visit(address)
-  expect first.value("Block length") == "120.0" and results(first) == results(second)
+  expect first.value("Block length") == "120" and results(first) == results(second)
   second.click("Undo")
   expect results(first) == own
 }
@@ -92,7 +92,7 @@ test "a damaged link changes nothing, and says so" {
   address = copied_address(tab)
   tab.visit(address[..address.size - 8])
   expect tab.is_visible("That link is damaged, so nothing was changed.")
-  expect tab.value("Block length") == "50.0"
+  expect tab.value("Block length") == "50"
 }
 
 test "starting over can be undone" {
@@ -160,7 +160,7 @@ test "Undo doesn't throw away what was entered since, in this tab or another" {
   enter(second, "Block length", "77")
   since = saved_study(first)
   first.click("Undo")
-  expect first.value("Block length") == "50.0"
+  expect first.value("Block length") == "50"
   expect reachable(first).has(since)
 }
 
@@ -176,7 +176,7 @@ test "a saved study that breaks the rules gives way to a new one" {
   tab = open_tab("/")
   tab.store(:local, "study", `{"street":{"block":-5}}`)
   tab.reload()
-  expect tab.value("Block length") == "120.0" and tab.count(css(".tree-name")) == 12
+  expect tab.value("Block length") == "120" and tab.count(css(".tree-name")) == 12
 }
 
 test "the earlier studies are described, latest first, without the one that's open" {
@@ -208,11 +208,11 @@ test "a study isn't replaced until there's room to keep it" {
   tab = open_tab("/")
   enter(tab, "Block length", "50")
   tab.set_storage_full(true)
-  enter(tab, "Block length", "150.0")
+  enter(tab, "Block length", "150")
   for _ in 0..2 {
     tab.click("Start over")
     expect tab.is_visible("There's no room to keep your present study, so it wasn't replaced.")
-    expect tab.value("Block length") == "150.0"
+    expect tab.value("Block length") == "150"
   }
 
   tab.set_storage_full(false)

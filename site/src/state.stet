@@ -38,7 +38,7 @@ pub live compared = @finalists.filter_map(tree => assess(tree, @street, @age, @s
 pub live featured = @ranked.first_where(found => found.species == @picked) else @ranked.first()
 
 // This is the only way to replace the study. It returns the one that was there, which it has put on
-// the shelf unless it's untouched. If the shelf can't be saved, it changes nothing and returns none.
+// the shelf unless it's untouched. If the shelf can't be saved, the study stays, and it gives none.
 pub fn load(whole: Study) -> Study? {
   @saved.read_again()
   previous = @saved.value

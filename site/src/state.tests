@@ -12,7 +12,7 @@ test "a tab that missed another's save doesn't take it back" {
   tab.store(:local, "study", `{"street":{"block":67}}`, is_heard: false)
   enter(tab, "Sidewalk width", "4")
   tab.reload()
-  expect tab.value("Sidewalk width") == "4.0" and tab.value("Block length") == "67.0"
+  expect tab.value("Sidewalk width") == "4" and tab.value("Block length") == "67"
 }
 
 // This study puts every control on the page.

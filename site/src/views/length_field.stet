@@ -1,5 +1,5 @@
 // One of the street's lengths, which can be typed or slid.
-import ../rules/meters { Meters }
+import ../rules/meters { Meters, to_float }
 import ../rules/street { Measure }
 import ../state
 
@@ -9,15 +9,22 @@ pub view LengthField(measure: Measure, label: Str, step: Meters = 0.1) {
   // This is the length that was kept when an entry was refused. The warning goes once it changes.
   var kept: Meters? = none
 
-  fn enter(entered: Meters) {
-    @kept = if state.resize(measure, entered) { none } else { @length }
+  // The fields hold floats, since one that holds Meters refuses "2.50" for its second place.
+  fn enter(number: F64) {
+    is_taken = Meters.read("{number}") is some(entered) and state.resize(measure, entered)
+    @kept = if is_taken { none } else { @length }
   }
 
   <div class="field">
     <label class="field-top">
       <span>{label}</span>
       <span class="length">
-        <input aria-label={label} inputmode="decimal" value={@length} on.change={enter(value)}/>
+        <input
+          aria-label={label}
+          inputmode="decimal"
+          value={to_float(@length)}
+          on.change={enter(value)}
+        />
         "m"
       </span>
     </label>
@@ -27,12 +34,12 @@ pub view LengthField(measure: Measure, label: Str, step: Meters = 0.1) {
       min="{measure.low}"
       max="{measure.high}"
       step="{step}"
-      value={@length}
+      value={to_float(@length)}
       on.input={enter(value)}
     />
     if @kept == @length {
       <small class="danger" role="alert">
-        "Enter {measure.low} to {measure.high} m. It's still {@length} m."
+        "Enter {measure.low} to {measure.high} m, to the nearest 0.1. It's still {@length} m."
       </small>
     }
   </div>

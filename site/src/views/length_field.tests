@@ -53,3 +53,18 @@ test "every field takes a length that's in range, however it's spelled" {
     expect saved_length(tab, measure) == length and tab.count(role(:alert)) == 0
   }
 }
+
+test "a length between two tenths isn't rounded, and the planner is told why it's refused" {
+  tab = open_in("en-US")
+  for text in ["2.55", "2.5001", "1e30"] {
+    enter(tab, "Sidewalk width", text)
+    expect saved_length(tab, :sidewalk) == 3.0
+    expect tab.texts(role(:alert)) == ["Enter 1.0 to 8.0 m, to the nearest 0.1. It's still 3.0 m."]
+  }
+}
+
+test "every tenth that can be entered comes back from its float exactly" {
+  for tenths in 0..=3000 {
+    expect Meters.read("{to_float(Meters.units(tenths))}") == Meters.units(tenths)
+  }
+}
