@@ -135,3 +135,14 @@ test "between young trees, just the people who are in a gap put up umbrellas" {
   tab.type("Time of day", "780")
   expect umbrellas(tab) == [false, true, false, true, false]
 }
+
+test "the day can be paused after the filters have emptied the stage" {
+  tab = open_tab("/")
+  tab.click("Compare Oryx Thorn")
+  tab.click("Play the day")
+  tab.type("Water use", "0")
+  tab.click("Pause")
+  pictured = text_of(tab, ".finalists > header p")
+  wait(1s)
+  expect text_of(tab, ".finalists > header p") == pictured
+}
