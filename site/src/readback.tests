@@ -110,8 +110,7 @@ fn Choices.work(edit self, tab: BrowserTab, control: Control, dice: Int) {
       @study.age = dice % 41
       tab.type("Years since planting", "{@study.age}")
     }
-    // The slider is on the stage, which is empty if no tree is listed.
-    :time => if @featured() is not none {
+    :time => {
       @minute = 6 * 60 + dice % (13 * 60 + 1)
       tab.type("Time of day", "{@minute}")
     }
@@ -293,6 +292,7 @@ fn expect_controls(tab: BrowserTab, choices: Choices) {
   expect tab.is_checked("Same spacing for every tree") == site.is_spacing_fixed
   expect tab.value("Street direction") == "{site.heading % 180}"
   expect tab.value("Years since planting") == "{choices.study.age}"
+  expect tab.value("Time of day") == "{choices.minute}" and tab.is_visible("Play the day")
   expect tab.value("Month") == when.month.name and tab.value("City") == when.city.name
   expect texts(tab, ".hours [aria-pressed=true]") == when.hours.map(hour => "{hour}")
 }
