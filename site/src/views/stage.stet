@@ -43,6 +43,9 @@ pub view Stage() {
       <p class="empty">
         "There's no tree to show. Try a wider strip, more clearance or looser filters."
       </p>
+
+      // The finalists' pictures and the compass still follow the clock.
+      <TimeField/>
     }
   </section>
 }
