@@ -54,3 +54,11 @@ test "on a phone, the bar names the chosen month and hours" {
   tab.resize(390, 800)
   expect text_of(tab, ".settings-bar small") == "March 08:00–09:00, 14:00–17:00"
 }
+
+test "in a narrow window, Tab doesn't leave the last tree's button under the bar" {
+  tab = open_tab("/")
+  tab.resize(700, 700)
+  tab.focus("Copy link")
+  while not tab.is_focused("Corniche Fan") { tab.press("tab") }
+  expect not tab.bounding_box(css(":focus")).overlaps(tab.bounding_box(css(".settings-bar")))
+}
