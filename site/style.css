@@ -86,6 +86,8 @@ output { font-variant-numeric: tabular-nums; font-weight: 600 }
 }
 
 @media (width < 56rem) {
+  /* A control that takes the focus is scrolled clear of the bar at the bottom. */
+  html { scroll-padding-bottom: 5rem }
   .app { grid-template-columns: minmax(0, 1fr); padding: 1rem 0.6rem 5rem }
   .masthead h1 { font-size: 1.6rem }
   .panel { padding: 0.8rem }

@@ -14,7 +14,7 @@
 .settings-bar { display: none }
 
 /* The sheet leaves the top of the screen clear, so the street can be seen to change. */
-.settings-sheet { max-height: 55dvh; padding-top: 0; background: var(--panel) }
+.settings-sheet { max-height: 55dvh; padding-top: 0; scroll-padding-top: 4rem; background: var(--panel) }
 .settings-sheet::backdrop { background: #0001; backdrop-filter: none }
 
 .sheet-top {
