@@ -9,6 +9,26 @@ Stet's pages are experimental, and this one has only been tried in Chromium.
     stet prove          # proves the claims
     stet release        # writes the site to site/dist
 
+## Questions for the owner
+
+The spec doesn't settle these, and each can change what a planner chooses.
+
+1. **Should the wall stop roots?** It does, since it's one of the entered clearances. That rules out
+   Creek Saltwood, Dhow Sail or Diver's Fig on some streets where only the crown would clear it.
+2. **Should a crown over the road have to clear trucks?** Only the walkers' headroom is checked, so a
+   crown that starts 2.4 m up may spread over the traffic. The alternative is a sixth clearance.
+3. **Should a young crown that's below the headroom count against a tree?** It's ranked as usual,
+   and only "Room to grow" warns of it, for one tree at a time. The finalists' cards don't.
+4. **Should a fixed spacing have a minimum for each species?** Crowns 16 m wide can be planted 3 m
+   apart, and all of them count as fitting the block.
+5. **Should a species be listed if not one tree of it fits the block?** It is, with 0 L, which puts
+   it ahead of others that give no shade. As a finalist it keeps "Least water" from all the others,
+   as does any finalist that gives no shade and drinks less.
+6. **Are three moments an hour enough?** In a trial against a sun for every minute, three daytime
+   hours were within 0.6 points, and one within 2, but an hour at sunrise was 15 points out. The
+   growth chart joins 13 ages, and was up to 5 points out between them. More would be slower.
+7. **Should earlier studies be deletable?** They're all kept, until the browser's data is cleared.
+
 ## Using it
 
 1. Choose the hours, the month and the city. Turn the street, pick a side of the road, and enter
@@ -64,7 +84,8 @@ more finalists, a badge is proved to go to just those that give some shade and t
 would use for that sun. Whether a person stands in the sun is only tested, against traced rays.
 
 **A saved study or a link** is checked as it's read, and refused if a value is out of range, or if
-it has over four finalists or one of them twice.
+it has over four finalists or one of them twice. A link has no checksum, so one that's altered but
+still reads is opened, with the default for any setting that's missing.
 
 **A study that's replaced can be opened again.** It's proved that adding a study to the earlier ones
 puts it first and drops no other. That a link, Start over, Undo and reopening each add the study that
@@ -91,7 +112,9 @@ which checks that each changes just its own setting, even in a tab that missed a
 - The filters go by one mature tree. A finalist that's filtered out keeps its figures, with a warning,
   but one that's excluded loses them.
 - Open tabs share one saved study. A link replaces it, with ten seconds to undo that in one click.
-  If the browser has no room to keep the study that would go, the page refuses to replace it.
+  If the browser has no room to keep the study that would go, the page refuses to replace it. A
+  browser that's killed may lose its last minute of saves.
+- A length is entered to a tenth of a meter. One such as 2.55 is refused, and never rounded.
 
 ## Stet's parts
 
