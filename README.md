@@ -9,26 +9,6 @@ Stet's pages are experimental, and this one has only been tried in Chromium.
     stet prove          # proves the claims
     stet release        # writes the site to site/dist
 
-## Questions for the owner
-
-The spec doesn't settle these, and each can change what a planner chooses.
-
-1. **Should the wall stop roots?** It does, since it's one of the entered clearances. That rules out
-   Creek Saltwood, Dhow Sail or Diver's Fig on some streets where only the crown would clear it.
-2. **Should a crown over the road have to clear trucks?** Only the walkers' headroom is checked, so a
-   crown that starts 2.4 m up may spread over the traffic. The alternative is a sixth clearance.
-3. **Should a young crown that's below the headroom count against a tree?** It's ranked as usual,
-   and only "Room to grow" warns of it, for one tree at a time. The finalists' cards don't.
-4. **Should a fixed spacing have a minimum for each species?** Crowns 16 m wide can be planted 3 m
-   apart, and all of them count as fitting the block.
-5. **Should a species be listed if not one tree of it fits the block?** It is, with 0 L, which puts
-   it ahead of others that give no shade. As a finalist it keeps "Least water" from all the others,
-   as does any finalist that gives no shade and drinks less.
-6. **Are three moments an hour enough?** In a trial against a sun for every minute, three daytime
-   hours were within 0.6 points, and one within 2, but an hour at sunrise was 15 points out. The
-   growth chart joins 13 ages, and was up to 5 points out between them. More would be slower.
-7. **Should earlier studies be deletable?** They're all kept, until the browser's data is cleared.
-
 ## Using it
 
 1. Choose the hours, the month and the city. Turn the street, pick a side of the road, and enter
@@ -102,18 +82,28 @@ which checks that each changes just its own setting, even in a tab that missed a
 
 - The five clearances are the strip's width, the distance from trunk to pipes, the wall, a height
   limit and headroom. A tree that exactly meets one fits. The wall stops both crown and roots.
-- Headroom is judged on the mature crown. A young crown hangs lower, and the page says until when.
+  Its reason names whichever is wider, with that one's own spread, and the crown if they're equal.
+- Headroom is judged on the mature crown, so a young one that hangs lower stays ranked. Its card
+  gives the first age at which it clears the headroom, and warns while the chosen age is less.
 - A tree's plot is its mature crown's width, unless you fix the spacing. With a fixed spacing, crowns
-  may overlap one another and overhang the block's ends.
+  may overlap one another and overhang the block's ends, and no species has a minimum.
+- A row of two or more trees is crowded if its spacing is less than half the mature crown's width,
+  whatever the chosen age. The list, the stage and the card mark it, and the last two give the least
+  spacing that isn't crowded. The tree keeps its place, figures and badges.
+- A species of which no tree fits the block stays listed, with 0 trees and 0 L. Its card says that
+  the block is too short, and nothing about headroom.
 - Shade is averaged over three moments in each chosen hour, on the 21st of the month. Moments when
-  the sun is under one degree high are left out.
+  the sun is under one degree high are left out. A figure for an hour near sunrise or sunset can be
+  ten points or more out, as the page says.
+- The growth chart joins 13 ages, and in a trial was up to 5 points out between them.
 - Crowns are solid spheroids on level ground. Trunks and buildings cast no shadows, and there's no
-  separate clearance for traffic.
+  clearance for trucks, as the page says.
 - The filters go by one mature tree. A finalist that's filtered out keeps its figures, with a warning,
   but one that's excluded loses them.
 - Open tabs share one saved study. A link replaces it, with ten seconds to undo that in one click.
   If the browser has no room to keep the study that would go, the page refuses to replace it. A
   browser that's killed may lose its last minute of saves.
+- Earlier studies can't be deleted. They're all kept, until the browser's data is cleared.
 - A length is entered to a tenth of a meter. One such as 2.55 is refused, and never rounded.
 
 ## Stet's parts
