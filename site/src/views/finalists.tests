@@ -5,6 +5,10 @@ with test_tabs
 
 fn names(tab: BrowserTab) -> List<Text> { tab.texts(css(".finalist h3")) }
 
+fn star(tab: BrowserTab, trees: [Str]) {
+  for tree in trees { tab.click("Compare {tree}") }
+}
+
 test "finalists are compared by shade and water for the block" {
   tab = open_tab("/")
   tab.click("Compare Oryx Thorn")
@@ -88,4 +92,23 @@ test "if only two trees are listed, those are the leaders" {
   tab.type("Salt tolerance", "3")
   tab.click("Compare the leaders")
   expect names(tab) == ["Sabkha Feather", "Corniche Fan"]
+}
+
+test "a finalist that shades nothing keeps no badge from the others" {
+  tab = open_tab("/")
+  tab.click("West side")
+  star(tab, ["Copper Flame", "Wadi Parasol", "Jebel Silverleaf"])
+  expect text_of(tab, ".finalist .big") == "7.8% | 1,700 L | 5.6% | 780 L | 0.0% | 480 L"
+  expect text_of(tab, ".series-0 .success") == "Most shade"
+  expect text_of(tab, ".series-1 .success") == "Least water | Most shade per liter"
+  expect text_of(tab, ".series-2 .success") == ""
+
+  tab.click("Remove Copper Flame")
+  expect text_of(tab, ".series-0 .success") == "Most shade | Least water | Most shade per liter"
+  expect text_of(tab, ".series-1 .success") == ""
+
+  tab.click("Remove Wadi Parasol")
+  star(tab, ["Sabkha Feather"])
+  expect text_of(tab, ".finalist .shade") == "0.0% | 0.0%"
+  expect text_of(tab, ".finalist .success") == ""
 }
