@@ -45,10 +45,11 @@ pub fn merits(one: Assessment, finalists: [Assessment]) -> List<Merit> {
   claim result.has(:shade)
     == (is_in_running and not any other in finalists { other.shaded > one.shaded })
   claim result.has(:water)
-    == (is_in_running and not any other in finalists { other.daily_liters < one.daily_liters })
+    == (is_in_running
+      and not any other in finalists { other.shaded > 0 and other.daily_liters < one.daily_liters })
   claim result.has(:thrift)
     == (is_in_running and not any other in finalists {
-      other.shaded * one.daily_liters > one.shaded * other.daily_liters
+      other.shaded > 0 and other.shaded * one.daily_liters > one.shaded * other.daily_liters
     })
 
   if finalists.size < 2 or one.shaded == 0 { return [] }

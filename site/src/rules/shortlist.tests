@@ -11,3 +11,14 @@ test "a tie is shared, and there's no merit in being alone or giving no shade" {
   expect merits(shady, [shady]).is_empty()
   expect merits(bare, [shady, bare]).is_empty()
 }
+
+// With so few amounts, there are ties of every kind, and finalists with no shade or no water.
+test "no merit goes to nobody, and a finalist that shades nothing changes no one's merits" {
+  pair = [giving(each(1, 2, 4), each(1, 2, 4)), giving(each(0, 1, 2, 4), each(0, 1, 2, 4))]
+  third = giving(each(0, 1, 2, 4), each(0, 1, 2, 4))
+  all = [pair[0], third, pair[1]]
+  for merit in Merit.all { expect all.any(one => merits(one, all).has(merit)) }
+  if third.shaded == 0 {
+    for one in pair { expect merits(one, all) == merits(one, pair) }
+  }
+}
