@@ -58,7 +58,9 @@ between is only tested, for every species at every age. So are the water for a y
 meter of shade, by examples.
 
 **The ranking** is proved to put more shade first, and less water first between equals. Among two or
-more finalists, a badge is proved to go to just those that give some shade and that no other beats.
+more finalists that aren't excluded, each badge is proved to go to just the best of those that give
+shade, and ties share it. So one that shades nothing wins no badge, and keeps none from the others.
+Badges go by the squares that were counted, and not by the rounded percentage.
 
 **The drawings** are proved to be given the same trees and the same count of shade that the ranking
 would use for that sun. Whether a person stands in the sun is only tested, against traced rays.

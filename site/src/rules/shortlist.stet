@@ -39,7 +39,8 @@ pub table Merit | label: Str {
   thrift        | "Most shade per liter"
 }
 
-// Finalists that tie share a merit. A tree that shades nothing has none, however little it drinks.
+// Finalists that tie share a merit. A tree that shades nothing has none, however little it drinks,
+// and keeps none from the others.
 pub fn merits(one: Assessment, finalists: [Assessment]) -> List<Merit> {
   spec is_in_running = finalists.size >= 2 and one.shaded > 0
   claim result.has(:shade)
@@ -53,7 +54,9 @@ pub fn merits(one: Assessment, finalists: [Assessment]) -> List<Merit> {
     })
 
   if finalists.size < 2 or one.shaded == 0 { return [] }
-  Merit.all.filter(merit => finalists.all(other => is_as_good(merit, one, other)))
+  Merit.all.filter(
+    merit => finalists.all(other => other.shaded == 0 or is_as_good(merit, one, other))
+  )
 }
 
 fn is_as_good(merit: Merit, one: Assessment, other: Assessment) -> Bool {
