@@ -1,4 +1,4 @@
-import test_tabs { BrowserTab, css, open_tab }
+import test_tabs { BoundingBox, BrowserTab, css, open_tab }
 import ../helpers { enter, is_about, is_about_area, text_of }
 
 with test_tabs
@@ -7,6 +7,11 @@ fn names(tab: BrowserTab) -> List<Text> { tab.texts(css(".finalist h3")) }
 
 fn star(tab: BrowserTab, trees: [Str]) {
   for tree in trees { tab.click("Compare {tree}") }
+}
+
+fn fix_spacing(tab: BrowserTab, length: Str) {
+  tab.click("Same spacing for every tree")
+  enter(tab, "Tree spacing", length)
 }
 
 test "finalists are compared by shade and water for the block" {
@@ -111,4 +116,37 @@ test "a finalist that shades nothing keeps no badge from the others" {
   star(tab, ["Sabkha Feather"])
   expect text_of(tab, ".finalist .shade") == "0.0% | 0.0%"
   expect text_of(tab, ".finalist .success") == ""
+}
+
+// These cards have long figures, and a name that takes two lines.
+fn open_full_cards() -> BrowserTab {
+  tab = open_tab("/")
+  enter(tab, "Block length", "300")
+  fix_spacing(tab, "3")
+  tab.type("Years since planting", "40")
+  star(tab, ["Copper Flame", "Wadi Parasol", "Oryx Thorn", "Jebel Silverleaf"])
+  tab
+}
+
+// Each of these matches one line of a card's figures.
+const figure_lines: List<Text> = [".big", ".area, .sum", ".yearly", ".cost"]
+
+fn are_level(boxes: [BoundingBox]) -> Bool { boxes.all(it => (it.y - boxes[0].y).abs() < 0.5) }
+
+test "at 1280 px, each line of figures is level across four cards" {
+  set_time_limit(120s)
+  tab = open_full_cards()
+  tab.resize(1280, 800)
+  expect tab.count(css(".big")) == 8
+  for line in figure_lines { expect are_level(tab.bounding_boxes(css(line))) }
+}
+
+test "a card's sum can't break before its unit" {
+  set_time_limit(120s)
+  expect open_full_cards().has_text(css(".series-1 .sum"), "70\u{a0}L")
+}
+
+test "the water for a year has commas between its thousands" {
+  set_time_limit(120s)
+  expect text_of(open_full_cards(), ".yearly") == "6,205 m³ | 2,555 m³ | 730 m³ | 803 m³"
 }
