@@ -54,3 +54,27 @@ pub fn points_of(tab: BrowserTab, selector: Str) -> List<(F64, F64)> {
     (number(x), number(y else ""))
   })
 }
+
+const digits = ascii_set("0123456789")
+const letters = ascii_set_where(c => c is 'a'..='z' | 'A'..='Z')
+
+fn starts_with_unit(text: Str) -> Bool {
+  text[..text.bytes.skip(0, letters)] is "L" | "m" | "year" | "years"
+}
+
+// Returns each amount on the page that could part from its unit at the end of a line, or that lacks
+// its commas. Unlike `texts`, `screen` keeps no-break spaces.
+pub fn badly_written(tab: BrowserTab) -> List<Text> {
+  screen = tab.screen()
+  var found = List<Text>()
+  for (space, most_digits) in [(" ", 0), ("\u{a0}", 3)] {
+    parts = screen.split_text(space).list()
+    for i in 1..parts.size {
+      if starts_with_unit(parts[i]) and parts[i - 1].bytes.reversed().skip(0, digits) > most_digits {
+        found.push("{parts[i - 1]} {parts[i]}")
+      }
+    }
+  }
+
+  found
+}

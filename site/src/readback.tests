@@ -3,7 +3,9 @@
 // catches a view that gives a rule the wrong street, age, city, month or time.
 import random
 import test_tabs { BrowserTab, css, open_tab }
-import ./helpers { attribute_of, enter, listed, number, points_of, text_of, umbrellas }
+import ./helpers {
+  attribute_of, badly_written, enter, listed, number, points_of, text_of, umbrellas,
+}
 import ./rules/assessment { Assessment, assess }
 import ./rules/clearance
 import ./rules/growth
@@ -165,6 +167,7 @@ test "after any control is worked, all that the page shows is for the current ch
       :fill(field) => choices.fill(tab, field, dice.below(100000))
     }
 
+    expect badly_written(tab).is_empty()
     expect_controls(tab, choices)
     expect_compass(tab, choices)
     expect_catalog(tab, choices)

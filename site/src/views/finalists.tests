@@ -1,5 +1,5 @@
 import test_tabs { BoundingBox, BrowserTab, css, open_tab }
-import ../helpers { enter, is_about, is_about_area, text_of }
+import ../helpers { badly_written, enter, is_about, is_about_area, text_of }
 
 with test_tabs
 
@@ -149,4 +149,45 @@ test "a card's sum can't break before its unit" {
 test "the water for a year has commas between its thousands" {
   set_time_limit(120s)
   expect text_of(open_full_cards(), ".yearly") == "6,205 m³ | 2,555 m³ | 730 m³ | 803 m³"
+}
+
+fn expect_easy_to_read(tab: BrowserTab) {
+  expect badly_written(tab).is_empty()
+  expect not tab.has_text(css(".cards"), " tree") and not tab.has_text(css(".ranking"), " tree")
+  expect not tab.overflows_horizontally(css("html, .ranking, .finalist, .finalist :is(h3, dd)"))
+
+  cards = tab.bounding_boxes(css(".finalist"))
+  for line in figure_lines {
+    figures = tab.bounding_boxes(css(line))
+    for card in cards {
+      expect are_level(figures.filter(it => card.y <= it.y < card.y + card.height))
+    }
+  }
+
+  for place, card in cards {
+    for part in tab.bounding_boxes(css(".finalist.series-{place} :not(svg *)")) {
+      expect card.x < part.x and part.x + part.width < card.x + card.width
+      expect card.y < part.y and part.y + part.height < card.y + card.height
+    }
+  }
+}
+
+// These widths have one to four cards in a row, and cards at their narrowest.
+fn expect_easy_at_any_width(tab: BrowserTab) {
+  for width in [360, 390, 480, 700, 1024, 1250, 1280, 1920] {
+    tab.resize(width, 800)
+    expect_easy_to_read(tab)
+  }
+}
+
+test "at any width, cards side by side line up, and nothing is parted or spills" {
+  set_time_limit(5m)
+  tab = open_full_cards()
+  expect_easy_at_any_width(tab)
+
+  // Jebel Silverleaf's card is now excluded, and the block is too short for Copper Flame.
+  tab.click("Same spacing for every tree")
+  enter(tab, "Headroom under crown", "2.5")
+  enter(tab, "Block length", "10")
+  expect_easy_at_any_width(tab)
 }
