@@ -186,20 +186,27 @@ test "after any control is worked, all that the page shows is for the current ch
 
 fn texts(tab: BrowserTab, selector: Str) -> List<Text> { tab.texts(css(selector)) }
 
+// `texts` reads a no-break space as a plain one.
+fn plain(text: Str) -> Text { text.replace("\u{a0}", " ") }
+
+fn years(age: Int) -> Text { age.with_noun("year", "years") }
+
 fn reasons(choices: Choices, trees: [Species]) -> List<Text> {
   site = choices.study.street
-  trees.flat_map(tree => clearance.broken_by(tree, site).map(it => words.breach(it, tree, site)))
+  trees.flat_map(
+    tree => clearance.broken_by(tree, site).map(it => plain(words.breach(it, tree, site)))
+  )
 }
 
 fn expect_catalog(tab: BrowserTab, choices: Choices) {
   ranked = choices.ranked()
   expect listed(tab) == ranked.map(it => Text(it.species.label))
   expect texts(tab, ".shade-figure") == ranked.map(it => words.percent(it.percent()))
-  expect texts(tab, ".water-figure") == ranked.map(it => words.liters(it.daily_liters))
+  expect texts(tab, ".water-figure") == ranked.map(it => plain(words.liters(it.daily_liters)))
   expect texts(tab, ".tree-count") == ranked.map(it => it.trees.with_noun("tree", "trees"))
   expect text_of(tab, ".catalog h2").starts_with("{ranked.size} tree")
   expect text_of(tab, ".tree-name[aria-current]") == (choices.featured()?.label else "")
-  expect text_of(tab, "#age") == words.years(choices.study.age)
+  expect text_of(tab, "#age") == years(choices.study.age)
 
   excluded = Species.all.filter(tree => choices.assess(tree) is none)
   expect texts(tab, ".excluded button") == excluded.map(tree => Text(tree.label))
@@ -223,7 +230,7 @@ fn expect_finalists(tab: BrowserTab, choices: Choices) {
   expect texts(tab, ".finalist h3") == chosen.map(tree => Text(tree.label))
   expect texts(tab, ".finalist small") == reasons(choices, chosen)
   expect text_of(tab, ".finalists > header p")
-    == "For the whole {choices.study.street.block} m block, {words.years(choices.study.age)} after planting. "
+    == "For the whole {choices.study.street.block} m block, {years(choices.study.age)} after planting. "
       + "The figures are for your hours, and the pictures for {words.clock_time(choices.minute)}."
 
   for found in compared {
@@ -232,11 +239,11 @@ fn expect_finalists(tab: BrowserTab, choices: Choices) {
     liters_each = growth.daily_liters(found.species, choices.study.age)
     expect texts(tab, "{card} dd") == [
       words.percent(found.percent()),
-      found.square_meters().map(words.square_meters) else "–",
-      words.liters(found.trees * liters_each),
+      found.square_meters().map(it => plain(words.square_meters(it))) else "–",
+      plain(words.liters(found.trees * liters_each)),
       "{found.trees.with_noun("tree", "trees")} × {liters_each} L",
-      "{found.yearly_cubic_meters().to_fixed(0)} m³",
-      found.liters_per_square_meter().map(it => "{it.to_fixed(1)} L a day") else "–",
+      "{found.yearly_cubic_meters().to_fixed(0).with_commas()} m³",
+      found.liters_per_square_meter().map(it => "{it.to_fixed(1).with_commas()} L a day") else "–",
     ]
     expect texts(tab, "{card} .success")
       == shortlist.merits(found, compared).map(it => Text(it.label))
@@ -251,7 +258,7 @@ fn expect_stage(tab: BrowserTab, choices: Choices, tree: Species) {
   expect text_of(tab, ".stage h2") == tree.label
   planting = text_of(tab, "#planting")
   expect planting.ends_with(
-    "At {words.years(study.age)}, {moment.crown.top} m tall and {moment.crown.width} m across."
+    "At {years(study.age)}, {moment.crown.top} m tall and {moment.crown.width} m across."
   )
   if moment.trees.count > 1 {
     expect planting.starts_with("{moment.trees.count} trees, {moment.trees.spacing} m apart.")
@@ -261,7 +268,9 @@ fn expect_stage(tab: BrowserTab, choices: Choices, tree: Species) {
   expect text_of(tab, ".readout > span")
     == if choices.sun() is some(up) {
       share = assess(tree, study.street, study.age, [up])?.percent()
-      "{words.area(moment.on_sidewalk)} on the sidewalk ({words.percent(share)}) | {words.area(moment.on_road)} on the road"
+      plain(
+        "{words.area(moment.on_sidewalk)} on the sidewalk ({words.percent(share)}) | {words.area(moment.on_road)} on the road"
+      )
     } else {
       "The sun is down."
     }
@@ -455,6 +464,6 @@ fn expect_room(tab: BrowserTab, site: Street, tree: Species) {
     == if age == 0 {
       ""
     } else {
-      "Its crown hangs lower than your headroom until {words.years(age)} after planting."
+      "Its crown hangs lower than your headroom until {years(age)} after planting."
     }
 }

@@ -1,5 +1,6 @@
 // How figures and directions are written.
 import ./rules/clearance { Clearance }
+import ./rules/meters { Meters }
 import ./rules/shade
 import ./rules/species { Species }
 import ./rules/street { Heading, Street }
@@ -27,9 +28,24 @@ pub fn street_title(heading: Heading) -> Text {
   "{capitalized(street_direction(heading))}, {sidewalk_side(heading)}"
 }
 
+// Every amount is written by this. Its no-break space keeps the number on one line with its unit.
+fn with_unit(number: Str, unit: Str) -> Text { "{number.with_commas()}\u{a0}{unit}" }
+
+pub fn length(meters: Meters) -> Text { with_unit("{meters}", "m") }
+pub fn square_meters(amount: F64) -> Text { with_unit(amount.to_fixed(0), "m²") }
+pub fn cubic_meters(amount: F64) -> Text { with_unit(amount.to_fixed(0), "m³") }
+pub fn liters(amount: Int) -> Text { with_unit("{amount}", "L") }
+pub fn liters_to_a_tenth(amount: F64) -> Text { with_unit(amount.to_fixed(1), "L") }
+
+pub fn years(age: Int) -> Text {
+  with_unit("{age}", if age == 1 { "year" } else { "years" })
+}
+
+pub fn trees(count: Int) -> Text {
+  with_unit("{count}", if count == 1 { "tree" } else { "trees" })
+}
+
 pub fn percent(share: F64?) -> Text { share.map(it => "{it.to_fixed(1)}%") else "–" }
-pub fn liters(amount: Int) -> Text { "{amount.with_commas()} L" }
-pub fn years(age: Int) -> Text { age.with_noun("year", "years") }
 pub fn clock_time(minute: Int) -> Text { "{(minute / 60).zero_pad(2)}:{(minute % 60).zero_pad(2)}" }
 
 // Hours that follow one another are joined into one span.
@@ -46,8 +62,6 @@ pub fn hours(chosen: [Hour]) -> Text {
   spans.map(((from, to)) => "{clock_time(from * 60)}–{clock_time(to * 60)}").join(", ")
 }
 
-pub fn square_meters(amount: F64) -> Text { "{amount.round().to_int_clamped().with_commas()} m²" }
-
 pub fn area(squares: Int) -> Text {
   square_meters(F64(squares) / F64(shade.squares_per_square_meter))
 }
@@ -55,13 +69,13 @@ pub fn area(squares: Int) -> Text {
 pub fn breach(broken: Clearance, tree: Species, street: Street) -> Text {
   gauge = broken.gauge(tree, street)
   match broken {
-    :strip => "Needs a strip of {gauge.tree} m, and has {gauge.limit} m."
-    :pipes => "Roots reach {gauge.tree} m, with pipes at {gauge.limit} m."
+    :strip => "Needs a strip of {length(gauge.tree)}, and has {length(gauge.limit)}."
+    :pipes => "Roots reach {length(gauge.tree)}, with pipes at {length(gauge.limit)}."
     :wall if gauge.tree > tree.width =>
-      "Roots spread {gauge.tree} m, and the wall leaves room for {gauge.limit} m."
-    :wall => "Spreads {gauge.tree} m, and the wall leaves room for {gauge.limit} m."
-    :height => "Grows to {gauge.tree} m, over the limit of {gauge.limit} m."
-    :headroom => "Leaves {gauge.tree} m of headroom, and you need {gauge.limit} m."
+      "Roots spread {length(gauge.tree)}, and the wall leaves room for {length(gauge.limit)}."
+    :wall => "Spreads {length(gauge.tree)}, and the wall leaves room for {length(gauge.limit)}."
+    :height => "Grows to {length(gauge.tree)}, over the limit of {length(gauge.limit)}."
+    :headroom => "Leaves {length(gauge.tree)} of headroom, and you need {length(gauge.limit)}."
   }
 }
 
@@ -88,7 +102,7 @@ test "each point of the compass is named for 22 degrees on either side of it" {
 }
 
 test area {
-  49     => "0 m²"
-  51     => "1 m²"
-  123456 => "1,235 m²"
+  49     => "0\u{a0}m²"
+  51     => "1\u{a0}m²"
+  123456 => "1,235\u{a0}m²"
 }

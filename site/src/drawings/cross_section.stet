@@ -4,6 +4,7 @@ import ../rules/growth
 import ../rules/meters { to_float }
 import ../rules/species { Species }
 import ../rules/street { Street }
+import ../words
 import ./edges { Edges }
 import ./figures { Walker }
 import ./tree { Outline, Tree }
@@ -78,7 +79,7 @@ view Limit(limit: Clearance, street: Street, scale: F64) {
       x = to_float(street.root_room) * scale
       <path d="M {x} 8 V 44 M {-x} 8 V 44"/>
       <circle cx={x + 8.0} cy="26" r="6"/>
-      <text x={x} y="58" text-anchor="middle">"Pipes {street.root_room} m"</text>
+      <text x={x} y="58" text-anchor="middle">"Pipes {words.length(street.root_room)}"</text>
     }
     :wall => {
       <path d="M {@at.wall * scale} 44 V {-ground_y}"/>
@@ -87,12 +88,12 @@ view Limit(limit: Clearance, street: Street, scale: F64) {
     :height => {
       y = -to_float(street.height_limit) * scale
       <path d="M {@left} {y} H {@at.wall * scale}"/>
-      <text x={@left} y={y - 6.0}>"Height limit {street.height_limit} m"</text>
+      <text x={@left} y={y - 6.0}>"Height limit {words.length(street.height_limit)}"</text>
     }
     :headroom => {
       y = -to_float(street.headroom) * scale
       <path d="M {@left} {y} H {@at.back * scale}"/>
-      <text x={@left} y={y + 15.0}>"Headroom {street.headroom} m"</text>
+      <text x={@left} y={y + 15.0}>"Headroom {words.length(street.headroom)}"</text>
     }
   }
 }

@@ -124,7 +124,7 @@ view Cell(entry: Entry, field: Str) {
     }
     "liters" => {
       <span class="water-figure">{words.liters(entry.liters)}</span>
-      <small class="tree-count">{entry.trees.with_noun("tree", "trees")}</small>
+      <small class="tree-count">{words.trees(entry.trees)}</small>
     }
     else => <Star tree={entry.species}/>
   }
@@ -147,7 +147,7 @@ view NameCell(tree: Species) {
       >
         {tree.label}
       </button>
-      <small class="needs">"{tree.liters} L · {tree.salt.name} salt · {tree.soil} m³"</small>
+      <small class="needs">"{words.liters(tree.liters)} · {tree.salt.name} salt · {words.cubic_meters(F64(tree.soil))}"</small>
     </div>
   </div>
 }

@@ -21,7 +21,7 @@ view Summary(study: Study) {
   (street, when) = (study.street, study.times)
 
   <span class="summary">
-    <span>"{words.street_title(street.heading)}, {street.block} m"</span>
+    <span>"{words.street_title(street.heading)}, {words.length(street.block)}"</span>
     <small>
       "{when.city.label}, {words.years(study.age)}, {when.month.label} {words.hours(when.hours)}"
     </small>

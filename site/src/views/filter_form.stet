@@ -2,6 +2,7 @@
 import ../rules/ranking { most_liters, most_soil }
 import ../rules/species { Salt }
 import ../state
+import ../words
 
 table at_least(salt: Salt) -> Str {
   :low      => "Any"
@@ -16,7 +17,9 @@ pub view FilterForm() {
   <div class="filters" role="group" aria-label="Filters">
     <Filter
       label="Water use"
-      reading={if @now.liters == most_liters { "Any" } else { "Up to {@now.liters} L a day" }}
+      reading={
+        if @now.liters == most_liters { "Any" } else { "Up to {words.liters(@now.liters)} a day" }
+      }
       level={@now.liters}
       max={most_liters}
       step={5}
@@ -31,7 +34,9 @@ pub view FilterForm() {
     />
     <Filter
       label="Root space"
-      reading={if @now.soil == most_soil { "Any" } else { "Up to {@now.soil} m³" }}
+      reading={
+        if @now.soil == most_soil { "Any" } else { "Up to {words.cubic_meters(F64(@now.soil))}" }
+      }
       level={@now.soil}
       max={most_soil}
       on.slide={state.limit_soil(value)}

@@ -17,7 +17,7 @@ pub view Finalists() {
     <header>
       <h2>"Finalists"</h2>
       <p>
-        "For the whole {state.street.block} m block, {words.years(state.age)} after planting. "
+        "For the whole {words.length(state.street.block)} block, {words.years(state.age)} after planting. "
         "The figures are for your hours, and the pictures for {words.clock_time(clock.minute)}."
       </p>
     </header>
@@ -84,18 +84,16 @@ view Figures(found: Assessment) {
     <div>
       <dt>"Water a day"</dt>
       <dd class="big water">{words.liters(found.daily_liters)}</dd>
-      <dd class="sum">
-        "{found.trees.with_noun("tree", "trees")} × {words.liters(found.liters_each)}"
-      </dd>
+      <dd class="sum">"{words.trees(found.trees)} × {words.liters(found.liters_each)}"</dd>
     </div>
     <div class="line">
       <dt>"Water a year"</dt>
-      <dd class="yearly">"{found.yearly_cubic_meters().to_fixed(0)} m³"</dd>
+      <dd class="yearly">{words.cubic_meters(found.yearly_cubic_meters())}</dd>
     </div>
     <div class="line">
       <dt>"Per m² of shade"</dt>
       <dd class="cost">
-        {found.liters_per_square_meter().map(it => "{it.to_fixed(1)} L a day") else "–"}
+        {found.liters_per_square_meter().map(it => "{words.liters_to_a_tenth(it)} a day") else "–"}
       </dd>
     </div>
   </dl>

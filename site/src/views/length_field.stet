@@ -2,6 +2,7 @@
 import ../rules/meters { Meters, to_float }
 import ../rules/street { Measure }
 import ../state
+import ../words
 
 pub view LengthField(measure: Measure, label: Str, step: Meters = 0.1) {
   live length = state.street.length_of(measure)
@@ -39,7 +40,7 @@ pub view LengthField(measure: Measure, label: Str, step: Meters = 0.1) {
     />
     if @kept == @length {
       <small class="danger" role="alert">
-        "Enter {measure.low} to {measure.high} m, to the nearest 0.1. It's still {@length} m."
+        "Enter {measure.low} to {words.length(measure.high)}, to the nearest 0.1. It's still {words.length(@length)}."
       </small>
     }
   </div>

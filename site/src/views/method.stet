@@ -22,7 +22,7 @@ pub view Method() {
       <h2>"What's left out"</h2>
       <p>
         "The trees are made up, and the sun's position is approximate. Crowns are solid and rounded, so real "
-        "shade would be more dappled. Buildings and trunks cast no shadows, and the road is taken to be 7 m wide. "
+        "shade would be more dappled. Buildings and trunks cast no shadows, and the road is taken to be 7\u{a0}m wide. "
         "Headroom for trucks and buses isn't checked separately."
       </p>
     </section>

@@ -52,8 +52,8 @@ view Subject(tree: Species) {
       <strong>
         "{tree.label} {if clearance.fits(tree, state.street) { "fits" } else { "doesn't fit" }}. "
       </strong>
-      "After {words.years(tree.years)} it's {tree.top} m tall and {tree.width} m across, with {tree.base} m "
-      "under its crown, and roots that reach {tree.roots} m."
+      "After {words.years(tree.years)} it's {words.length(tree.top)} tall and {words.length(tree.width)} across, with {words.length(tree.base)} "
+      "under its crown, and roots that reach {words.length(tree.roots)}."
     </figcaption>
     if clearance.age_of_headroom(tree, state.street) is some(age) and age > 0 {
       <small id="young-crown">

@@ -19,11 +19,11 @@ pub view Stage() {
         <p class="description">{looks.description(found.species)}</p>
         <p id="planting">
           match found.trees {
-            0 => "The block is too short for one at a spacing of {moment.trees.spacing} m. "
+            0 => "The block is too short for one at a spacing of {words.length(moment.trees.spacing)}. "
             1 => "The block has room for just one. "
-            else => "{found.trees} trees, {moment.trees.spacing} m apart. "
+            else => "{words.trees(found.trees)}, {words.length(moment.trees.spacing)} apart. "
           }
-          "At {words.years(state.age)}, {moment.crown.top} m tall and {moment.crown.width} m across."
+          "At {words.years(state.age)}, {words.length(moment.crown.top)} tall and {words.length(moment.crown.width)} across."
         </p>
       </header>
       <Scene moment={moment} sun={clock.sun_now}/>
