@@ -80,6 +80,9 @@ and after each change compares the page's figures, charts and drawings with what
 new figure or setting should be added there. A new control also belongs in site/src/state.tests,
 which checks that each changes just its own setting, even in a tab that missed another's save.
 
+Figures line up across cards that stand side by side, which is tested at eight widths. Every amount
+is written by site/src/words.stet, with commas, and a no-break space before its unit.
+
 ## What the brief left open
 
 - The five clearances are the strip's width, the distance from trunk to pipes, the wall, a height

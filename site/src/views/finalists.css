@@ -13,10 +13,12 @@
 
 .cards { display: grid; grid-template-columns: repeat(auto-fit, minmax(min(13rem, 100%), 1fr)); gap: 0.8rem }
 
+/* Cards that stand side by side share their rows, so a line that wraps in one makes room in all.
+   The rows are the name, the picture, five of figures, and the notes. */
+.finalist, dl, .headline { display: grid; grid-template-rows: subgrid; row-gap: 0 }
+
 .finalist {
-  display: grid;
-  gap: 0.6rem;
-  align-content: start;
+  grid-row: span 8;
   padding: 0.7rem;
   border: 1px solid var(--rule);
   border-top: 4px solid var(--series);
@@ -24,15 +26,18 @@
 }
 
 .finalist:only-of-type { max-width: 24rem }
-.finalist header { display: flex; gap: 0.5rem; align-items: center }
+.finalist header { display: flex; gap: 0.5rem; align-items: center; margin-bottom: 0.6rem }
 h3 { flex: 1; font-size: 1.1rem }
 
-dl { display: grid; grid-template-columns: 1fr 1fr; gap: 0.3rem 0.5rem; margin: 0; font-size: 0.85rem }
+dl { grid-row: 3 / -2; grid-template-columns: 1fr 1fr; column-gap: 0.5rem; margin: 0.6rem 0; font-size: 0.85rem }
 dt { color: var(--muted-foreground) }
 dd { margin: 0 }
+.headline { grid-row: span 3 }
+.headline dt { align-self: end }
 .big { font-size: 1.45rem; font-weight: 700; line-height: 1.2 }
 .shade { color: var(--shade) }
 .water { color: var(--water) }
-.line { grid-column: 1 / -1; display: flex; justify-content: space-between; padding-top: 0.3rem; border-top: 1px solid var(--rule) }
+.line { grid-column: 1 / -1; display: flex; justify-content: space-between; margin-top: 0.3rem; padding-top: 0.3rem; border-top: 1px solid var(--rule) }
 
-.merits { display: flex; flex-wrap: wrap; gap: 0.3rem }
+.notes { display: flex; flex-wrap: wrap; gap: 0.3rem; align-content: start }
+.reasons { grid-row: 2 / -1; display: grid; gap: 0.6rem; align-content: start }

@@ -57,7 +57,7 @@ view Card(tree: Species, place: Int) {
     if state.compared.first_where(found => found.species == tree) is some(found) {
       <Plan moment={Snapshot(tree, state.street, state.age, clock.sun_now)} span={44.0}/>
       <Figures found={found}/>
-      <div class="merits">
+      <div class="notes">
         for merit in shortlist.merits(found, state.compared) {
           <span class="badge success">{merit.label}</span>
         }
@@ -66,22 +66,24 @@ view Card(tree: Species, place: Int) {
         }
       </div>
     } else {
-      <strong class="danger">"Excluded from this street"</strong>
-      for broken in clearance.broken_by(tree, state.street) {
-        <small>{words.breach(broken, tree, state.street)}</small>
-      }
+      <div class="reasons">
+        <strong class="danger">"Excluded from this street"</strong>
+        for broken in clearance.broken_by(tree, state.street) {
+          <small>{words.breach(broken, tree, state.street)}</small>
+        }
+      </div>
     }
   </article>
 }
 
 view Figures(found: Assessment) {
   <dl>
-    <div>
+    <div class="headline">
       <dt>"Shaded sidewalk"</dt>
       <dd class="big shade">{words.percent(found.percent())}</dd>
       <dd class="area">{found.square_meters().map(words.square_meters) else "–"}</dd>
     </div>
-    <div>
+    <div class="headline">
       <dt>"Water a day"</dt>
       <dd class="big water">{words.liters(found.daily_liters)}</dd>
       <dd class="sum">"{words.trees(found.trees)} × {words.liters(found.liters_each)}"</dd>
