@@ -41,7 +41,8 @@ month at every minute from 06:00 to 19:00.
 **A tree whose mature roots or crown would break a clearance is excluded at every age.** It's proved
 that a tree is ranked, once, exactly when it meets all five clearances at full size and passes the
 filters, and that an excluded tree gets no figure to rank or compare. The reasons for excluding it
-are proved to be just the clearances that it breaks, and their wording and numbers are only tested.
+are proved to be just the clearances that it breaks, and their wording and numbers are only tested,
+the wall's for every species at every distance.
 It's also proved that a tree that fits is never too wide for the wall or too tall for the limit at
 any age, that its mature roots pass neither the wall nor the pipes, and that its crown leaves the
 headroom from the age that's worked out for it, and not before.

@@ -106,3 +106,21 @@ test area {
   51     => "1\u{a0}m²"
   123456 => "1,235\u{a0}m²"
 }
+
+test "the wall's reason names the wider of roots and crown, with that one's own spread" {
+  tree = each(Species.all)
+
+  // The wall leaves room for 2.5 m at the nearest, which is too little for any tree.
+  for tenths in 0..=100 {
+    site = Street { strip: 0.5, sidewalk: 1.0, setback: Meters.units(tenths) }
+    if not clearance.broken_by(tree, site).has(:wall) { continue }
+    spread = if tree.roots * 2 > tree.width {
+      "Roots spread {tree.roots * 2}"
+    } else {
+      "Spreads {tree.width}"
+    }
+
+    expect breach(:wall, tree, site)
+      == "{spread}\u{a0}m, and the wall leaves room for {Meters.units(25 + 2 * tenths)}\u{a0}m."
+  }
+}

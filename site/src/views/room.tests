@@ -119,3 +119,15 @@ test "a tree whose roots would pass the wall is excluded, even if its crown stop
     expect excluded(tab).has("Creek Saltwood") != is_listed
   }
 }
+
+test "the wall's reason names the crown or the roots, when both would pass it" {
+  tab = open_tab("/")
+  enter(tab, "Sidewalk to wall", "0")
+  for (tree, reason) in [
+    ("Caravan Giant", "Spreads 16.0 m, and the wall leaves room for 8.0 m."),
+    ("Diver's Fig", "Roots spread 16.0 m, and the wall leaves room for 8.0 m."),
+  ] {
+    place = excluded(tab).find(tree) else panic("it's excluded")
+    expect tab.texts(css(".excluded li:nth-of-type({place + 1}) small")).has(reason)
+  }
+}
