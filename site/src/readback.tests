@@ -247,6 +247,14 @@ fn expect_finalists(tab: BrowserTab, choices: Choices) {
     ]
     expect texts(tab, "{card} .success")
       == shortlist.merits(found, compared).map(it => Text(it.label))
+    spacing = row.plant(found.species, choices.study.street).spacing
+    expect text_of(tab, "{card} .too-short")
+      == if found.trees > 0 {
+        ""
+      } else {
+        "The block is too short for one at a spacing of {spacing} m."
+      }
+
     expect (tab.count(css("{card} .warning")) == 0) == choices.study.filters.allow(found.species)
   }
 

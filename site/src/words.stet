@@ -66,6 +66,10 @@ pub fn area(squares: Int) -> Text {
   square_meters(F64(squares) / F64(shade.squares_per_square_meter))
 }
 
+pub fn too_short(spacing: Meters) -> Text {
+  "The block is too short for one at a spacing of {length(spacing)}."
+}
+
 pub fn breach(broken: Clearance, tree: Species, street: Street) -> Text {
   gauge = broken.gauge(tree, street)
   match broken {

@@ -40,4 +40,5 @@ dd { margin: 0 }
 .line { grid-column: 1 / -1; display: flex; justify-content: space-between; margin-top: 0.3rem; padding-top: 0.3rem; border-top: 1px solid var(--rule) }
 
 .notes { display: flex; flex-wrap: wrap; gap: 0.3rem; align-content: start }
+.notes p { width: 100%; margin: 0; font-size: 0.85rem }
 .reasons { grid-row: 2 / -1; display: grid; gap: 0.6rem; align-content: start }

@@ -5,6 +5,7 @@ import ../drawings/plan { Plan }
 import ../drawings/tree { Portrait }
 import ../rules/assessment { Assessment }
 import ../rules/clearance
+import ../rules/row
 import ../rules/shortlist { max_finalists }
 import ../rules/snapshot { Snapshot }
 import ../rules/species { Species }
@@ -57,14 +58,7 @@ view Card(tree: Species, place: Int) {
     if state.compared.first_where(found => found.species == tree) is some(found) {
       <Plan moment={Snapshot(tree, state.street, state.age, clock.sun_now)} span={44.0}/>
       <Figures found={found}/>
-      <div class="notes">
-        for merit in shortlist.merits(found, state.compared) {
-          <span class="badge success">{merit.label}</span>
-        }
-        if not state.filters.allow(tree) {
-          <span class="badge warning">"Outside your filters"</span>
-        }
-      </div>
+      <Notes found={found}/>
     } else {
       <div class="reasons">
         <strong class="danger">"Excluded from this street"</strong>
@@ -99,4 +93,20 @@ view Figures(found: Assessment) {
       </dd>
     </div>
   </dl>
+}
+
+view Notes(found: Assessment) {
+  tree = found.species
+
+  <div class="notes">
+    for merit in shortlist.merits(found, state.compared) {
+      <span class="badge success">{merit.label}</span>
+    }
+    if not state.filters.allow(tree) {
+      <span class="badge warning">"Outside your filters"</span>
+    }
+    if found.trees == 0 {
+      <p class="too-short">{words.too_short(row.plant(tree, state.street).spacing)}</p>
+    }
+  </div>
 }

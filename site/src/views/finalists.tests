@@ -1,5 +1,5 @@
 import test_tabs { BoundingBox, BrowserTab, css, open_tab }
-import ../helpers { badly_written, enter, is_about, is_about_area, text_of }
+import ../helpers { badly_written, enter, figure, is_about, is_about_area, listed, text_of }
 
 with test_tabs
 
@@ -69,6 +69,26 @@ test "a block that's too short for one tree has no shade and needs no water" {
   tab.click("Compare Copper Flame")
   enter(tab, "Block length", "10.9")
   expect text_of(tab, ".finalist dd") == "0.0% | 0 m² | 0 L | 0 trees × 170 L | 0 m³ | –"
+}
+
+test "a card says when the block is too short for one tree, and the others get the badges" {
+  tab = open_tab("/")
+  enter(tab, "Block length", "10")
+  star(tab, ["Copper Flame", "Wadi Parasol", "Oryx Thorn"])
+  expect listed(tab).last() == "Copper Flame"
+  expect figure(tab, "Copper Flame", ".tree-count") == "0 trees"
+  expect figure(tab, "Copper Flame", ".water-figure") == "0 L"
+  expect text_of(tab, ".series-0 .notes")
+    == "The block is too short for one at a spacing of 11.0 m."
+  expect text_of(tab, ".series-1 .notes") == "Most shade"
+  expect text_of(tab, ".series-2 :is(.water, .success)")
+    == "17 L | Least water | Most shade per liter"
+
+  fix_spacing(tab, "10.1")
+  expect text_of(tab, ".series-0 .notes")
+    == "The block is too short for one at a spacing of 10.1 m."
+  enter(tab, "Tree spacing", "10")
+  expect tab.count(css(".too-short")) == 0
 }
 
 test "a finalist's picture has its crowns at the chosen age" {

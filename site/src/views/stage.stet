@@ -19,7 +19,7 @@ pub view Stage() {
         <p class="description">{looks.description(found.species)}</p>
         <p id="planting">
           match found.trees {
-            0 => "The block is too short for one at a spacing of {words.length(moment.trees.spacing)}. "
+            0 => "{words.too_short(moment.trees.spacing)} "
             1 => "The block has room for just one. "
             else => "{words.trees(found.trees)}, {words.length(moment.trees.spacing)} apart. "
           }
