@@ -45,7 +45,8 @@ are proved to be just the clearances that it breaks, and their wording and numbe
 the wall's for every species at every distance.
 It's also proved that a tree that fits is never too wide for the wall or too tall for the limit at
 any age, that its mature roots pass neither the wall nor the pipes, and that its crown leaves the
-headroom from the age that's worked out for it, and not before.
+headroom from the age that's worked out for it, and not before. The rule behind a card's warning of
+a low crown is proved to be true at just the ages before that one.
 
 **The filters** are proved to pass a tree exactly when, at full size, it needs no more water or soil
 than is allowed, and tolerates at least the chosen salt. One that passes never drinks more than the

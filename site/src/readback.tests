@@ -237,7 +237,7 @@ fn expect_finalists(tab: BrowserTab, choices: Choices) {
     card = ".finalist.series-{chosen.find(found.species) else panic("it's a finalist")}"
     expect_plan(tab, "{card} .plan", choices.moment(found.species))
     liters_each = growth.daily_liters(found.species, choices.study.age)
-    expect texts(tab, "{card} dd") == [
+    expect texts(tab, "{card} dd:not(.clears)") == [
       words.percent(found.percent()),
       found.square_meters().map(it => plain(words.square_meters(it))) else "–",
       plain(words.liters(found.trees * liters_each)),
@@ -255,10 +255,30 @@ fn expect_finalists(tab: BrowserTab, choices: Choices) {
         "The block is too short for one at a spacing of {spacing} m."
       }
 
-    expect (tab.count(css("{card} .warning")) == 0) == choices.study.filters.allow(found.species)
+    expect_warnings(tab, choices.study, card, found)
   }
 
   expect tab.count(css(".finalist dl")) == compared.size
+}
+
+// These are worked out from the crown itself, without the rules that the card uses.
+fn expect_warnings(tab: BrowserTab, study: Study, card: Str, found: Assessment) {
+  is_low =
+    List.filled_by(41, age => growth.crown_at(found.species, age).base < study.street.headroom)
+  low_years = is_low.count(it => it)
+  expect text_of(tab, "{card} .clears")
+    == if found.trees == 0 {
+      ""
+    } else if low_years == 0 {
+      "from planting"
+    } else {
+      "from {years(low_years)}"
+    }
+
+  var warnings = List<Text>()
+  if not study.filters.allow(found.species) { warnings.push("Outside your filters") }
+  if found.trees > 0 and is_low[study.age] { warnings.push("Below your headroom at this age") }
+  expect texts(tab, "{card} .warning") == warnings
 }
 
 fn expect_stage(tab: BrowserTab, choices: Choices, tree: Species) {

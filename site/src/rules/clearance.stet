@@ -1,5 +1,5 @@
-// Which trees a street has room for. Nothing here takes an age, since only the mature tree is
-// judged.
+// Which trees a street has room for. Only the mature tree is judged, so an age can bring a warning,
+// but never excludes a tree.
 import ./growth { Age }
 import ./meters { Meters }
 import ./species { Species }
@@ -80,6 +80,16 @@ pub fn age_of_headroom(species: Species, street: Street) -> Age? {
   }
 
   none
+}
+
+pub fn hangs_low(species: Species, street: Street, age: Age) -> Bool {
+  // The warning never contradicts the age that a card gives beside it.
+  claim result == not (age_of_headroom(species, street) is some(first) and age >= first)
+
+  // Every tree that fits outgrows the warning.
+  claim if fits(species, street) and age >= species.years { not result }
+
+  growth.crown_at(species, age).base < street.headroom
 }
 
 // No part of a tree that fits ever grows past the pipes, the wall or the height limit.

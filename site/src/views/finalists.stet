@@ -92,6 +92,14 @@ view Figures(found: Assessment) {
         {found.liters_per_square_meter().map(it => "{words.liters_to_a_tenth(it)} a day") else "–"}
       </dd>
     </div>
+    if found.trees > 0 and clearance.age_of_headroom(found.species, state.street) is some(age) {
+      <div class="line">
+        <dt>"Clears headroom"</dt>
+        <dd class="clears">
+          if age == 0 { "from planting" } else { "from {words.years(age)}" }
+        </dd>
+      </div>
+    }
   </dl>
 }
 
@@ -107,6 +115,8 @@ view Notes(found: Assessment) {
     }
     if found.trees == 0 {
       <p class="too-short">{words.too_short(row.plant(tree, state.street).spacing)}</p>
+    } else if clearance.hangs_low(tree, state.street, state.age) {
+      <p class="badge warning caution low-crown">"Below your headroom at this age"</p>
     }
   </div>
 }

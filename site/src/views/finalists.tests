@@ -3,6 +3,8 @@ import ../helpers { badly_written, enter, figure, is_about, is_about_area, liste
 
 with test_tabs
 
+const low_crown = "Below your headroom at this age"
+
 fn names(tab: BrowserTab) -> List<Text> { tab.texts(css(".finalist h3")) }
 
 fn star(tab: BrowserTab, trees: [Str]) {
@@ -26,7 +28,7 @@ test "finalists are compared by shade and water for the block" {
   expect text_of(tab, ".sum") == "17 trees × 17 L | 10 trees × 170 L"
   expect text_of(tab, ".yearly") == "105 m³ | 621 m³"
   expect text_of(tab, ".cost") == "1.3 L a day | 6.9 L a day"
-  expect text_of(tab, ".series-0 .badge") == "Least water | Most shade per liter"
+  expect text_of(tab, ".series-0 .badge") == "Least water | Most shade per liter | {low_crown}"
   expect text_of(tab, ".series-1 .badge") == "Most shade"
 }
 
@@ -51,7 +53,8 @@ test "a finalist that stops fitting loses its figures, until there's room again"
   tab.click("Compare Oryx Thorn")
   enter(tab, "Trunk to buried pipes", "3.5")
   expect text_of(tab, ".series-0 small") == "Roots reach 4.0 m, with pipes at 3.5 m."
-  expect text_of(tab, ".finalist .water") == "289 L" and tab.count(css(".finalist .badge")) == 0
+  expect text_of(tab, ".finalist .water") == "289 L"
+    and text_of(tab, ".finalist .badge") == low_crown
   enter(tab, "Trunk to buried pipes", "4")
   expect text_of(tab, ".finalist .water") == "1,700 L | 289 L"
 }
@@ -83,6 +86,11 @@ test "a card says when the block is too short for one tree, and the others get t
   expect text_of(tab, ".series-1 .notes") == "Most shade"
   expect text_of(tab, ".series-2 :is(.water, .success)")
     == "17 L | Least water | Most shade per liter"
+
+  // As saplings, all three would hang low.
+  tab.type("Years since planting", "0")
+  expect not tab.has_text(css(".finalist.series-0"), "headroom")
+  expect tab.has_text(css(".finalist.series-1"), "Clears headroom")
 
   fix_spacing(tab, "10.1")
   expect text_of(tab, ".series-0 .notes")
@@ -138,6 +146,34 @@ test "a finalist that shades nothing keeps no badge from the others" {
   expect text_of(tab, ".finalist .success") == ""
 }
 
+fn hanging_low(tab: BrowserTab) -> List<Text> { tab.texts(css(".finalist:has(.low-crown) h3")) }
+
+test "a card gives the age that clears the headroom, and warns until then" {
+  tab = open_tab("/")
+  star(tab, ["Wadi Parasol", "Sabkha Feather", "Oryx Thorn", "Jebel Silverleaf"])
+  expect text_of(tab, ".clears") == "from 7 years | from 15 years | from 19 years | from 26 years"
+  expect hanging_low(tab) == ["Oryx Thorn", "Jebel Silverleaf"]
+  expect text_of(tab, ".series-2 .badge") == "Least water | Most shade per liter | {low_crown}"
+  tab.type("Years since planting", "14")
+  expect hanging_low(tab) == ["Sabkha Feather", "Oryx Thorn", "Jebel Silverleaf"]
+  tab.type("Years since planting", "26")
+  expect hanging_low(tab).is_empty()
+}
+
+test "the age and its warning follow the headroom that's entered" {
+  tab = open_tab("/")
+  star(tab, ["Wadi Parasol", "Sabkha Feather", "Oryx Thorn", "Jebel Silverleaf"])
+  tab.type("Years since planting", "0")
+  expect hanging_low(tab) == names(tab)
+  enter(tab, "Headroom under crown", "1.8")
+  expect tab.count(css(".clears", text: "from planting")) == 4 and hanging_low(tab).is_empty()
+
+  enter(tab, "Headroom under crown", "2.4")
+  tab.click("Remove Jebel Silverleaf")
+  star(tab, ["Corniche Fan"])
+  expect text_of(tab, ".series-3 .clears") == "from 1 year"
+}
+
 // These cards have long figures, and a name that takes two lines.
 fn open_full_cards() -> BrowserTab {
   tab = open_tab("/")
@@ -149,7 +185,7 @@ fn open_full_cards() -> BrowserTab {
 }
 
 // Each of these matches one line of a card's figures.
-const figure_lines: List<Text> = [".big", ".area, .sum", ".yearly", ".cost"]
+const figure_lines: List<Text> = [".big", ".area, .sum", ".yearly", ".cost", ".clears"]
 
 fn are_level(boxes: [BoundingBox]) -> Bool { boxes.all(it => (it.y - boxes[0].y).abs() < 0.5) }
 
