@@ -59,6 +59,11 @@ start at a sapling's, never to fall, and to reach the catalog's figures at full 
 between is only tested, for every species at every age. So are the water for a year and for a square
 meter of shade, by examples.
 
+**A crowded row.** It's proved that a row counts as crowded exactly when it has two or more trees
+and a mature crown would pass the next trunk, which takes a fixed spacing. The spacing that's
+advised is proved to be half the crown's width, rounded up to a tenth, to be one that can be entered,
+and to end the crowding.
+
 **The ranking** is proved to put more shade first, and less water first between equals. Among two or
 more finalists that aren't excluded, each badge is proved to go to just the best of those that give
 shade, and ties share it. So one that shades nothing wins no badge, and keeps none from the others.

@@ -69,7 +69,15 @@ output { font-variant-numeric: tabular-nums; font-weight: 600 }
 .series-3 { --series: light-dark(#c02f7a, #f58cc2) }
 
 /* A badge that holds a sentence, and so may wrap. */
-.caution { display: block; height: auto; padding-block: 0.25rem; border-radius: 8px; line-height: 1.35; white-space: normal }
+.caution {
+  flex-wrap: wrap;
+  gap: 0 0.5rem;
+  height: auto;
+  padding-block: 0.25rem;
+  border-radius: 8px;
+  line-height: 1.35;
+  white-space: normal;
+}
 
 .panel {
   display: grid;

@@ -31,6 +31,15 @@ pub fn enter(tab: BrowserTab, field: Str, text: Str) {
   tab.press("enter")
 }
 
+pub fn star(tab: BrowserTab, trees: [Str]) {
+  for tree in trees { tab.click("Compare {tree}") }
+}
+
+pub fn fix_spacing(tab: BrowserTab, length: Str) {
+  tab.click("Same spacing for every tree")
+  enter(tab, "Tree spacing", length)
+}
+
 // Returns the box of the first element that matches.
 pub fn box(tab: BrowserTab, selector: Str) -> BoundingBox { tab.bounding_boxes(css(selector))[0] }
 
@@ -70,7 +79,8 @@ pub fn badly_written(tab: BrowserTab) -> List<Text> {
   for (space, most_digits) in [(" ", 0), ("\u{a0}", 3)] {
     parts = screen.split_text(space).list()
     for i in 1..parts.size {
-      if starts_with_unit(parts[i]) and parts[i - 1].bytes.reversed().skip(0, digits) > most_digits {
+      if starts_with_unit(parts[i])
+          and parts[i - 1].bytes.reversed().skip(0, digits) > most_digits {
         found.push("{parts[i - 1]} {parts[i]}")
       }
     }

@@ -198,12 +198,25 @@ fn reasons(choices: Choices, trees: [Species]) -> List<Text> {
   )
 }
 
+// This is worked out from the street alone, without the rule that the views use.
+fn crowding(tree: Species, site: Street) -> Text? {
+  if not site.is_spacing_fixed or site.block < site.spacing * 2 { return none }
+  var enough: Meters = site.spacing
+  while enough * 2 < tree.width { enough += 0.1 }
+  if enough == site.spacing { return none }
+  "Crowded Give it at least {enough} m."
+}
+
 fn expect_catalog(tab: BrowserTab, choices: Choices) {
   ranked = choices.ranked()
   expect listed(tab) == ranked.map(it => Text(it.species.label))
   expect texts(tab, ".shade-figure") == ranked.map(it => words.percent(it.percent()))
   expect texts(tab, ".water-figure") == ranked.map(it => plain(words.liters(it.daily_liters)))
   expect texts(tab, ".tree-count") == ranked.map(it => it.trees.with_noun("tree", "trees"))
+  expect texts(tab, ".name-cell:has(.crowded) .tree-name")
+    == ranked
+      .filter(it => crowding(it.species, choices.study.street) is not none)
+      .map(it => Text(it.species.label))
   expect text_of(tab, ".catalog h2").starts_with("{ranked.size} tree")
   expect text_of(tab, ".tree-name[aria-current]") == (choices.featured()?.label else "")
   expect text_of(tab, "#age") == years(choices.study.age)
@@ -278,12 +291,14 @@ fn expect_warnings(tab: BrowserTab, study: Study, card: Str, found: Assessment) 
   var warnings = List<Text>()
   if not study.filters.allow(found.species) { warnings.push("Outside your filters") }
   if found.trees > 0 and is_low[study.age] { warnings.push("Below your headroom at this age") }
+  if crowding(found.species, study.street) is some(warning) { warnings.push(warning) }
   expect texts(tab, "{card} .warning") == warnings
 }
 
 fn expect_stage(tab: BrowserTab, choices: Choices, tree: Species) {
   (study, moment) = (choices.study, choices.moment(tree))
   expect text_of(tab, ".stage h2") == tree.label
+  expect text_of(tab, ".stage .crowded") == (crowding(tree, study.street) else "")
   planting = text_of(tab, "#planting")
   expect planting.ends_with(
     "At {years(study.age)}, {moment.crown.top} m tall and {moment.crown.width} m across."

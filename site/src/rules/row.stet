@@ -41,3 +41,31 @@ pub fn Row.trunks(self) -> List<Meters> {
 pub fn Row.daily_liters(self, species: Species, age: Age) -> Int {
   @count * growth.daily_liters(species, age)
 }
+
+// The closest that trees can stand, with no mature crown passing the next trunk.
+pub fn least_spacing(species: Species) -> Meters {
+  claim (result - 0.1) * 2 < species.width <= result * 2
+
+  Meters.units(species.width.units.ceil_div(2))
+}
+
+pub fn is_crowded(species: Species, street: Street) -> Bool {
+  spec planted = plant(species, street)
+  claim result == (planted.count >= 2 and planted.spacing * 2 < species.width)
+
+  // A planner is only warned of a spacing that she chose, and is never told to shorten it.
+  claim if result {
+    street.is_spacing_fixed and street.spacing < least_spacing(species)
+  }
+
+  trees = plant(species, street)
+  trees.count >= 2 and trees.spacing < least_spacing(species)
+}
+
+// The spacing that's advised for a crowded row can be entered, and ends the warning.
+pub proof fn advice_works(species: Species, street: Street) {
+  claim if is_crowded(species, street) {
+    street.resized(:spacing, least_spacing(species)) is some(wider)
+      and not is_crowded(species, wider)
+  }
+}

@@ -9,9 +9,11 @@ footer { display: flex; flex-wrap: wrap; gap: 0.2rem 0.8rem; margin-top: auto; f
 }
 
 .name-cell { display: flex; gap: 0.45rem; align-items: center }
+.about { display: flex; flex-wrap: wrap; column-gap: 0.3rem; align-items: center }
 
 small { display: block }
-.needs { font-size: 0.72rem; white-space: normal }
+.crowded { padding: 0 0.3rem; font-size: 0.68rem; line-height: 1.5 }
+.needs { width: 100%; font-size: 0.72rem; white-space: normal }
 .place { color: var(--muted-foreground) }
 .tree-name { font-weight: 600 }
 .shade-figure { color: var(--shade); font-weight: 700 }

@@ -5,6 +5,7 @@ import extra/data_table
 import ../drawings/tree { Portrait }
 import ../rules/assessment { Assessment }
 import ../rules/growth
+import ../rules/row
 import ../rules/species { Species }
 import ../state
 import ../words
@@ -139,7 +140,7 @@ fn show(tree: Species) {
 view NameCell(tree: Species) {
   <div class="name-cell">
     <Portrait species={tree}/>
-    <div>
+    <div class="about">
       <button
         class="plain row-link tree-name"
         aria-current={if state.featured?.species == tree { "true" }}
@@ -147,7 +148,10 @@ view NameCell(tree: Species) {
       >
         {tree.label}
       </button>
-      <small class="needs">"{words.liters(tree.liters)} · {tree.salt.name} salt · {words.cubic_meters(F64(tree.soil))}"</small>
+      if row.is_crowded(tree, state.street) { <span class="badge warning crowded">"Crowded"</span> }
+      <small class="needs">
+        "{words.liters(tree.liters)} · {tree.salt.name} salt · {words.cubic_meters(F64(tree.soil))}"
+      </small>
     </div>
   </div>
 }

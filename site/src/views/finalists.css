@@ -41,6 +41,6 @@ dd { margin: 0 }
 .line dd { white-space: nowrap }
 
 .notes { display: flex; flex-wrap: wrap; gap: 0.3rem; align-content: start }
-.notes p { width: 100%; margin: 0 }
+.notes > :global(:is(p, .caution)) { width: 100%; margin: 0 }
 .too-short { font-size: 0.85rem }
 .reasons { grid-row: 2 / -1; display: grid; gap: 0.6rem; align-content: start }

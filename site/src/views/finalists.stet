@@ -12,6 +12,7 @@ import ../rules/species { Species }
 import ../state
 import ../words
 import ./charts { Charts }
+import ./crowding { Crowding }
 
 pub view Finalists() {
   <section class="panel finalists" id="finalists" tabindex="-1">
@@ -118,5 +119,6 @@ view Notes(found: Assessment) {
     } else if clearance.hangs_low(tree, state.street, state.age) {
       <p class="badge warning caution low-crown">"Below your headroom at this age"</p>
     }
+    <Crowding tree={tree}/>
   </div>
 }

@@ -1,20 +1,13 @@
 import test_tabs { BoundingBox, BrowserTab, css, open_tab }
-import ../helpers { badly_written, enter, figure, is_about, is_about_area, listed, text_of }
+import ../helpers {
+  badly_written, enter, figure, fix_spacing, is_about, is_about_area, listed, star, text_of,
+}
 
 with test_tabs
 
 const low_crown = "Below your headroom at this age"
 
 fn names(tab: BrowserTab) -> List<Text> { tab.texts(css(".finalist h3")) }
-
-fn star(tab: BrowserTab, trees: [Str]) {
-  for tree in trees { tab.click("Compare {tree}") }
-}
-
-fn fix_spacing(tab: BrowserTab, length: Str) {
-  tab.click("Same spacing for every tree")
-  enter(tab, "Tree spacing", length)
-}
 
 test "finalists are compared by shade and water for the block" {
   tab = open_tab("/")

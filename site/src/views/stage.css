@@ -1,5 +1,6 @@
 .stage { --play-width: 2.9rem; --time-width: 3.6rem }
 h2 { font-size: 1.5rem }
+header :global(.crowded) { margin-top: 0.4rem }
 
 .readout { display: flex; flex-wrap: wrap; gap: 0.2rem 1.2rem; margin: 0; font-variant-numeric: tabular-nums }
 .key::before { content: ""; display: inline-block; width: 0.75em; height: 0.75em; margin-inline-end: 0.4em; border-radius: 3px }

@@ -8,6 +8,7 @@ import ../rules/snapshot { Snapshot }
 import ../clock
 import ../state
 import ../words
+import ./crowding { Crowding }
 import ./day_bars { DayBars }
 
 pub view Stage() {
@@ -25,6 +26,7 @@ pub view Stage() {
           }
           "At {words.years(state.age)}, {words.length(moment.crown.top)} tall and {words.length(moment.crown.width)} across."
         </p>
+        <Crowding tree={found.species}/>
       </header>
       <Scene moment={moment} sun={clock.sun_now}/>
       <figure>
