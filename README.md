@@ -15,7 +15,8 @@ Stet's pages are experimental, and this one has only been tried in Chromium.
    its widths and clearances.
 2. Slide the years to grow the trees, and narrow the list by water, salt and root space.
 3. Click a tree to see its shade, and play the day. Only the teal shade counts.
-4. Star up to four finalists, to compare their shaded sidewalk and their water for the block.
+4. Star up to four finalists, to compare their shaded sidewalk and their water for the block. A
+   card warns of a crown that's still too low, and of a crowded row.
 
 "Room to grow" says why each excluded tree doesn't fit. Your work is saved in the browser, and
 "Copy link" puts it in a link. A study that's replaced is kept under "Earlier studies".

@@ -7,7 +7,8 @@ pub view Method() {
       <p>
         "The sun is placed three times in each of your hours, leaving out any when it's down. "
         "The sidewalk is divided into 10 cm squares, and a square counts once if any crown shades it. "
-        "Shade on the road, on the strip or past the ends of the block counts for nothing."
+        "Shade on the road, on the strip or past the ends of the block counts for nothing. "
+        "A figure for an hour near sunrise or sunset can be ten points or more out."
       </p>
     </section>
     <section>
