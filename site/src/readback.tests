@@ -167,20 +167,28 @@ test "after any control is worked, all that the page shows is for the current ch
       :fill(field) => choices.fill(tab, field, dice.below(100000))
     }
 
-    expect badly_written(tab).is_empty()
-    expect_controls(tab, choices)
-    expect_compass(tab, choices)
-    expect_catalog(tab, choices)
-    expect_finalists(tab, choices)
-    expect_charts(tab, choices)
-    if choices.featured() is some(tree) {
-      expect_stage(tab, choices, tree)
-      expect_plan(tab, ".stage .plan", choices.moment(tree))
-      expect_scene(tab, choices.moment(tree))
-      expect_room(tab, choices.study.street, tree)
-    } else {
-      expect tab.count(css(".stage h2")) == 0
-    }
+    expect_page(tab, choices)
+  }
+
+  // Few spacings crowd a row, so each walk ends with one of 3.0 to 3.9 m.
+  choices.fill(tab, :spacing, dice.below(10))
+  expect_page(tab, choices)
+}
+
+fn expect_page(tab: BrowserTab, choices: Choices) {
+  expect badly_written(tab).is_empty()
+  expect_controls(tab, choices)
+  expect_compass(tab, choices)
+  expect_catalog(tab, choices)
+  expect_finalists(tab, choices)
+  expect_charts(tab, choices)
+  if choices.featured() is some(tree) {
+    expect_stage(tab, choices, tree)
+    expect_plan(tab, ".stage .plan", choices.moment(tree))
+    expect_scene(tab, choices.moment(tree))
+    expect_room(tab, choices.study.street, tree)
+  } else {
+    expect tab.count(css(".stage h2")) == 0
   }
 }
 
