@@ -1,6 +1,6 @@
 # Trees That Shade the Sidewalk
 
-A catalog of sixteen made-up street trees, ranked by the shade that each would cast on one Emirati
+A catalog of sixteen made-up street trees, ranked by the shade that each would add to one Emirati
 sidewalk at the hours when people walk there. It's a web page with no server, written in Stet.
 Stet's pages are experimental, and this one has only been tried in Chromium.
 
@@ -12,9 +12,9 @@ Stet's pages are experimental, and this one has only been tried in Chromium.
 ## Using it
 
 1. Choose the hours, the month and the city. Turn the street, pick a side of the road, and enter
-   its widths and clearances.
+   its widths, its clearances and the heights of its buildings.
 2. Slide the years to grow the trees, and narrow the list by water, salt and root space.
-3. Click a tree to see its shade, and play the day. Only the teal shade counts.
+3. Click a tree to see its shade, and play the day. Only the teal shade counts for the tree.
 4. Star up to four finalists, to compare their shaded sidewalk and their water for the block. A
    card warns of a crown that's still too low, and of a crowded row.
 
@@ -68,7 +68,8 @@ and to end the crowding.
 **The ranking** is proved to put more shade first, and less water first between equals. Among two or
 more finalists that aren't excluded, each badge is proved to go to just the best of those that give
 shade, and ties share it. So one that shades nothing wins no badge, and keeps none from the others.
-Badges go by the squares that were counted, and not by the rounded percentage.
+A finalist whose figure shows as 0.0% counts as giving no shade. Among the rest, badges go by the
+squares that were counted, and not by the rounded percentage.
 
 **The drawings** are proved to be given the same trees and the same count of shade that the ranking
 would use for that sun. Whether a person stands in the sun is only tested, against traced rays.
@@ -91,6 +92,27 @@ which checks that each changes just its own setting, even in a tab that missed a
 Figures line up across cards that stand side by side, which is tested at eight widths. Every amount
 is written by site/src/words.stet, with commas, and a no-break space before its unit.
 
+## Buildings
+
+- Each side of the road is one unbroken wall of even height, from 0 to 200 m, that runs far past
+  both ends of the block. This side's stands where "Sidewalk to wall" says. The other is 0 to 60 m
+  beyond the far curb of a road that's always 7 m wide. So gaps, side streets, arcades and a mix of
+  heights are left out, and buildings' shade is overstated near a corner.
+- Buildings shade a square when the line from its center to the sun meets either wall below its top,
+  at the same moments as for trees. They change no exclusion, count of trees or water total.
+- A tree is credited with just the squares that a crown shades and no building does, as a share of
+  the whole sidewalk. That drives the ranking, the badges, the water per m², the charts and the hint
+  to cross the road. The stage's figure for the road is still all of the crowns' shade there.
+- Every square counts once, so the buildings' share and a tree's add up to the share in any shade,
+  which is never over 100%. Each is rounded by itself, so what's shown may not quite add up.
+- Raising a building never raises a tree's added shade, and never lowers the total. With both heights
+  at 0, every figure, place and exclusion is what the trees alone give.
+- The list says that buildings shade all of the sidewalk only if they miss no square at any moment.
+- Buildings stay put. Choosing the other side swaps the two heights and keeps every other length,
+  and turning the street swaps nothing. In a tab that missed another's save, choosing a side swaps
+  them if it's over a quarter turn from the side that was saved, so two tabs can't swap them twice.
+- Studies and links from before there were buildings open with none, and 7 m to the far wall.
+
 ## What the brief left open
 
 - The five clearances are the strip's width, the distance from trunk to pipes, the wall, a height
@@ -109,8 +131,8 @@ is written by site/src/words.stet, with commas, and a no-break space before its 
   the sun is under one degree high are left out. A figure for an hour near sunrise or sunset can be
   ten points or more out, as the page says.
 - The growth chart joins 13 ages, and in a trial was up to 5 points out between them.
-- Crowns are solid spheroids on level ground. Trunks and buildings cast no shadows, and there's no
-  clearance for trucks, as the page says.
+- Crowns are solid spheroids on level ground. Trunks cast no shadows, and there's no clearance for
+  trucks, as the page says.
 - The filters go by one mature tree. A finalist that's filtered out keeps its figures, with a warning,
   but one that's excluded loses them.
 - Open tabs share one saved study. A link replaces it, with ten seconds to undo that in one click.
