@@ -74,6 +74,17 @@ pub fn Assessment.percent(self) -> F64? {
   100.0 * F64(@shaded) / F64(@possible)
 }
 
+// Any less than one square in 2,000 shows as 0.0%.
+pub fn Assessment.gives_shade(self) -> Bool {
+  claim if @percent() is some(percent) {
+    if result { percent > 0.049999 } else { percent < 0.050001 }
+  } else {
+    not result
+  }
+
+  @shaded > 0 and @shaded * 2000 >= @possible
+}
+
 pub fn Assessment.square_meters(self) -> F64? {
   claim (result is none) == (@samples == 0)
   claim if result is some(area) {

@@ -1,12 +1,14 @@
+import ../words
+
 // Makes up an assessment of one tree at one sun, for tests of what's done with its figures.
-pub fn giving(shaded: Int, daily_liters: Int) -> Assessment {
+pub fn giving(shaded: Int, daily_liters: Int, possible: Int = 1000) -> Assessment {
   Assessment {
     species: :oryx_thorn,
     trees: 1,
     liters_each: daily_liters,
     daily_liters,
     shaded,
-    possible: 1000,
+    possible,
     samples: 1,
   }
 }
@@ -24,4 +26,13 @@ test "a sun that leaves the sidewalk bare halves the average" {
   expect alone.shaded > 0 and both.shaded == alone.shaded
   expect both.percent() == alone.percent().map(it => it / 2.0)
   expect both.square_meters() == alone.square_meters().map(it => it / 2.0)
+}
+
+// The last is the largest sidewalk, at every moment of the day.
+test "a tree gives shade exactly when its figure shows as more than 0.0%" {
+  possible = each(1000, 1999, 2000, 2001, 6000, 324000, 324001, 80 * 3000 * 39)
+  for shaded in max(0, possible / 2000 - 2)..=possible / 2000 + 2 {
+    found = giving(shaded, 1, possible: possible)
+    expect found.gives_shade() == (words.percent(found.percent()) != "0.0%")
+  }
 }

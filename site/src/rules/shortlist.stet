@@ -39,23 +39,26 @@ pub table Merit | label: Str {
   thrift        | "Most shade per liter"
 }
 
-// Finalists that tie share a merit. A tree that shades nothing has none, however little it drinks,
-// and keeps none from the others.
+// Finalists that tie share a merit. A tree whose shade shows as 0.0% has none, however little it
+// drinks, and keeps none from the others.
 pub fn merits(one: Assessment, finalists: [Assessment]) -> List<Merit> {
-  spec is_in_running = finalists.size >= 2 and one.shaded > 0
+  spec is_in_running = finalists.size >= 2 and one.gives_shade()
   claim result.has(:shade)
-    == (is_in_running and not any other in finalists { other.shaded > one.shaded })
-  claim result.has(:water)
     == (is_in_running
-      and not any other in finalists { other.shaded > 0 and other.daily_liters < one.daily_liters })
-  claim result.has(:thrift)
+      and not any other in finalists { other.gives_shade() and other.shaded > one.shaded })
+  claim result.has(:water)
     == (is_in_running and not any other in finalists {
-      other.shaded > 0 and other.shaded * one.daily_liters > one.shaded * other.daily_liters
+      other.gives_shade() and other.daily_liters < one.daily_liters
     })
 
-  if finalists.size < 2 or one.shaded == 0 { return [] }
+  claim result.has(:thrift)
+    == (is_in_running and not any other in finalists {
+      other.gives_shade() and other.shaded * one.daily_liters > one.shaded * other.daily_liters
+    })
+
+  if finalists.size < 2 or not one.gives_shade() { return [] }
   Merit.all.filter(
-    merit => finalists.all(other => other.shaded == 0 or is_as_good(merit, one, other))
+    merit => finalists.all(other => not other.gives_shade() or is_as_good(merit, one, other))
   )
 }
 

@@ -22,3 +22,9 @@ test "no merit goes to nobody, and a finalist that shades nothing changes no one
     for one in pair { expect merits(one, all) == merits(one, pair) }
   }
 }
+
+test "a sliver that shows as 0.0% wins no merit, and keeps none from the others" {
+  (sliver, least) = (giving(4, 1, possible: 10000), giving(5, 100, possible: 10000))
+  expect merits(sliver, [sliver, least]).is_empty() and merits(sliver, [sliver, sliver]).is_empty()
+  expect merits(least, [sliver, least]) == [:shade, :water, :thrift]
+}

@@ -139,6 +139,20 @@ test "a finalist that shades nothing keeps no badge from the others" {
   expect text_of(tab, ".finalist .success") == ""
 }
 
+test "a finalist whose sliver of shade shows as 0.0% gets no badge" {
+  tab = open_tab("/")
+  tab.type("Street direction", "165")
+  tab.click("West side")
+  star(tab, ["Wadi Parasol", "Copper Flame", "Sabkha Feather"])
+  expect text_of(tab, ".finalist .big") == "6.1% | 780 L | 8.6% | 1,700 L | 0.0% | 500 L"
+  expect text_of(tab, ".series-0 .success") == "Least water | Most shade per liter"
+  expect text_of(tab, ".series-1 .success") == "Most shade"
+  expect text_of(tab, ".series-2 .success") == ""
+
+  // It does shade some squares, so they have a cost.
+  expect text_of(tab, ".series-2 .cost").ends_with("L a day")
+}
+
 fn hanging_low(tab: BrowserTab) -> List<Text> { tab.texts(css(".finalist:has(.low-crown) h3")) }
 
 test "a card gives the age that clears the headroom, and warns until then" {
