@@ -40,6 +40,16 @@ pub fn fix_spacing(tab: BrowserTab, length: Str) {
   enter(tab, "Tree spacing", length)
 }
 
+pub fn set_heights(tab: BrowserTab, near: Str, far: Str) {
+  enter(tab, "Height on this side", near)
+  enter(tab, "Height across the road", far)
+}
+
+// Returns the height on this side, the height across the road, and the distance to the far wall.
+pub fn building_lengths(tab: BrowserTab) -> List<Text> {
+  ["Height on this side", "Height across the road", "Far curb to wall"].map(it => tab.value(it))
+}
+
 // Returns the box of the first element that matches.
 pub fn box(tab: BrowserTab, selector: Str) -> BoundingBox { tab.bounding_boxes(css(selector))[0] }
 

@@ -74,6 +74,9 @@ table Field    | label: Str              | measure: Measure | low: Meters | high
   root_room    | "Trunk to buried pipes" | :root_room       | 2.5         | 9.0
   height_limit | "Height limit"          | :height_limit    | 7.0         | 20.0
   headroom     | "Headroom under crown"  | :headroom        | 1.5         | 2.8
+  near_height  | "Height on this side"   | :near_height     | 0.0         | 12.0
+  far_height   | "Height across the road" | :far_height     | 0.0         | 30.0
+  far_setback  | "Far curb to wall"      | :far_setback     | 0.0         | 15.0
 }
 
 type Step = work(Control) | fill(Field)

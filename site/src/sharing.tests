@@ -1,7 +1,8 @@
+import codec
 import json
 import random
 import test_tabs { BrowserTab, css, open_tab, role, wait }
-import ./helpers { enter, text_of }
+import ./helpers { building_lengths, enter, set_heights, text_of }
 import ./rules/street { Street }
 
 with test_tabs
@@ -194,6 +195,70 @@ test "the earlier studies are described, latest first, without the one that's op
   expect tab.value("Block length") == "85.5"
   tab.click("Earlier studies")
   expect tab.count(role(:menuitem)) == 1
+}
+
+test "the buildings survive a reload, a link, Undo and a time among the earlier studies" {
+  entered: List<Text> = ["12.5", "40", "0"]
+  tab = open_tab("/")
+  set_heights(tab, "12.5", "40")
+  enter(tab, "Far curb to wall", "0")
+  tab.reload()
+  expect building_lengths(tab) == entered
+  expect building_lengths(open_tab(copied_address(tab), browser: "colleague")) == entered
+
+  tab.click("Start over")
+  tab.click("Undo")
+  expect building_lengths(tab) == entered
+
+  tab.click("Start over")
+  expect building_lengths(tab) == ["0", "0", "7"]
+  tab.click("Earlier studies")
+  expect text_of(tab, ".summary .heights")
+    == "Buildings 12.5 m on this side, 40.0 m across the road"
+  tab.click(role(:menuitem))
+  expect building_lengths(tab) == entered
+}
+
+test "an earlier study shows both heights if either is above 0" {
+  (near, far) = each(("0.1", "0.0"), ("0.0", "0.1"))
+  tab = open_tab("/")
+  set_heights(tab, near, far)
+  tab.click("Start over")
+  tab.click("Earlier studies")
+  expect text_of(tab, ".summary .heights")
+    == "Buildings {near} m on this side, {far} m across the road"
+}
+
+test "a link with a building that's too tall is refused" {
+  tab = open_tab("/?study={codec.base64_url(`{"street":{"near_height":200.1}}`)}")
+  expect tab.is_visible("That link is damaged, so nothing was changed.")
+  expect building_lengths(tab) == ["0", "0", "7"]
+}
+
+// The page wrote this before it had buildings.
+const older_study = `{"street":{"heading":0,"sidewalk":3.0,"strip":2.0,"block":120.0,`
+  + `"is_spacing_fixed":false,"spacing":8.0,"setback":2.0,"root_room":4.5,"height_limit":15.0,`
+  + `"headroom":2.4},"times":{"city":"abu_dhabi","month":"july","hours":[14,15,16]},"age":15,`
+  + `"filters":{"liters":240,"salt":"low","soil":60},"finalists":{"trees":["wadi_parasol"]}}`
+
+test "an older link, saved study or earlier study opens with no buildings" {
+  tab = open_tab("/")
+  set_heights(tab, "10", "20")
+  match each("link", "saved", "earlier") {
+    "link" => tab.visit("/?study={codec.base64_url(older_study)}")
+    "saved" => {
+      tab.store(:local, "study", older_study)
+      tab.reload()
+    }
+    else => {
+      tab.store(:local, "earlier", `{"studies":[` + older_study + "]}")
+      tab.click("Earlier studies")
+      tab.click(role(:menuitem))
+    }
+  }
+
+  expect building_lengths(tab) == ["0", "0", "7"]
+  expect text_of(tab, ".finalist .big") == "72.9% | 780 L"
 }
 
 test "a tab that missed another's save keeps that study when it starts over" {

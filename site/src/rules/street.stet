@@ -1,5 +1,6 @@
 // The street that's being planted. Across it come the road, the planting strip with the trunks down
-// its middle, the sidewalk, an open setback, and then the walls of the buildings.
+// its middle, the sidewalk, an open setback, and then the walls of the buildings. Other buildings
+// stand across the road.
 import ./meters { Meters }
 
 // A compass bearing, in degrees clockwise from north.
@@ -13,6 +14,8 @@ pub type Setback = Meters where 0 <= it <= 10
 pub type RootRoom = Meters where 0.5 <= it <= 10
 pub type HeightLimit = Meters where 4 <= it <= 20
 pub type Headroom = Meters where 1.5 <= it <= 5
+pub type BuildingHeight = Meters where 0 <= it <= 200
+pub type FarSetback = Meters where 0 <= it <= 60
 
 pub data Street {
   // Someone who faces this way has the trees on their left, and the buildings on their right.
@@ -28,6 +31,11 @@ pub data Street {
   root_room: RootRoom = 4.5,
   height_limit: HeightLimit = 15.0,
   headroom: Headroom = 2.4,
+  // These are the heights of the buildings on this side, and of those across the road.
+  near_height: BuildingHeight = 0.0,
+  far_height: BuildingHeight = 0.0,
+  // This is the distance from the far curb to the far wall.
+  far_setback: FarSetback = 7.0,
 }
 
 // The lengths that a planner enters.
@@ -40,6 +48,9 @@ pub table Measure | low: Meters | high: Meters {
   root_room       | 0.5         | 10.0
   height_limit    | 4.0         | 20.0
   headroom        | 1.5         | 5.0
+  near_height     | 0.0         | 200.0
+  far_height      | 0.0         | 200.0
+  far_setback     | 0.0         | 60.0
 }
 
 pub fn Street.length_of(self, measure: Measure) -> Meters {
@@ -52,6 +63,9 @@ pub fn Street.length_of(self, measure: Measure) -> Meters {
     :root_room => @root_room
     :height_limit => @height_limit
     :headroom => @headroom
+    :near_height => @near_height
+    :far_height => @far_height
+    :far_setback => @far_setback
   }
 }
 
@@ -77,8 +91,13 @@ pub fn Street.resized(self, measure: Measure, length: Meters) -> Street? {
     :root_room => Street { ..self, root_room: try RootRoom.of(length) }
     :height_limit => Street { ..self, height_limit: try HeightLimit.of(length) }
     :headroom => Street { ..self, headroom: try Headroom.of(length) }
+    :near_height => Street { ..self, near_height: try BuildingHeight.of(length) }
+    :far_height => Street { ..self, far_height: try BuildingHeight.of(length) }
+    :far_setback => Street { ..self, far_setback: try FarSetback.of(length) }
   }
 }
+
+pub fn Street.has_buildings(self) -> Bool { @near_height > 0 or @far_height > 0 }
 
 // The width of a crown, or of a spread of roots, that would just touch the wall.
 pub fn Street.wall_room(self) -> Meters { @strip + (@sidewalk + @setback) * 2 }

@@ -41,6 +41,9 @@ test "a link can hold a value at its limit, but none beyond it" {
     (`{"street":{"heading":?}}`, "359", "360"),
     (`{"street":{"block":?}}`, "300", "300.1"),
     (`{"street":{"spacing":?}}`, "3", "2.9"),
+    (`{"street":{"near_height":?}}`, "200", "200.1"),
+    (`{"street":{"far_height":?}}`, "200", "200.1"),
+    (`{"street":{"far_setback":?}}`, "60", "60.1"),
     (`{"times":{"hours":[?]}}`, "18", "19"),
     (`{"filters":{"liters":?}}`, "0", "-1"),
     (

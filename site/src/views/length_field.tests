@@ -1,6 +1,6 @@
 import json
 import test_tabs { BrowserTab, open_blank_tab, role }
-import ../helpers { enter }
+import ../helpers { building_lengths, enter, set_heights }
 import ../rules/study { Study }
 
 with test_tabs
@@ -26,6 +26,9 @@ table label(measure: Measure) -> Str {
   :root_room    => "Trunk to buried pipes"
   :height_limit => "Height limit"
   :headroom     => "Headroom under crown"
+  :near_height  => "Height on this side"
+  :far_height   => "Height across the road"
+  :far_setback  => "Far curb to wall"
 }
 
 fn in_arabic(number: Str) -> Text {
@@ -61,6 +64,23 @@ test "a length between two tenths isn't rounded, and the planner is told why it'
     expect saved_length(tab, :sidewalk) == 3.0
     expect tab.texts(role(:alert)) == ["Enter 1.0 to 8.0 m, to the nearest 0.1. It's still 3.0 m."]
   }
+}
+
+test "a building's length that's out of range or too fine is refused, and the old one stays" {
+  tab = open_in("en-US")
+  set_heights(tab, "5", "5")
+  field = each("Height on this side", "Height across the road")
+  for text in ["200.1", "-1", "12.55"] {
+    enter(tab, field, text)
+    expect tab.texts(role(:alert))
+      == ["Enter 0.0 to 200.0 m, to the nearest 0.1. It's still 5.0 m."]
+    expect building_lengths(tab) == ["5", "5", "7"]
+  }
+
+  enter(tab, "Far curb to wall", "60.1")
+  expect tab.texts(role(:alert)).last()
+    == "Enter 0.0 to 60.0 m, to the nearest 0.1. It's still 7.0 m."
+  expect building_lengths(tab) == ["5", "5", "7"]
 }
 
 test "every tenth that can be entered comes back from its float exactly" {

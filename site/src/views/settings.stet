@@ -3,6 +3,7 @@ import icons { Icon }
 import widgets/dialog
 import ../state
 import ../words
+import ./building_form { BuildingForm }
 import ./clearance_form { ClearanceForm }
 import ./street_form { StreetForm }
 import ./times_form { TimesForm }
@@ -43,5 +44,5 @@ pub view Settings() {
 }
 
 view Forms() {
-  <div class="forms"><TimesForm/><StreetForm/><ClearanceForm/></div>
+  <div class="forms"><TimesForm/><StreetForm/><ClearanceForm/><BuildingForm/></div>
 }

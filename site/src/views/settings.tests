@@ -89,7 +89,7 @@ test "nothing that stays on screen hides a control that has the keyboard's focus
   expect_focus_in_sight(tab, "shift+tab", "Copy link", ".settings-bar")
 
   tab.click("Edit street")
-  tab.focus("Headroom under crown slider")
+  tab.focus("Far curb to wall slider")
   expect_focus_in_sight(tab, "shift+tab", "Done", ".sheet-top")
 }
 
