@@ -57,6 +57,7 @@ pub fn pick(tree: Species) { @picked = tree }
 // A tab that was frozen may have missed a save. So each of these writes just one setting into the
 // newest study, and none takes a whole street, or flips a setting that the planner hasn't seen.
 pub fn turn_to(heading: Heading) { @saved.change(it => it.street.heading = heading) }
+pub fn choose_side(heading: Heading) { @saved.change(it => it.street = it.street.on_side(heading)) }
 pub fn fix_spacing(is_fixed: Bool) { @saved.change(it => it.street.is_spacing_fixed = is_fixed) }
 pub fn set_month(month: Month) { @saved.change(it => it.times.month = month) }
 pub fn set_city(city: City) { @saved.change(it => it.times.city = city) }

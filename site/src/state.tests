@@ -53,7 +53,7 @@ fn work(tab: BrowserTab, control: Control, edit study: Study) {
     }
     :side => {
       tab.click("East side")
-      study.street.heading = 0
+      go_east(edit study.street)
     }
     :compass => {
       tab.point_at(css(".compass"), 40.0, 0.0)
@@ -64,7 +64,7 @@ fn work(tab: BrowserTab, control: Control, edit study: Study) {
     }
     :cross => {
       tab.click("Cross the road")
-      study.street.heading = 0
+      go_east(edit study.street)
     }
     :fixed_spacing => {
       tab.click("Same spacing for every tree")
@@ -119,6 +119,15 @@ fn work(tab: BrowserTab, control: Control, edit study: Study) {
   }
 }
 
+// The road is only crossed if the sidewalk was somewhere to the west of it.
+fn go_east(edit site: Street) {
+  if F64(site.heading + 90).to_radians().sin() < -0.001 {
+    site = Street { ..site, near_height: site.far_height, far_height: site.near_height }
+  }
+
+  site.heading = 0
+}
+
 fn add_finalist(edit study: Study, tree: Species) {
   if not study.finalists.trees.has(tree) { _ = study.finalists.toggle(tree) }
 }
@@ -139,6 +148,12 @@ test "a control changes just its own setting, whatever was saved meanwhile" (
 ) {
   set_time_limit(5m)
   expect_only_its_change(control, missed)
+}
+
+test "a tab that missed another's crossing doesn't swap the heights again" {
+  (control, heading) = (each(Control.side, Control.cross), each(0, 90, 91, 180, 269, 270))
+  site = Street { heading, near_height: 15.0, far_height: 30.0 }
+  expect_only_its_change(control, Study { street: site })
 }
 
 test "every control leaves the rest of a study that differs in every setting" {

@@ -102,10 +102,30 @@ pub fn Street.has_buildings(self) -> Bool { @near_height > 0 or @far_height > 0 
 // The width of a crown, or of a spread of roots, that would just touch the wall.
 pub fn Street.wall_room(self) -> Meters { @strip + (@sidewalk + @setback) * 2 }
 
-// The same street, with its sidewalk and trees on the other side of the road.
+// The same street, with its sidewalk and trees on the other side of the road. The buildings stay
+// put, so the far ones become the near ones.
 pub fn Street.other_side(self) -> Street {
   claim (result.heading - @heading).abs() == 180
-  claim Street { ..result, heading: @heading } == self
+  claim result.near_height == @far_height and result.far_height == @near_height
+  claim Street { ..result, heading: @heading, near_height: @near_height, far_height: @far_height } == self
 
-  Street { ..self, heading: (@heading + 180) % 360 }
+  Street { ..self, heading: (@heading + 180) % 360, near_height: @far_height, far_height: @near_height }
+}
+
+// The street with its sidewalk on the side that a heading stands for. If the street has been turned
+// since that side was offered, this only crosses the road if the other side is the closer match.
+pub fn Street.on_side(self, heading: Heading) -> Street {
+  claim result.heading == heading
+  claim if heading == @heading { result == self }
+  claim if heading == @other_side().heading { result == @other_side() }
+
+  is_across = 90 < (heading - @heading).abs() < 270
+  side = if is_across { @other_side() } else { self }
+  Street { ..side, heading }
+}
+
+// Crossing back restores the street, and two tabs that choose the same side only cross once.
+pub proof fn buildings_stay_put(street: Street, heading: Heading) {
+  claim street.other_side().other_side() == street
+  claim street.on_side(heading).on_side(heading) == street.on_side(heading)
 }

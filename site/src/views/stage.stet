@@ -98,7 +98,7 @@ view BetterSide(here: Assessment) {
   // The tree is picked so that it stays on show, even if another is better over there.
   fn cross() {
     state.pick(here.species)
-    state.turn_to(@across.heading)
+    state.choose_side(@across.heading)
   }
 
   if @share is some(there) and here.percent() is some(percent) and there >= percent + notable_gain {

@@ -40,7 +40,7 @@ view DirectionField() {
   </div>
   <div class="segmented" role="group" aria-label="Side of the road">
     for side, option in [@bearing, @bearing + 180] key side {
-      <button aria-pressed={option == @heading} on.click={state.turn_to(option)}>
+      <button aria-pressed={option == @heading} on.click={state.choose_side(option)}>
         {words.capitalized(words.sidewalk_side(Heading(option)))}
       </button>
     }
