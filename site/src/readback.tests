@@ -323,7 +323,7 @@ fn expect_stage(tab: BrowserTab, choices: Choices, tree: Species) {
     == if choices.sun() is some(up) {
       share = assess(tree, study.street, study.age, [up])?.percent()
       plain(
-        "{words.area(moment.on_sidewalk)} on the sidewalk ({words.percent(share)}) | {words.area(moment.on_road)} on the road"
+        "{words.area(moment.added)} on the sidewalk ({words.percent(share)}) | {words.area(moment.on_road)} on the road"
       )
     } else {
       "The sun is down."

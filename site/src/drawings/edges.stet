@@ -1,14 +1,13 @@
 // Where the parts of a street lie, in meters from the line of trunks toward the buildings.
 import ../rules/meters { to_float }
-import ../rules/shade
-import ../rules/street { Street }
+import ../rules/street { Street, road_width }
 
 pub data Edges { far_curb: F64, curb: F64, sidewalk: F64, back: F64, wall: F64 }
 
 pub fn Edges.new(street: Street) -> Edges {
   half_strip = to_float(street.strip) / 2.0
   Edges {
-    far_curb: -half_strip - to_float(shade.road_width),
+    far_curb: -half_strip - to_float(road_width),
     curb: -half_strip,
     sidewalk: half_strip,
     back: half_strip + to_float(street.sidewalk),

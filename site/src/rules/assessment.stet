@@ -1,29 +1,42 @@
 // What one species would do for one block. Every figure of shade or water on the page comes from
 // here.
+import ./buildings
 import ./clearance
-import ./growth { Age }
-import ./row
+import ./growth { Age, Crown }
+import ./row { Row }
 import ./shade
 import ./shadow
 import ./species { Species }
 import ./street { Street }
 import ./sun { Sun }
 
-// `shaded` and `possible` count the sidewalk's squares, once for each of the `samples` of the sun.
+// `added`, `by_buildings` and `possible` count the sidewalk's squares, once for each of the
+// `samples` of the sun. The trees have only `added` those that no building shades.
 // Other files can't make or change one, so each is what `assess` gave.
 pub type Assessment {
   pub readonly species: Species,
   pub readonly trees: Size,
   pub readonly liters_each: Int,
   pub readonly daily_liters: Int,
-  pub readonly shaded: Int,
+  pub readonly added: Int,
+  pub readonly by_buildings: Int,
   pub readonly possible: Int,
   pub readonly samples: Size,
 }
   // The sum on a finalist's card multiplies out to its total.
   claim @trees * @liters_each == @daily_liters
   // The shade is never more than the sidewalk, and a share is never divided by zero.
-  claim 0 <= @shaded <= @possible and (@possible == 0) == (@samples == 0)
+  claim 0 <= @added and 0 <= @by_buildings and @added + @by_buildings <= @possible
+  claim (@possible == 0) == (@samples == 0)
+
+fn added_at(sun: Sun, crown: Crown, trees: Row, street: Street) -> Int {
+  slant = buildings.slant_of(sun, street.heading)
+  shade.added(shadow.cast(crown, sun, street.heading), slant, trees, street)
+}
+
+fn by_buildings_at(sun: Sun, street: Street) -> Int {
+  shade.by_buildings(buildings.slant_of(sun, street.heading), street)
+}
 
 // Returns none for a tree that's excluded, so that it has no figures to rank or compare.
 pub fn assess(species: Species, street: Street, age: Age, suns: [Sun]) -> Assessment? {
@@ -35,9 +48,8 @@ pub fn assess(species: Species, street: Street, age: Age, suns: [Sun]) -> Assess
       and found.trees == trees.count
       and found.liters_each == growth.daily_liters(species, age)
       and found.daily_liters == trees.count * growth.daily_liters(species, age)
-      and found.shaded == suns.sum(
-        sun => shade.on_sidewalk(shadow.cast(crown, sun, street.heading), trees, street)
-      )
+      and found.added == suns.sum(sun => added_at(sun, crown, trees, street))
+      and found.by_buildings == suns.sum(sun => by_buildings_at(sun, street))
   }
 
   // Shade is out of the whole sidewalk at every sun, including the suns that leave it bare.
@@ -53,25 +65,25 @@ pub fn assess(species: Species, street: Street, age: Age, suns: [Sun]) -> Assess
     trees: trees.count,
     liters_each: growth.daily_liters(species, age),
     daily_liters: trees.daily_liters(species, age),
-    shaded: suns.sum(
-      sun => shade.on_sidewalk(shadow.cast(crown, sun, street.heading), trees, street)
-    ),
+    added: suns.sum(sun => added_at(sun, crown, trees, street)),
+    by_buildings: suns.sum(sun => by_buildings_at(sun, street)),
     possible: suns.size * shade.sidewalk_squares(street),
     samples: suns.size,
   }
 }
 
-// The share of the sidewalk that's in shade, on average, or none if the sun is never up.
+// The share of the sidewalk that the trees add to the shade, on average, or none if the sun is
+// never up.
 pub fn Assessment.percent(self) -> F64? {
   claim (result is none) == (@samples == 0)
   claim if result is some(percent) {
-    (percent * F64(@possible) - 100.0 * F64(@shaded)).abs() <= 1e-12 * F64(@shaded)
+    (percent * F64(@possible) - 100.0 * F64(@added)).abs() <= 1e-12 * F64(@added)
   }
 
   claim if result is some(percent) { 0.0 <= percent <= 100.000001 }
 
   if @samples == 0 { return none }
-  100.0 * F64(@shaded) / F64(@possible)
+  100.0 * F64(@added) / F64(@possible)
 }
 
 // Any less than one square in 2,000 shows as 0.0%.
@@ -82,25 +94,25 @@ pub fn Assessment.gives_shade(self) -> Bool {
     not result
   }
 
-  @shaded > 0 and @shaded * 2000 >= @possible
+  @added > 0 and @added * 2000 >= @possible
 }
 
 pub fn Assessment.square_meters(self) -> F64? {
   claim (result is none) == (@samples == 0)
   claim if result is some(area) {
-    (area * 100.0 * F64(@samples) - F64(@shaded)).abs() <= 1e-14 * F64(@shaded)
+    (area * 100.0 * F64(@samples) - F64(@added)).abs() <= 1e-14 * F64(@added)
   }
 
   if @samples == 0 { return none }
-  F64(@shaded) / F64(@samples * shade.squares_per_square_meter)
+  F64(@added) / F64(@samples * shade.squares_per_square_meter)
 }
 
 pub fn Assessment.yearly_cubic_meters(self) -> F64 { F64(@daily_liters * 365) / 1000.0 }
 
 // The water that each square meter of shade takes a day, or none if there's no shade.
 pub fn Assessment.liters_per_square_meter(self) -> F64? {
-  claim (result is none) == (@shaded == 0)
+  claim (result is none) == (@added == 0)
 
-  if @shaded == 0 { return none }
+  if @added == 0 { return none }
   F64(@daily_liters) / try @square_meters()
 }

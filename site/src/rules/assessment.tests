@@ -1,13 +1,14 @@
 import ../words
 
 // Makes up an assessment of one tree at one sun, for tests of what's done with its figures.
-pub fn giving(shaded: Int, daily_liters: Int, possible: Int = 1000) -> Assessment {
+pub fn giving(added: Int, daily_liters: Int, possible: Int = 1000) -> Assessment {
   Assessment {
     species: :oryx_thorn,
     trees: 1,
     liters_each: daily_liters,
     daily_liters,
-    shaded,
+    added,
+    by_buildings: 0,
     possible,
     samples: 1,
   }
@@ -23,7 +24,7 @@ test "a sun that leaves the sidewalk bare halves the average" {
   (west, east) = (Sun { altitude: 45.0, azimuth: 270.0 }, Sun { altitude: 20.0, azimuth: 90.0 })
   alone = assess(:wadi_parasol, Street {}, 15, [west]) else panic("it fits")
   both = assess(:wadi_parasol, Street {}, 15, [west, east]) else panic("it fits")
-  expect alone.shaded > 0 and both.shaded == alone.shaded
+  expect alone.added > 0 and both.added == alone.added
   expect both.percent() == alone.percent().map(it => it / 2.0)
   expect both.square_meters() == alone.square_meters().map(it => it / 2.0)
 }
@@ -31,8 +32,8 @@ test "a sun that leaves the sidewalk bare halves the average" {
 // The last is the largest sidewalk, at every moment of the day.
 test "a tree gives shade exactly when its figure shows as more than 0.0%" {
   possible = each(1000, 1999, 2000, 2001, 6000, 324000, 324001, 80 * 3000 * 39)
-  for shaded in max(0, possible / 2000 - 2)..=possible / 2000 + 2 {
-    found = giving(shaded, 1, possible: possible)
+  for added in max(0, possible / 2000 - 2)..=possible / 2000 + 2 {
+    found = giving(added, 1, possible: possible)
     expect found.gives_shade() == (words.percent(found.percent()) != "0.0%")
   }
 }

@@ -59,8 +59,8 @@ pub fn rank(street: Street, age: Age, suns: [Sun], filters: Filters) -> List<Ass
 
   // More shade comes first, and between equals, less water.
   claim every i in 1..result.size {
-    result[i - 1].shaded > result[i].shaded
-      or (result[i - 1].shaded == result[i].shaded
+    result[i - 1].added > result[i].added
+      or (result[i - 1].added == result[i].added
         and result[i - 1].daily_liters <= result[i].daily_liters)
   }
 
@@ -76,6 +76,6 @@ pub fn rank(street: Street, age: Age, suns: [Sun], filters: Filters) -> List<Ass
     }
   }
 
-  listed.sort_by(found => (-found.shaded, found.daily_liters))
+  listed.sort_by(found => (-found.added, found.daily_liters))
   listed
 }

@@ -1,4 +1,5 @@
 import ./growth { Age, Crown }
+import ./meters { Meters }
 import ./row
 import ./shadow
 import ./species { Species }
@@ -28,8 +29,33 @@ pub fn closest_approach(east: F64, north: F64, sun: Sun, crown: Crown) -> F64 {
 // A square whose center is exactly on a shadow's edge may count either way.
 pub const rounding = 1e-9
 
+// Follows a ray from a point that's `right` meters to the right of the trunks, and returns how far
+// below the top of a wall it hits one, which is negative if it doesn't. This too works in east,
+// north and up, and knows nothing of slants.
+pub fn depth_below_roofs(right: F64, sun: Sun, site: Street) -> F64 {
+  (altitude, azimuth) = (sun.altitude.to_radians(), sun.azimuth.to_radians())
+  (east, north) = (altitude.cos() * azimuth.sin(), altitude.cos() * azimuth.cos())
+  heading = F64(site.heading).to_radians()
+  rightward = east * heading.cos() - north * heading.sin()
+  half_strip = F64(site.strip.units) / 20.0
+
+  var depth = -1.0
+  for (wall, height) in [
+    (half_strip + F64(site.sidewalk.units + site.setback.units) / 10.0, site.near_height),
+    (-half_strip - 7.0 - F64(site.far_setback.units) / 10.0, site.far_height),
+  ] {
+    distance = (wall - right) / rightward
+    if height > 0 and distance > 0.0 {
+      depth = max(depth, F64(height.units) / 10.0 - distance * altitude.sin())
+    }
+  }
+
+  depth
+}
+
 // Traces a ray from each square of a band that starts `near` meters to the right of the trunks.
-// Returns how many are in shade, first without those on an edge and then with them.
+// Returns how many are in a crown's shade and no building's, first without those on an edge and
+// then with them.
 fn traced(
   near: F64,
   width: Meters,
@@ -43,6 +69,7 @@ fn traced(
   var inside = 0, touched = 0
   for line in 0..width.units {
     right = near + F64(line) / 10.0 + 0.05
+    depth = depth_below_roofs(right, sun, street)
     for square in 0..street.block.units {
       var closest = F64.infinity()
       for trunk in trunks {
@@ -51,8 +78,8 @@ fn traced(
         closest = min(closest, closest_approach(east, north, sun, crown))
       }
 
-      if closest < 1.0 - rounding { inside += 1 }
-      if closest < 1.0 + rounding { touched += 1 }
+      if closest < 1.0 - rounding and depth < -rounding { inside += 1 }
+      if closest < 1.0 + rounding and depth < rounding { touched += 1 }
     }
   }
 
@@ -64,9 +91,16 @@ fn expect_traced_shade(species: Species, age: Age, site: Street, sun: Sun) {
   cast = shadow.cast(crown, sun, site.heading)
   half_strip = F64(site.strip.units) / 20.0
 
-  sidewalk = traced(half_strip, site.sidewalk, crown, sun, trees, site)
-  expect sidewalk.0 <= on_sidewalk(cast, trees, site) <= sidewalk.1
-  road = traced(-half_strip - 7.0, 7.0, crown, sun, trees, site)
+  slant = buildings.slant_of(sun, site.heading)
+
+  // Tall buildings would often hide all that the trees do, so the street is tried without them too.
+  bare = Street { ..site, near_height: 0.0, far_height: 0.0 }
+  for it in [site, bare] {
+    sidewalk = traced(half_strip, site.sidewalk, crown, sun, trees, it)
+    expect sidewalk.0 <= added(cast, slant, trees, it) <= sidewalk.1
+  }
+
+  road = traced(-half_strip - 7.0, 7.0, crown, sun, trees, bare)
   expect road.0 <= on_road(cast, trees, site) <= road.1
 }
 
@@ -83,6 +117,32 @@ test "the shade is what a ray from each square finds" (
   expect_traced_shade(species, age, site, Sun { altitude: F64(altitude), azimuth: F64(azimuth) })
 }
 
+test "buildings shade the lines whose rays hit a wall" (site: Street, azimuth: street.Heading) {
+  // With every altitude, a shadow's edge sweeps across the sidewalk.
+  for altitude in 1..=90 {
+    sun = Sun { altitude: F64(altitude), azimuth: F64(azimuth) }
+    slant = buildings.slant_of(sun, site.heading)
+    for line in 0..site.sidewalk.units {
+      depth = depth_below_roofs(F64(site.strip.units + 2 * line + 1) / 20.0, sun, site)
+      if depth.abs() > rounding { expect is_walled_off(line, slant, site) == (depth > 0.0) }
+    }
+  }
+}
+
+test "at 45 degrees, a wall's shadow is as long as the wall is high" {
+  site = Street { block: 10.0, near_height: 3.0, far_height: 17.5 }
+  for (azimuth, lines) in [(90.0, 10), (270.0, 15), (0.0, 0), (180.0, 0)] {
+    sun = Sun { altitude: 45.0, azimuth }
+    expect by_buildings(buildings.slant_of(sun, site.heading), site) == lines * 100
+    expect_traced_shade(:wadi_parasol, 40, site, sun)
+  }
+}
+
+test "a sun that's exactly along the street leaves even the foot of a wall in the sun" {
+  site = Street { setback: 0.0, far_setback: 0.0, near_height: 200.0, far_height: 200.0 }
+  expect by_buildings(0.0, site) == 0 and by_buildings(-0.0, site) == 0
+}
+
 // The shadow's radius is 2.75 m, and there are squares 1.65 m along from the trunk and 2.2 m
 // across.
 test "a shadow's edge can pass through the very center of a square" {
@@ -97,7 +157,7 @@ test "a round shadow that lies on the sidewalk counts for its area" {
   one_tree = Row { count: 1, spacing: 20.0, first: 10.0 }
 
   // The circle's area is 12.57 square meters.
-  expect 1250 <= on_sidewalk(circle, one_tree, short_street) <= 1265
+  expect 1250 <= added(circle, 0.0, one_tree, short_street) <= 1265
   expect on_road(circle, one_tree, short_street) == 0
 }
 
@@ -105,11 +165,11 @@ test "shade on the road, on the strip or past the sidewalk counts for nothing" {
   trees = Row { count: 2, spacing: 10.0, first: 5.0 }
   for y in [-4.0, 0.0, 6.0] {
     circle = Shadow { x: 0.0, y, reach: 1.0, breadth: 1.0, degrees: 0.0 }
-    expect on_sidewalk(circle, trees, short_street) == 0
+    expect added(circle, 0.0, trees, short_street) == 0
   }
 }
 
 test "however many shadows pile up, they shade no more than the sidewalk" {
   huge = Shadow { x: 0.0, y: 0.0, reach: 30.0, breadth: 30.0, degrees: 0.0 }
-  expect on_sidewalk(huge, Row { count: 6, spacing: 3.0, first: 2.5 }, short_street) == 8000
+  expect added(huge, 0.0, Row { count: 6, spacing: 3.0, first: 2.5 }, short_street) == 8000
 }

@@ -45,7 +45,7 @@ pub fn merits(one: Assessment, finalists: [Assessment]) -> List<Merit> {
   spec is_in_running = finalists.size >= 2 and one.gives_shade()
   claim result.has(:shade)
     == (is_in_running
-      and not any other in finalists { other.gives_shade() and other.shaded > one.shaded })
+      and not any other in finalists { other.gives_shade() and other.added > one.added })
   claim result.has(:water)
     == (is_in_running and not any other in finalists {
       other.gives_shade() and other.daily_liters < one.daily_liters
@@ -53,7 +53,7 @@ pub fn merits(one: Assessment, finalists: [Assessment]) -> List<Merit> {
 
   claim result.has(:thrift)
     == (is_in_running and not any other in finalists {
-      other.gives_shade() and other.shaded * one.daily_liters > one.shaded * other.daily_liters
+      other.gives_shade() and other.added * one.daily_liters > one.added * other.daily_liters
     })
 
   if finalists.size < 2 or not one.gives_shade() { return [] }
@@ -64,8 +64,8 @@ pub fn merits(one: Assessment, finalists: [Assessment]) -> List<Merit> {
 
 fn is_as_good(merit: Merit, one: Assessment, other: Assessment) -> Bool {
   match merit {
-    :shade => one.shaded >= other.shaded
+    :shade => one.added >= other.added
     :water => one.daily_liters <= other.daily_liters
-    :thrift => one.shaded * other.daily_liters >= other.shaded * one.daily_liters
+    :thrift => one.added * other.daily_liters >= other.added * one.daily_liters
   }
 }

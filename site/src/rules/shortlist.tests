@@ -18,7 +18,7 @@ test "no merit goes to nobody, and a finalist that shades nothing changes no one
   third = giving(each(0, 1, 2, 4), each(0, 1, 2, 4))
   all = [pair[0], third, pair[1]]
   for merit in Merit.all { expect all.any(one => merits(one, all).has(merit)) }
-  if third.shaded == 0 {
+  if third.added == 0 {
     for one in pair { expect merits(one, all) == merits(one, pair) }
   }
 }

@@ -1,4 +1,4 @@
-import ./shade { Altitude, closest_approach, rounding }
+import ./shade { Altitude, closest_approach, depth_below_roofs, rounding }
 
 // The one tree stands 5 m along, and its shadow is centered 10 m beyond that.
 test "a shadow that falls ahead of a tree leaves the ground behind it in the sun" {
@@ -13,7 +13,7 @@ test "nobody is in the sun at night, even on a street with no trees" {
   expect not Snapshot(:caravan_giant, Street { block: 10.0 }, 40, none).is_sunny_at(5.0, 2.0)
 }
 
-test "a point is sunny exactly when its ray misses every crown" (
+test "a point is sunny exactly when its ray misses every crown and both walls" (
   species: Species,
   age: Age,
   site: Street,
@@ -22,6 +22,7 @@ test "a point is sunny exactly when its ray misses every crown" (
 ) {
   sun = Sun { altitude: F64(altitude), azimuth: F64(azimuth) }
   moment = Snapshot(species, site, age, sun)
+  bare = Snapshot(species, Street { ..site, near_height: 0.0, far_height: 0.0 }, age, sun)
   (sin, cos) = (F64(site.heading).to_radians().sin(), F64(site.heading).to_radians().cos())
   for step in 0..=40 {
     for across in -4..=10 {
@@ -33,7 +34,15 @@ test "a point is sunny exactly when its ray misses every crown" (
         closest = min(closest, closest_approach(east, north, sun, moment.crown))
       }
 
-      if (closest - 1.0).abs() > rounding { expect moment.is_sunny_at(x, y) == (closest > 1.0) }
+      if (closest - 1.0).abs() <= rounding { continue }
+      expect bare.is_sunny_at(x, y) == (closest > 1.0)
+
+      // A point at the very foot of a wall may count either way.
+      depth = depth_below_roofs(y, sun, site)
+      is_at_wall = y * 2.0 == to_float(site.wall_room())
+      if depth.abs() > rounding and not is_at_wall {
+        expect moment.is_sunny_at(x, y) == (closest > 1.0 and depth < 0.0)
+      }
     }
   }
 }

@@ -3,6 +3,8 @@
 // stand across the road.
 import ./meters { Meters }
 
+pub const road_width: Meters = 7.0
+
 // A compass bearing, in degrees clockwise from north.
 pub type Heading = Int where 0 <= it < 360
 

@@ -58,7 +58,7 @@ view Readout(moment: Snapshot) {
       <span>"The sun is down."</span>
     } else {
       <span class="key counted">
-        <strong>{words.area(moment.on_sidewalk)}</strong>
+        <strong>{words.area(moment.added)}</strong>
         " on the sidewalk (" <span id="share-now">{words.percent(moment.percent())}</span> ")"
       </span>
       <span class="key missed"><strong>{words.area(moment.on_road)}</strong>" on the road"</span>

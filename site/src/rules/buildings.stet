@@ -1,0 +1,29 @@
+// The shadows of the buildings. Each side of the road is one endless wall, so all that matters of a
+// point is its y, which is in meters from the line of trunks toward this side's wall.
+import ./meters { Meters, to_float }
+import ./street { Heading, Street, road_width }
+import ./sun { Sun }
+
+// Each meter of height throws a shadow this far along y. It's negative when the sun is behind this
+// side's wall.
+pub fn slant_of(sun: Sun, heading: Heading) -> F64 {
+  (sun.azimuth + 180.0 - F64(heading)).to_radians().sin() / sun.altitude.to_radians().tan()
+}
+
+fn near_wall(street: Street) -> F64 { to_float(street.wall_room()) / 2.0 }
+
+fn far_wall(street: Street) -> F64 {
+  -to_float(street.strip) / 2.0 - to_float(road_width + street.far_setback)
+}
+
+// Whether the line from a point to the sun meets either wall below its top.
+pub fn hide_sun(y: F64, slant: F64, street: Street) -> Bool {
+  claim if not street.has_buildings() { not result }
+
+  is_below_top((y - near_wall(street)) / slant, street.near_height)
+    or is_below_top((y - far_wall(street)) / slant, street.far_height)
+}
+
+// `rise` is how high the line is where it meets a wall. That's negative if it leads away from the
+// wall, and isn't finite if it runs along the street.
+fn is_below_top(rise: F64, height: Meters) -> Bool { 0.0 <= rise < to_float(height) }
