@@ -7,8 +7,10 @@
   --font-heading: "Iowan Old Style", "Palatino Linotype", Palatino, Georgia, "Liberation Serif", serif;
   --radius: 10px;
 
-  /* Shade is teal, water is blue and the sun is amber, wherever they appear. */
+  /* A tree's shade is teal, a building's is violet, water is blue and the sun is amber, wherever
+     they appear. */
   --shade: light-dark(#0f6b63, #5cc9b9);
+  --building-shade: light-dark(#7a68a8, #a898d6);
   --water: light-dark(#1f63ad, #86bbf5);
   --sun: #f0a424;
   --paper: light-dark(#f6efe2, #171512);

@@ -65,18 +65,18 @@ type Control =
   | fixed_spacing
 
 // These ranges leave room for some trees, so that there's usually something to read.
-table Field    | label: Str              | measure: Measure | low: Meters | high: Meters {
-  sidewalk     | "Sidewalk width"        | :sidewalk        | 1.0         | 8.0
-  strip        | "Planting strip"        | :strip           | 1.2         | 3.5
-  block        | "Block length"          | :block           | 10.0        | 90.0
-  spacing      | "Tree spacing"          | :spacing         | 3.0         | 20.0
-  setback      | "Sidewalk to wall"      | :setback         | 0.0         | 5.0
-  root_room    | "Trunk to buried pipes" | :root_room       | 2.5         | 9.0
-  height_limit | "Height limit"          | :height_limit    | 7.0         | 20.0
-  headroom     | "Headroom under crown"  | :headroom        | 1.5         | 2.8
-  near_height  | "Height on this side"   | :near_height     | 0.0         | 12.0
-  far_height   | "Height across the road" | :far_height     | 0.0         | 30.0
-  far_setback  | "Far curb to wall"      | :far_setback     | 0.0         | 15.0
+table Field    | label: Str               | measure: Measure | low: Meters | high: Meters {
+  sidewalk     | "Sidewalk width"         | :sidewalk        | 1.0         | 8.0
+  strip        | "Planting strip"         | :strip           | 1.2         | 3.5
+  block        | "Block length"           | :block           | 10.0        | 90.0
+  spacing      | "Tree spacing"           | :spacing         | 3.0         | 20.0
+  setback      | "Sidewalk to wall"       | :setback         | 0.0         | 5.0
+  root_room    | "Trunk to buried pipes"  | :root_room       | 2.5         | 9.0
+  height_limit | "Height limit"           | :height_limit    | 7.0         | 20.0
+  headroom     | "Headroom under crown"   | :headroom        | 1.5         | 2.8
+  near_height  | "Height on this side"    | :near_height     | 0.0         | 12.0
+  far_height   | "Height across the road" | :far_height      | 0.0         | 30.0
+  far_setback  | "Far curb to wall"       | :far_setback     | 0.0         | 15.0
 }
 
 type Step = work(Control) | fill(Field)
@@ -218,6 +218,17 @@ fn crowding(tree: Species, site: Street) -> Text? {
   "Crowded Give it at least {enough} m."
 }
 
+fn has_buildings(site: Street) -> Bool { site.near_height + site.far_height > 0 }
+
+fn about_buildings(study: Study) -> Text {
+  if not has_buildings(study.street) { return "" }
+  match assessment.baseline(study.street, study.times.suns()) {
+    :sunless => ""
+    :part(share) => "Buildings alone shade {words.percent(share)} of the sidewalk in your hours."
+    :whole => "Buildings already shade all of this sidewalk in your hours. Trees would add nothing."
+  }
+}
+
 fn expect_catalog(tab: BrowserTab, choices: Choices) {
   ranked = choices.ranked()
   expect listed(tab) == ranked.map(it => Text(it.species.label))
@@ -230,6 +241,7 @@ fn expect_catalog(tab: BrowserTab, choices: Choices) {
       .map(it => Text(it.species.label))
   expect text_of(tab, ".catalog h2").starts_with("{ranked.size} tree")
   expect text_of(tab, ".tree-name[aria-current]") == (choices.featured()?.label else "")
+  expect text_of(tab, ".buildings-alone") == about_buildings(choices.study)
   expect text_of(tab, "#age") == years(choices.study.age)
 
   excluded = Species.all.filter(tree => choices.assess(tree) is none)
@@ -261,7 +273,7 @@ fn expect_finalists(tab: BrowserTab, choices: Choices) {
     card = ".finalist.series-{chosen.find(found.species) else panic("it's a finalist")}"
     expect_plan(tab, "{card} .plan", choices.moment(found.species))
     liters_each = growth.daily_liters(found.species, choices.study.age)
-    expect texts(tab, "{card} dd:not(.clears)") == [
+    expect texts(tab, "{card} dd:not(.clears, .total)") == [
       words.percent(found.percent()),
       found.square_meters().map(it => plain(words.square_meters(it))) else "–",
       plain(words.liters(found.trees * liters_each)),
@@ -269,6 +281,8 @@ fn expect_finalists(tab: BrowserTab, choices: Choices) {
       "{found.yearly_cubic_meters().to_fixed(0).with_commas()} m³",
       found.liters_per_square_meter().map(it => "{it.to_fixed(1).with_commas()} L a day") else "–",
     ]
+    expect text_of(tab, "{card} .total")
+      == if has_buildings(choices.study.street) { words.percent(found.total_percent()) } else { "" }
     expect texts(tab, "{card} .success")
       == shortlist.merits(found, compared).map(it => Text(it.label))
     spacing = row.plant(found.species, choices.study.street).spacing
@@ -344,8 +358,14 @@ fn advice(choices: Choices, tree: Species) -> Text? {
   crossed.study.street = choices.study.street.other_side()
   (here, there) = (try choices.assess(tree)?.percent(), try crossed.assess(tree)?.percent())
   if there < here + 5.0 { return none }
+  side = words.sidewalk_side(crossed.study.street.heading)
+  if has_buildings(choices.study.street) {
+    return "In your hours, it adds {words.percent(here)} to this sidewalk's shade, and would add "
+      + "{words.percent(there)} on the {side}."
+  }
+
   "In your hours, it shades {words.percent(here)} of this sidewalk, and would shade "
-    + "{words.percent(there)} of one on the {words.sidewalk_side(crossed.study.street.heading)}."
+    + "{words.percent(there)} of one on the {side}."
 }
 
 fn expect_controls(tab: BrowserTab, choices: Choices) {
@@ -420,13 +440,14 @@ fn expect_charts(tab: BrowserTab, choices: Choices) {
 
   most = number((texts(tab, ".trade-off .tick").last() else "").replace(",", ""))
   others = choices.ranked().filter(found => not study.finalists.trees.has(found.species))
+  verb = if has_buildings(study.street) { "adds " } else { "" }
   expect tab.count(css(".trade-off circle")) == others.size + compared.size
   for i, found in others + compared {
     dot = ".trade-off circle:nth-of-type({i + 1})"
     expect F64(found.daily_liters) <= most
     expect is_at(center_of(tab, dot), on_chart(found.daily_liters, most, found))
     expect attribute_of(tab, dot, "data-tip")
-      == "{found.species.label}: {words.percent(found.percent())}, {words.liters(found.daily_liters)} a day"
+      == "{found.species.label}: {verb}{words.percent(found.percent())}, {words.liters(found.daily_liters)} a day"
   }
 
   expect attribute_of(tab, ".growth .today", "d") == "M {50 + 10 * study.age} 212 V 12"

@@ -26,6 +26,7 @@ pub live age = @current.age
 pub live filters = @current.filters
 pub live finalists = @current.finalists.trees
 
+pub live has_buildings = @street.has_buildings()
 pub live suns = @times.suns()
 pub live ranked = ranking.rank(@street, @age, @suns, @filters)
 pub live excluded = Species.all.filter(tree => not clearance.fits(tree, @street))

@@ -72,18 +72,47 @@ pub fn assess(species: Species, street: Street, age: Age, suns: [Sun]) -> Assess
   }
 }
 
+// What the buildings alone do for the sidewalk, whatever is planted.
+pub type Baseline = sunless | part(percent: F64) | whole
+
+pub fn baseline(street: Street, suns: [Sun]) -> Baseline {
+  spec shaded = suns.sum(sun => by_buildings_at(sun, street))
+  spec whole = suns.size * street.sidewalk.units * street.block.units
+  claim (result is :sunless) == suns.is_empty()
+  claim (result is :whole) == (not suns.is_empty() and shaded == whole)
+  claim if result is :part(percent) { is_percent(percent, shaded, whole) }
+
+  if suns.is_empty() { return :sunless }
+  squares = suns.sum(sun => by_buildings_at(sun, street))
+  possible = suns.size * shade.sidewalk_squares(street)
+  if squares == possible { :whole } else { :part(100.0 * F64(squares) / F64(possible)) }
+}
+
+spec fn is_percent(percent: F64, part: Int, whole: Int) -> Bool {
+  (percent * F64(whole) - 100.0 * F64(part)).abs() <= 1e-12 * F64(part)
+    and 0.0 <= percent <= 100.000001
+}
+
 // The share of the sidewalk that the trees add to the shade, on average, or none if the sun is
 // never up.
 pub fn Assessment.percent(self) -> F64? {
   claim (result is none) == (@samples == 0)
-  claim if result is some(percent) {
-    (percent * F64(@possible) - 100.0 * F64(@added)).abs() <= 1e-12 * F64(@added)
-  }
+  claim if result is some(percent) { is_percent(percent, @added, @possible) }
 
-  claim if result is some(percent) { 0.0 <= percent <= 100.000001 }
+  @share_of(@added)
+}
 
+// The share that's in any shade, from the trees or the buildings.
+pub fn Assessment.total_percent(self) -> F64? {
+  claim (result is none) == (@samples == 0)
+  claim if result is some(percent) { is_percent(percent, @added + @by_buildings, @possible) }
+
+  @share_of(@added + @by_buildings)
+}
+
+fn Assessment.share_of(self, squares: Int) -> F64? {
   if @samples == 0 { return none }
-  100.0 * F64(@added) / F64(@possible)
+  100.0 * F64(squares) / F64(@possible)
 }
 
 // Any less than one square in 2,000 shows as 0.0%.

@@ -8,6 +8,8 @@ footer { display: flex; flex-wrap: wrap; gap: 0.2rem 0.8rem; margin-top: auto; f
   .catalog { contain: size; min-height: 42rem }
 }
 
+.buildings-alone { margin: 0; padding: 0.35rem 0.6rem; background: color-mix(in srgb, var(--building-shade) 20%, transparent); border-radius: 8px }
+
 .name-cell { display: flex; gap: 0.45rem; align-items: center }
 .about { display: flex; flex-wrap: wrap; column-gap: 0.3rem; align-items: center }
 

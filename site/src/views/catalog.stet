@@ -30,7 +30,7 @@ pub view Catalog() {
   live columns = [
     data_table.column("place", "#"),
     data_table.column("name", "Tree"),
-    data_table.column("percent", "Shade"),
+    data_table.column("percent", if state.has_buildings { "Added" } else { "Shade" }),
     data_table.column("liters", "Water"),
     data_table.actions_column("Finalist", width: 48),
   ]
@@ -39,11 +39,20 @@ pub view Catalog() {
 
   <section class="panel catalog">
     <header>
-      <h2>"{@entries.size.with_noun("tree", "trees")}, ranked by sidewalk shade"</h2>
+      <h2>
+        "{@entries.size.with_noun("tree", "trees")}, ranked by "
+        if state.has_buildings { "added shade" } else { "sidewalk shade" }
+      </h2>
       <p>
-        "Shade is the average share of the sidewalk in your hours. Water is for the block, per day."
+        if state.has_buildings {
+          "Added shade is the average share of the sidewalk that only the trees shade in your hours. "
+        } else {
+          "Shade is the average share of the sidewalk in your hours. "
+        }
+        "Water is for the block, per day."
       </p>
     </header>
+    if state.has_buildings { <BuildingsAlone/> }
     <AgeField/>
     <FilterForm/>
     if @entries.is_empty() {
@@ -86,6 +95,19 @@ view LeftOut() {
       </span>
     }
   </footer>
+}
+
+view BuildingsAlone() {
+  live baseline = assessment.baseline(state.street, state.suns)
+
+  if @baseline is :sunless { return }
+  <p class="buildings-alone">
+    if @baseline is :part(percent) {
+      "Buildings alone shade {words.percent(percent)} of the sidewalk in your hours."
+    } else {
+      "Buildings already shade all of this sidewalk in your hours. Trees would add nothing."
+    }
+  </p>
 }
 
 view NoSun() {

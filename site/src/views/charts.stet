@@ -10,6 +10,8 @@ import ../words
 const plotted_ages: List<Age> = [0, 1, 2, 4, 6, 8, 10, 13, 16, 20, 25, 30, 40]
 const years = Axis { step: 10, steps: 4 }
 
+live plotted = if state.has_buildings { "Added shade" } else { "Shade" }
+
 pub view Charts() {
   <div class="charts"><TradeOff/><Growth/></div>
 }
@@ -21,7 +23,7 @@ view TradeOff() {
 
   <Chart
     class="trade-off"
-    title="Shade against water, with the other listed trees in gray"
+    title="{@plotted} against water, with the other listed trees in gray"
     axis={@axis}
     axis_label="Liters a day for the block"
   >
@@ -35,7 +37,7 @@ view TradeOff() {
 view Growth() {
   <Chart
     class="growth"
-    title="Shade as the trees grow"
+    title="{@plotted} as the trees grow"
     axis={years}
     axis_label="Years since planting"
   >
@@ -60,7 +62,8 @@ view GrowthLine(tree: Species) {
 
 view Dot(found: Assessment, x: F64) {
   percent = found.percent() else return
-  tip = "{found.species.label}: {words.percent(percent)}, {words.liters(found.daily_liters)} a day"
+  share = if state.has_buildings { "adds {words.percent(percent)}" } else { words.percent(percent) }
+  tip = "{found.species.label}: {share}, {words.liters(found.daily_liters)} a day"
 
   if state.finalists.find(found.species) is some(place) {
     <circle class="chosen series-{place}" cx={x} cy={chart.y(percent)} r="6.5" data-tip={tip}/>

@@ -14,7 +14,7 @@
 .cards { display: grid; grid-template-columns: repeat(auto-fit, minmax(min(13rem, 100%), 1fr)); gap: 0.8rem }
 
 /* Cards that stand side by side share their rows, so a line that wraps in one makes room in all.
-   The rows are the name, the picture, six of figures, and the notes. */
+   The rows are the name, the picture, six of figures (seven with buildings), and the notes. */
 .finalist, dl, .headline { display: grid; grid-template-rows: subgrid; row-gap: 0 }
 
 .finalist {
@@ -25,6 +25,7 @@
   border-radius: 10px;
 }
 
+.with-buildings .finalist { grid-row: span 10 }
 .finalist:only-of-type { max-width: 24rem }
 .finalist header { display: flex; gap: 0.5rem; align-items: center; margin-bottom: 0.6rem }
 h3 { flex: 1; font-size: 1.1rem }

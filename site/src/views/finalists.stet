@@ -35,7 +35,7 @@ pub view Finalists() {
         }
       </div>
     } else {
-      <div class="cards">
+      <div class="cards" class.with-buildings={state.has_buildings}>
         for place, tree in state.finalists key tree { <Card tree={tree} place={place}/> }
       </div>
       if not state.compared.is_empty() and not state.suns.is_empty() { <Charts/> }
@@ -74,7 +74,9 @@ view Card(tree: Species, place: Int) {
 view Figures(found: Assessment) {
   <dl>
     <div class="headline">
-      <dt>"Shaded sidewalk"</dt>
+      <dt>
+        if state.has_buildings { "Added shade" } else { "Shaded sidewalk" }
+      </dt>
       <dd class="big shade">{words.percent(found.percent())}</dd>
       <dd class="area">{found.square_meters().map(words.square_meters) else "–"}</dd>
     </div>
@@ -83,12 +85,20 @@ view Figures(found: Assessment) {
       <dd class="big water">{words.liters(found.daily_liters)}</dd>
       <dd class="sum">"{words.trees(found.trees)} × {words.liters(found.liters_each)}"</dd>
     </div>
+    if state.has_buildings {
+      <div class="line">
+        <dt>"With buildings"</dt>
+        <dd class="total">{words.percent(found.total_percent())}</dd>
+      </div>
+    }
     <div class="line">
       <dt>"Water a year"</dt>
       <dd class="yearly">{words.cubic_meters(found.yearly_cubic_meters())}</dd>
     </div>
     <div class="line">
-      <dt>"Per m² of shade"</dt>
+      <dt>
+        if state.has_buildings { "Per m² added" } else { "Per m² of shade" }
+      </dt>
       <dd class="cost">
         {found.liters_per_square_meter().map(it => "{words.liters_to_a_tenth(it)} a day") else "–"}
       </dd>

@@ -1,6 +1,7 @@
 import test_tabs { BoundingBox, BrowserTab, css, open_tab }
 import ../helpers {
-  badly_written, enter, figure, fix_spacing, is_about, is_about_area, listed, star, text_of,
+  badly_written, enter, figure, fix_spacing, is_about, is_about_area, listed, set_heights, star,
+  text_of,
 }
 
 with test_tabs
@@ -220,7 +221,9 @@ fn expect_easy_to_read(tab: BrowserTab) {
   expect not tab.overflows_horizontally(css("html, .ranking, .finalist, .finalist :is(h3, dd)"))
 
   cards = tab.bounding_boxes(css(".finalist"))
-  for line in figure_lines {
+  var lines = figure_lines
+  if tab.count(css(".total")) > 0 { lines.push(".total") }
+  for line in lines {
     figures = tab.bounding_boxes(css(line))
     for card in cards {
       expect are_level(figures.filter(it => card.y <= it.y < card.y + card.height))
@@ -246,6 +249,7 @@ fn expect_easy_at_any_width(tab: BrowserTab) {
 test "at any width, cards side by side line up, and nothing is parted or spills" {
   set_time_limit(5m)
   tab = open_full_cards()
+  set_heights(tab, "0", each("0", "20"))
   expect_easy_at_any_width(tab)
 
   // Jebel Silverleaf's card is now excluded, and the block is too short for Copper Flame.

@@ -104,9 +104,15 @@ view BetterSide(here: Assessment) {
   if @share is some(there) and here.percent() is some(percent) and there >= percent + notable_gain {
     <p class="better-side">
       <span>
-        "In your hours, it shades {words.percent(percent)} of this sidewalk, and would shade "
-        <strong>{words.percent(there)}</strong>
-        " of one on the {words.sidewalk_side(@across.heading)}."
+        if state.has_buildings {
+          "In your hours, it adds {words.percent(percent)} to this sidewalk's shade, and would add "
+          <strong>{words.percent(there)}</strong>
+        } else {
+          "In your hours, it shades {words.percent(percent)} of this sidewalk, and would shade "
+          <strong>{words.percent(there)}</strong>
+          " of one"
+        }
+        " on the {words.sidewalk_side(@across.heading)}."
       </span>
       <button class="small" on.click={cross()}>"Cross the road"</button>
     </p>
