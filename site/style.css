@@ -23,6 +23,7 @@
   --soil: #b99a68;
   --paving: #ffe3a1;
   --shaded-paving: #27897f;
+  --building-shadow: #8877b5;
 }
 
 body { background: var(--paper) }
@@ -80,6 +81,9 @@ output { font-variant-numeric: tabular-nums; font-weight: 600 }
   line-height: 1.35;
   white-space: normal;
 }
+
+/* A word or a figure, after a swatch of its color. */
+.key::before { content: ""; display: inline-block; width: 0.75em; height: 0.75em; margin-inline-end: 0.4em; border-radius: 3px }
 
 .panel {
   display: grid;

@@ -1,6 +1,8 @@
 // What the page does with buildings. The figures are those that the owner gave.
 import test_tabs { BrowserTab, css, open_tab }
-import ./helpers { building_lengths, enter, figure, listed, set_heights, star, text_of }
+import ./helpers {
+  attribute_of, box, building_lengths, enter, figure, listed, number, set_heights, star, text_of,
+}
 
 with test_tabs
 
@@ -177,4 +179,40 @@ test "an autumn sun leaves the south side in shade, and after dark there's nothi
   choose_hours(tab, 18, 19)
   expect text_of(tab, ".catalog .alert").starts_with("The sun is down in all of your hours")
   expect tab.count(css(".buildings-alone")) == 0
+}
+
+// Returns the percent of an hour's bar that the trees or the buildings fill.
+fn bar_part(tab: BrowserTab, hour: Int, source: Str) -> F64 {
+  style = attribute_of(tab, ".day li:nth-of-type({hour - 5}) .from-{source}", "style")
+  number(style.replace("height:", "").replace("%;", "").trim())
+}
+
+test "the stage gives both areas, and each hour's bar stacks both shares" {
+  tab = open_tab("/")
+  expect tab.count(css(".day-key, .from-buildings, .by-buildings")) == 0
+  set_heights(tab, "0", "20")
+  expect text_of(tab, ".stage h2") == "Sabkha Feather" and text_of(tab, "#time") == "15:30"
+  expect text_of(tab, ".readout > span")
+    == "Buildings shade 228 m² of the sidewalk | Trees add 127 m² (35.2%) | 0 m² on the road"
+  expect text_of(tab, ".day .chosen .share") == "95 | 96 | 100"
+  expect text_of(tab, ".day-key .key") == "Buildings | Added by trees"
+  expect bar_part(tab, 14, "buildings") == 0.0 and bar_part(tab, 14, "trees").round() == 95.0
+  expect bar_part(tab, 16, "buildings") == 100.0 and bar_part(tab, 16, "trees") == 0.0
+
+  // At 15:00, the trees' part stands on the buildings', which stands on the foot of the bar.
+  bar = ".day li:nth-of-type(10) .well"
+  (well, upper, lower) =
+    (box(tab, bar), box(tab, "{bar} .from-trees"), box(tab, "{bar} .from-buildings"))
+  expect (upper.y + upper.height - lower.y).abs() < 0.1
+  expect (lower.y + lower.height - well.y - well.height).abs() < 0.1
+  expect (100.0 * (upper.height + lower.height) / well.height).round() == 96.0
+}
+
+test "buildings don't change the figure for the road" {
+  tab = open_tab("/")
+  tab.click("Wadi Parasol")
+  tab.type("Time of day", "540")
+  before = text_of(tab, ".missed")
+  set_heights(tab, "200", "200")
+  expect text_of(tab, ".missed") == before and before != "0 m² on the road"
 }

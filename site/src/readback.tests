@@ -336,15 +336,19 @@ fn expect_stage(tab: BrowserTab, choices: Choices, tree: Species) {
   expect text_of(tab, ".readout > span")
     == if choices.sun() is some(up) {
       share = assess(tree, study.street, study.age, [up])?.percent()
-      plain(
-        "{words.area(moment.added)} on the sidewalk ({words.percent(share)}) | {words.area(moment.on_road)} on the road"
-      )
+      sidewalk = if has_buildings(study.street) {
+        "Buildings shade {words.area(moment.by_buildings)} of the sidewalk | Trees add {words.area(moment.added)}"
+      } else {
+        "{words.area(moment.added)} on the sidewalk"
+      }
+
+      plain("{sidewalk} ({words.percent(share)}) | {words.area(moment.on_road)} on the road")
     } else {
       "The sun is down."
     }
 
   expect texts(tab, ".day .share") == times.all_hours.map(hour => {
-    share = assess(tree, study.street, study.age, study.times.suns_in(hour))?.percent()
+    share = assess(tree, study.street, study.age, study.times.suns_in(hour))?.total_percent()
     share.map(it => it.to_fixed(0)) else "–"
   })
 

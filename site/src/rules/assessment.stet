@@ -102,6 +102,13 @@ pub fn Assessment.percent(self) -> F64? {
   @share_of(@added)
 }
 
+pub fn Assessment.buildings_percent(self) -> F64? {
+  claim (result is none) == (@samples == 0)
+  claim if result is some(percent) { is_percent(percent, @by_buildings, @possible) }
+
+  @share_of(@by_buildings)
+}
+
 // The share that's in any shade, from the trees or the buildings.
 pub fn Assessment.total_percent(self) -> F64? {
   claim (result is none) == (@samples == 0)

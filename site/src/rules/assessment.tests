@@ -22,7 +22,8 @@ test "each figure is worked out from the squares and the liters" {
 
 test "the total is the buildings' share and the trees' together" {
   found = Assessment { ..giving(250, 600), by_buildings: 500 }
-  expect found.percent() == 25.0 and found.total_percent() == 75.0
+  expect found.percent() == 25.0 and found.buildings_percent() == 50.0
+  expect found.total_percent() == 75.0
 }
 
 // The shadow reaches the middle of the last line of squares when the wall is 18.95 m high.

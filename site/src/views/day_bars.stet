@@ -1,4 +1,5 @@
-// A bar for each hour of the day, which shows how much of the sidewalk one species shades then.
+// A bar for each hour of the day, which shows how much of the sidewalk the buildings and one species
+// shade then.
 import ../rules/assessment { assess }
 import ../rules/species { Species }
 import ../rules/times { Hour }
@@ -7,13 +8,20 @@ import ../words
 
 pub view DayBars(tree: Species) {
   <p id="day-title">"Percent of the sidewalk in shade, hour by hour"</p>
-  <ol class="day" aria-labelledby="day-title">
+  if state.has_buildings {
+    <div class="day-key">
+      <small class="key from-buildings">"Buildings"</small>
+      <small class="key from-trees">"Added by trees"</small>
+    </div>
+  }
+  <ol class="day" class.stacked={state.has_buildings} aria-labelledby="day-title">
     for hour in times.all_hours { <HourBar tree={tree} hour={hour}/> }
   </ol>
 }
 
 view HourBar(tree: Species, hour: Hour) {
-  live share = assess(tree, state.street, state.age, state.times.suns_in(hour))?.percent()
+  live found = assess(tree, state.street, state.age, state.times.suns_in(hour))
+  live share = @found?.total_percent()
 
   <li class.chosen={state.times.hours.has(hour)}>
     <span class="sr-only">"{words.hours([hour])}: "</span>
@@ -21,8 +29,14 @@ view HourBar(tree: Species, hour: Hour) {
       if @share is some(percent) { "{percent.to_fixed(0)}" } else { "–" }
     </span>
     <span class="well" class.night={@share is none}>
-      <span style.height="{@share else 0.0}%"></span>
+      <span class="from-trees" style.height="{@found?.percent() else 0.0}%"></span>
+      if state.has_buildings {
+        <span class="from-buildings" style.height="{@found?.buildings_percent() else 0.0}%"></span>
+      }
     </span>
+    if state.has_buildings and @found?.percent() is some(added) {
+      <span class="sr-only">", of which trees add {added.to_fixed(0)}"</span>
+    }
     <span class="hour" aria-hidden="true">"{hour}"</span>
   </li>
 }

@@ -3,7 +3,11 @@ h2 { font-size: 1.5rem }
 header :global(.crowded) { margin-top: 0.4rem }
 
 .readout { display: flex; flex-wrap: wrap; gap: 0.2rem 1.2rem; margin: 0; font-variant-numeric: tabular-nums }
-.key::before { content: ""; display: inline-block; width: 0.75em; height: 0.75em; margin-inline-end: 0.4em; border-radius: 3px }
+
+/* There's room for two lines even at night, so that the slider stays put while it's dragged. */
+.readout.with-buildings { min-height: calc(2lh + 0.2rem) }
+.by-buildings { width: 100% }
+.by-buildings::before { background: var(--building-shadow) }
 .counted::before { background: var(--shaded-paving) }
 .missed::before { background: #6b6672 }
 

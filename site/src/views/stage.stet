@@ -53,13 +53,20 @@ pub view Stage() {
 }
 
 view Readout(moment: Snapshot) {
-  <p class="readout">
+  <p class="readout" class.with-buildings={state.has_buildings}>
     if moment.shadow is none {
       <span>"The sun is down."</span>
     } else {
+      if state.has_buildings {
+        <span class="key by-buildings">
+          "Buildings shade " <strong>{words.area(moment.by_buildings)}</strong> " of the sidewalk"
+        </span>
+      }
       <span class="key counted">
+        if state.has_buildings { "Trees add " }
         <strong>{words.area(moment.added)}</strong>
-        " on the sidewalk (" <span id="share-now">{words.percent(moment.percent())}</span> ")"
+        if not state.has_buildings { " on the sidewalk" }
+        " (" <span id="share-now">{words.percent(moment.percent())}</span> ")"
       </span>
       <span class="key missed"><strong>{words.area(moment.on_road)}</strong>" on the road"</span>
     }
