@@ -23,7 +23,7 @@
   --soil: #b99a68;
   --paving: #ffe3a1;
   --shaded-paving: #27897f;
-  --building-shadow: #8877b5;
+  --building-shadow: #7f6cb3;
 }
 
 body { background: var(--paper) }

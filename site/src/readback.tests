@@ -12,6 +12,7 @@ import ./rules/growth
 import ./rules/meters { Meters, to_float }
 import ./rules/ranking
 import ./rules/row
+import ./rules/shade
 import ./rules/shortlist
 import ./rules/snapshot { Snapshot }
 import ./rules/species { Salt, Species }
@@ -474,6 +475,26 @@ fn expect_band(tab: BrowserTab, band: Str, near: F64, width: Meters) {
   expect is_at(drawn, (near, to_float(width)))
 }
 
+// Each line of the sidewalk is drawn as either the buildings' or open to the trees, as it's
+// counted. Returns whether any is open.
+fn expect_building_shade(tab: BrowserTab, plan: Str, moment: Snapshot) -> Bool {
+  site = moment.street
+  is_walled = List.filled_by(site.sidewalk.units, line => {
+    moment.slant is some(slant) and shade.is_walled_off(line, slant, site)
+  })
+
+  for (band, kind) in [(".walled", true), (".open", false)] {
+    if is_walled.find(kind) is some(first) {
+      near = to_float(site.strip) / 2.0 + F64(first) / 10.0
+      expect_band(tab, "{plan} {band}", near, Meters.units(is_walled.count(it => it == kind)))
+    } else {
+      expect tab.count(css("{plan} {band}")) == 0
+    }
+  }
+
+  is_walled.has(false)
+}
+
 fn expect_plan(tab: BrowserTab, plan: Str, moment: Snapshot) {
   (site, count) = (moment.street, moment.trees.count)
 
@@ -488,8 +509,9 @@ fn expect_plan(tab: BrowserTab, plan: Str, moment: Snapshot) {
   expect number(attribute_of(tab, "{plan} .plots", "y")) == wall
 
   expect tab.count(css("{plan} .crown")) == count
+  is_open = expect_building_shade(tab, plan, moment)
   expect tab.count(css("{plan} .counted-shade ellipse"))
-    == if moment.shadow is none { 0 } else { count }
+    == if moment.shadow is none or not is_open { 0 } else { count }
 
   last_trunk = to_float(moment.trees.trunks().last() else return)
   crown = "{plan} .crown:nth-last-of-type(2)"
@@ -497,7 +519,7 @@ fn expect_plan(tab: BrowserTab, plan: Str, moment: Snapshot) {
   expect number(attribute_of(tab, crown, "r")) == to_float(moment.crown.width) / 2.0
 
   shadow = moment.shadow else return
-  ellipse = "{plan} .counted-shade ellipse:last-of-type"
+  ellipse = "{plan} .{if is_open { "counted" } else { "missed" }}-shade ellipse:last-of-type"
   expect attribute_of(tab, ellipse, "transform")
     == "translate({(last_trunk + shadow.x).to_fixed(2)} {shadow.y.to_fixed(2)}) rotate({shadow.degrees.to_fixed(1)})"
   radii = (number(attribute_of(tab, ellipse, "rx")), number(attribute_of(tab, ellipse, "ry")))
@@ -536,6 +558,12 @@ fn expect_scene(tab: BrowserTab, moment: Snapshot) {
 fn expect_room(tab: BrowserTab, site: Street, tree: Species) {
   expect text_of(tab, ".room figcaption strong") == "{tree.label} fits."
   expect tab.count(css(".broken")) == 0
+  if site.near_height > 0 {
+    expect_band(tab, ".building", -to_float(site.near_height), site.near_height)
+  } else {
+    expect tab.count(css(".building")) == 0
+  }
+
   expect text_of(tab, ".limit text")
     == "Pipes {site.root_room} m | Wall | Height limit {site.height_limit} m | Headroom {site.headroom} m"
   age = clearance.age_of_headroom(tree, site) else panic("it fits")

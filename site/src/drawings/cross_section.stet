@@ -25,6 +25,7 @@ fn pixels_per_meter(species: Species, street: Street) -> F64 {
 pub view CrossSection(species: Species, street: Street) {
   live scale = pixels_per_meter(species, street)
   live at = Edges(street)
+  live roof = to_float(street.near_height)
 
   <svg
     class="cross-section"
@@ -34,8 +35,8 @@ pub view CrossSection(species: Species, street: Street) {
   >
     <g transform="scale({@scale})">
       <rect class="earth" x="-40" width="80" height="10"/>
-      <rect class="building" x={@at.wall} y="-40" width="40" height="40"/>
-      for floor in 1..=8 {
+      if @roof > 0.0 { <rect class="building" x={@at.wall} y={-@roof} width="40" height={@roof}/> }
+      for floor in 1..=8 if 3.4 * F64(floor) <= @roof {
         <path class="windows" d="M {@at.wall + 1.2} {1.2 - 3.4 * F64(floor)} h 40"/>
       }
       <rect class="road" x={@at.far_curb} width={@at.curb - @at.far_curb} height="0.35"/>

@@ -2,7 +2,7 @@
 
 pub type Dress = kandura | abaya | shirt
 
-// Someone who isn't in a tree's shade carries an umbrella.
+// Someone who isn't in any shade carries an umbrella.
 pub view Walker(dress: Dress, is_in_sun: Bool) {
   <g class="walker {dress.name}">
     <path class="legs" d="M -0.1 0 V -0.8 M 0.1 0 V -0.8"/>

@@ -11,3 +11,5 @@
 /* The opacity is on the group, so shadows that overlap are no darker than one. */
 .missed-shade { fill: #221c38; opacity: 0.3 }
 .counted-shade { fill: var(--shaded-paving) }
+.building-shadow { fill: var(--building-shadow); opacity: 0.4 }
+.walled { fill: var(--building-shadow) }

@@ -1,6 +1,7 @@
 // The street and its shadows, seen from above. The units are meters, with x from the start of the
 // block and y from the line of trunks.
-import ../rules/meters { to_float }
+import ../rules/buildings
+import ../rules/meters { Meters, to_float }
 import ../rules/snapshot { Snapshot }
 import ./edges { Edges }
 
@@ -19,6 +20,9 @@ pub view Ground(moment: Snapshot) {
   <path class="lane-line" d="M -100 {@at.road_middle()} H {far}"/>
   <rect class="strip" y={@at.curb} width={@length} height={@at.sidewalk - @at.curb}/>
   <path class="curb" d="M 0 {@at.curb} h {@length} M -100 {@at.far_curb} H {far}"/>
+  if moment.slant is some(slant) and buildings.shadow_between(slant, moment.street) is some((from, to)) {
+    <rect class="building-shadow" x={-far} y={from} width={2.0 * far} height={to - from}/>
+  }
   <g class="missed-shade"><Shadows moment={moment}/></g>
 
   // An inner svg cuts off whatever lies outside it, so only the shade that counts is colored.
@@ -30,9 +34,26 @@ pub view Ground(moment: Snapshot) {
     viewBox="0 {@at.sidewalk} {@length} {@width}"
   >
     <rect class="paving" y={@at.sidewalk} width={@length} height={@width}/>
-    <g class="counted-shade"><Shadows moment={moment}/></g>
+    <CountedShade moment={moment}/>
     <path class="joints" stroke-width={@width} d="M 0 {@at.sidewalk + @width / 2.0} h {@length}"/>
   </svg>
+}
+
+// The buildings' shade is drawn as it's counted, in whole lines of squares from one edge of the
+// sidewalk. The crowns' shadows are only colored on the rest.
+view CountedShade(moment: Snapshot) {
+  (edge, length) = (Edges(moment.street).sidewalk, to_float(moment.street.block))
+  lines = Meters.units(moment.by_buildings / moment.street.block.units)
+  (walled, open) = (to_float(lines), to_float(moment.street.sidewalk - lines))
+  is_from_road = moment.slant is some(slant) and slant > 0.0
+  (walled_y, open_y) = if is_from_road { (edge, edge + walled) } else { (edge + open, edge) }
+
+  if walled > 0.0 { <rect class="walled" y={walled_y} width={length} height={walled}/> }
+  if open > 0.0 {
+    <svg class="open" y={open_y} width={length} height={open} viewBox="0 {open_y} {length} {open}">
+      <g class="counted-shade"><Shadows moment={moment}/></g>
+    </svg>
+  }
 }
 
 view Shadows(moment: Snapshot) {

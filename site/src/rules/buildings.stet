@@ -27,3 +27,18 @@ pub fn hide_sun(y: F64, slant: F64, street: Street) -> Bool {
 // `rise` is how high the line is where it meets a wall. That's negative if it leads away from the
 // wall, and isn't finite if it runs along the street.
 fn is_below_top(rise: F64, height: Meters) -> Bool { 0.0 <= rise < to_float(height) }
+
+// Returns the y at which the shade between the walls starts and the y at which it ends, or none if
+// there's no building on the sun's side.
+pub fn shadow_between(slant: F64, street: Street) -> (F64, F64)? {
+  (far, near) = (far_wall(street), near_wall(street))
+  if slant > 0.0 and street.far_height > 0 {
+    return (far, min(near, far + slant * to_float(street.far_height)))
+  }
+
+  if slant < 0.0 and street.near_height > 0 {
+    return (max(far, near + slant * to_float(street.near_height)), near)
+  }
+
+  none
+}

@@ -129,6 +129,22 @@ test "buildings shade the lines whose rays hit a wall" (site: Street, azimuth: s
   }
 }
 
+test "the shadow that's drawn between the walls covers just the points that they shade" (
+  site: Street,
+  altitude: Altitude,
+  azimuth: street.Heading,
+) {
+  sun = Sun { altitude: F64(altitude), azimuth: F64(azimuth) }
+  drawn = buildings.shadow_between(buildings.slant_of(sun, site.heading), site)
+  for line in -(site.strip + 7.0 + site.far_setback).units..(site.sidewalk + site.setback).units {
+    y = F64(site.strip.units + 2 * line + 1) / 20.0
+    depth = depth_below_roofs(y, sun, site)
+    if depth.abs() > rounding {
+      expect (drawn is some((from, to)) and from < y < to) == (depth > 0.0)
+    }
+  }
+}
+
 test "at 45 degrees, a wall's shadow is as long as the wall is high" {
   site = Street { block: 10.0, near_height: 3.0, far_height: 17.5 }
   for (azimuth, lines) in [(90.0, 10), (270.0, 15), (0.0, 0), (180.0, 0)] {

@@ -1,5 +1,5 @@
 import test_tabs { BrowserTab, css, open_tab }
-import ../helpers { box, enter, listed, text_of }
+import ../helpers { box, enter, listed, set_heights, text_of }
 
 with test_tabs
 
@@ -88,6 +88,24 @@ test "the cross section's lines are where the clearances put them" {
   // The roots spread 7 m in all, and the sidewalk is 3 m wide.
   expect (box(tab, ".roots").width / box(tab, ".cross-section .paving").width - 7.0 / 3.0).abs()
     < 0.1
+}
+
+test "the cross section has this side's building at its height, and at 0 only marks the wall" {
+  tab = open_tab("/")
+  set_heights(tab, "0", "30")
+  expect tab.count(css(".cross-section :is(.building, .windows)")) == 0
+  expect text_of(tab, ".wall-limit") == "Wall"
+
+  set_heights(tab, "7.5", "30")
+  (building, paving) = (box(tab, ".building"), box(tab, ".cross-section .paving"))
+  expect (building.height / paving.width * 3.0 - 7.5).abs() < 0.05
+  expect (building.y + building.height - paving.y).abs() < 0.5
+  expect tab.count(css(".cross-section .windows")) == 2
+
+  // A tower runs off the top, and the rest keeps its scale.
+  set_heights(tab, "200", "30")
+  expect box(tab, ".building").y < box(tab, ".cross-section").y
+  expect box(tab, ".cross-section .paving").width == paving.width
 }
 
 test "the cross section marks every clearance that a tree breaks" {
