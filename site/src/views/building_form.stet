@@ -2,7 +2,7 @@
 import ./length_field { LengthField }
 
 pub view BuildingForm() {
-  <section class="settings">
+  <section class="settings" id="buildings" tabindex="-1">
     <h2>"Buildings"</h2>
     <LengthField measure={:near_height} label="Height on this side" step={0.5}/>
     <LengthField measure={:far_height} label="Height across the road" step={0.5}/>

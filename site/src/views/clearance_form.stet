@@ -2,7 +2,7 @@
 import ./length_field { LengthField }
 
 pub view ClearanceForm() {
-  <section class="settings">
+  <section class="settings" id="clearances" tabindex="-1">
     <h2>"Clearances at full size"</h2>
     <LengthField measure={:root_room} label="Trunk to buried pipes"/>
     <LengthField measure={:setback} label="Sidewalk to wall"/>

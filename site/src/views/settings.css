@@ -11,6 +11,10 @@
   scrollbar-width: thin;
 }
 
+nav { display: flex; flex-wrap: wrap; gap: 0 0.6rem; align-items: baseline; justify-content: space-between; margin-bottom: 0.7rem; font-size: 0.82rem }
+nav span { color: var(--muted-foreground) }
+nav button { font-size: inherit; font-weight: 600 }
+
 .settings-bar { display: none }
 
 /* The sheet leaves the top of the screen clear, so the street can be seen to change. */

@@ -39,8 +39,22 @@ pub view Settings() {
       <Forms/>
     </dialog.Sheet>
   } else {
-    <aside class="sidebar" aria-label="Your street"><Forms/></aside>
+    <aside class="sidebar" aria-label="Your street">
+      // On a laptop, these two groups are below the fold.
+      <nav aria-label="More settings">
+        <span>"More settings"</span>
+        <button class="link" on.click={go_to("clearances")}>"Clearances ↓"</button>
+        <button class="link" on.click={go_to("buildings")}>"Buildings ↓"</button>
+      </nav>
+      <Forms/>
+    </aside>
   }
+}
+
+// A link to the group would scroll the results out of sight too.
+fn go_to(group: Str) {
+  Window.scroll_into_view(group)
+  Window.focus(group)
 }
 
 view Forms() {

@@ -15,6 +15,27 @@ test "on a phone, the street is edited in a sheet" {
   expect listed(tab)[0] == "Copper Flame"
 }
 
+fn is_on_screen(tab: BrowserTab, target: Str) -> Bool {
+  place = tab.bounding_box(target)
+  0.0 <= place.y and place.y + place.height <= 800.0
+}
+
+test "at 1280 × 800, the first screen names the clearances and the buildings, and leads to them" {
+  (link, first, last) = each(
+    ("Clearances ↓", "Trunk to buried pipes", "Headroom under crown slider"),
+    ("Buildings ↓", "Height on this side", "Far curb to wall slider"),
+  )
+  tab = open_tab("/")
+  tab.resize(1280, 800)
+  expect is_on_screen(tab, link) and not is_on_screen(tab, last)
+  tab.click(link)
+  wait(1s)
+  expect is_on_screen(tab, first) and is_on_screen(tab, last)
+  expect is_on_screen(tab, "Compare Wadi Parasol")
+  tab.press("tab")
+  expect tab.is_focused(first)
+}
+
 test "nothing runs off the side of the screen, at any width" {
   set_time_limit(120s)
   tab = open_tab("/")
