@@ -1,5 +1,5 @@
 import test_tabs { css, open_tab, role }
-import ./helpers { box, enter, figure, is_about, listed, text_of }
+import ./helpers { box, enter, figure, is_about, listed, set_heights, text_of }
 
 with test_tabs
 
@@ -112,6 +112,8 @@ test "the page says what its figures can miss" {
     "A figure for an hour near sunrise or sunset can be ten points or more out.",
   )
   expect tab.has_text(css(".method"), "Headroom for trucks and buses isn't checked separately.")
+  expect tab.has_text(css(".method"), "A tree is credited with just the shade that it adds")
+  expect tab.has_text(css(".method"), "one unbroken wall of even height")
 }
 
 test "the largest street, with every hour and four finalists, still gives the right figures" {
@@ -131,6 +133,12 @@ test "the largest street, with every hour and four finalists, still gives the ri
   expect figure(tab, "Wadi Parasol", ".water-figure") == "6,500 L"
   tab.type("Street direction", "75")
   expect is_about(figure(tab, "Wadi Parasol", ".shade-figure"), 48.23)
+
+  // These are the tallest buildings, with the far wall as far off as it goes.
+  set_heights(tab, "200", "200")
+  enter(tab, "Far curb to wall", "60")
+  expect figure(tab, "Wadi Parasol", ".water-figure") == "6,500 L"
+  expect is_about(text_of(tab, ".buildings-alone").words().list()[3], 73.46)
 }
 
 test "no run of clicks and entries breaks the page" {

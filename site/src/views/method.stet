@@ -6,9 +6,17 @@ pub view Method() {
       <h2>"How shade is counted"</h2>
       <p>
         "The sun is placed three times in each of your hours, leaving out any when it's down. "
-        "The sidewalk is divided into 10 cm squares, and a square counts once if any crown shades it. "
+        "The sidewalk is divided into 10 cm squares, and a square counts once, however many crowns or buildings shade it. "
         "Shade on the road, on the strip or past the ends of the block counts for nothing. "
         "A figure for an hour near sunrise or sunset can be ten points or more out."
+      </p>
+    </section>
+    <section>
+      <h2>"How buildings are counted"</h2>
+      <p>
+        "Buildings shade a square when the line from its center to the sun meets either wall below its top. "
+        "A tree is credited with just the shade that it adds, as a share of the whole sidewalk, and one that "
+        "shows 0.0% wins no badge. Crossing the road swaps the two heights, and turning the street doesn't."
       </p>
     </section>
     <section>
@@ -23,7 +31,8 @@ pub view Method() {
       <h2>"What's left out"</h2>
       <p>
         "The trees are made up, and the sun's position is approximate. Crowns are solid and rounded, so real "
-        "shade would be more dappled. Buildings and trunks cast no shadows, and the road is taken to be 7\u{a0}m wide. "
+        "shade would be more dappled. Trunks cast no shadows, and the road is taken to be 7\u{a0}m wide. "
+        "Each side's buildings are one unbroken wall of even height that runs far past the block, with no gaps or corners. "
         "Headroom for trucks and buses isn't checked separately."
       </p>
     </section>
