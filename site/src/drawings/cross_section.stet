@@ -35,7 +35,9 @@ pub view CrossSection(species: Species, street: Street) {
   >
     <g transform="scale({@scale})">
       <rect class="earth" x="-40" width="80" height="10"/>
-      if @roof > 0.0 { <rect class="building" x={@at.wall} y={-@roof} width="40" height={@roof}/> }
+      if @roof > 0.0 {
+        <rect class="building" x={@at.wall} y={-@roof} width="40" height={@roof}/>
+      }
       for floor in 1..=8 if 3.4 * F64(floor) <= @roof {
         <path class="windows" d="M {@at.wall + 1.2} {1.2 - 3.4 * F64(floor)} h 40"/>
       }

@@ -20,7 +20,8 @@ pub view Ground(moment: Snapshot) {
   <path class="lane-line" d="M -100 {@at.road_middle()} H {far}"/>
   <rect class="strip" y={@at.curb} width={@length} height={@at.sidewalk - @at.curb}/>
   <path class="curb" d="M 0 {@at.curb} h {@length} M -100 {@at.far_curb} H {far}"/>
-  if moment.slant is some(slant) and buildings.shadow_between(slant, moment.street) is some((from, to)) {
+  if moment.slant is some(slant)
+      and buildings.shadow_between(slant, moment.street) is some((from, to)) {
     <rect class="building-shadow" x={-far} y={from} width={2.0 * far} height={to - from}/>
   }
   <g class="missed-shade"><Shadows moment={moment}/></g>
@@ -48,7 +49,9 @@ view CountedShade(moment: Snapshot) {
   is_from_road = moment.slant is some(slant) and slant > 0.0
   (walled_y, open_y) = if is_from_road { (edge, edge + walled) } else { (edge + open, edge) }
 
-  if walled > 0.0 { <rect class="walled" y={walled_y} width={length} height={walled}/> }
+  if walled > 0.0 {
+    <rect class="walled" y={walled_y} width={length} height={walled}/>
+  }
   if open > 0.0 {
     <svg class="open" y={open_y} width={length} height={open} viewBox="0 {open_y} {length} {open}">
       <g class="counted-shade"><Shadows moment={moment}/></g>

@@ -29,12 +29,26 @@ pub type Assessment {
   claim 0 <= @added and 0 <= @by_buildings and @added + @by_buildings <= @possible
   claim (@possible == 0) == (@samples == 0)
 
+spec fn any_shade_at(sun: Sun, crown: Crown, trees: Row, street: Street) -> Int {
+  slant = buildings.slant_of(sun, street.heading)
+  shade.in_any_shade(shadow.cast(crown, sun, street.heading), slant, trees, street)
+}
+
 fn added_at(sun: Sun, crown: Crown, trees: Row, street: Street) -> Int {
+  claim 0 <= result and result + by_buildings_at(sun, street) <= shade.sidewalk_squares(street)
+  claim result + by_buildings_at(sun, street) == any_shade_at(sun, crown, trees, street)
+  spec cast = shadow.cast(crown, sun, street.heading)
+  claim if not street.has_buildings() { result == shade.under_crowns(cast, trees, street) }
+  claim shade.can_count_all(cast, buildings.slant_of(sun, street.heading), trees, street)
+
   slant = buildings.slant_of(sun, street.heading)
   shade.added(shadow.cast(crown, sun, street.heading), slant, trees, street)
 }
 
 fn by_buildings_at(sun: Sun, street: Street) -> Int {
+  claim 0 <= result <= shade.sidewalk_squares(street)
+  claim if not street.has_buildings() { result == 0 }
+
   shade.by_buildings(buildings.slant_of(sun, street.heading), street)
 }
 
@@ -50,6 +64,23 @@ pub fn assess(species: Species, street: Street, age: Age, suns: [Sun]) -> Assess
       and found.daily_liters == trees.count * growth.daily_liters(species, age)
       and found.added == suns.sum(sun => added_at(sun, crown, trees, street))
       and found.by_buildings == suns.sum(sun => by_buildings_at(sun, street))
+  }
+
+  // Every square counts once, so the two shares add up to the squares that are in any shade. With
+  // no buildings, a tree is credited with all that its crowns shade.
+  claim if result is some(found) {
+    spec trees = row.plant(species, street)
+    spec crown = growth.crown_at(species, age)
+    found.added + found.by_buildings == suns.sum(sun => any_shade_at(sun, crown, trees, street))
+  }
+
+  claim if result is some(found) and not street.has_buildings() {
+    spec trees = row.plant(species, street)
+    spec crown = growth.crown_at(species, age)
+    found.by_buildings == 0
+      and found.added == suns.sum(
+        sun => shade.under_crowns(shadow.cast(crown, sun, street.heading), trees, street)
+      )
   }
 
   // Shade is out of the whole sidewalk at every sun, including the suns that leave it bare.
@@ -72,6 +103,81 @@ pub fn assess(species: Species, street: Street, age: Age, suns: [Sun]) -> Assess
   }
 }
 
+// Raising a building never raises a tree's added shade or lowers the total.
+pub proof fn raising_a_building(
+  species: Species,
+  lower: Street,
+  taller: Street,
+  age: Age,
+  suns: [Sun],
+) {
+  require taller.is_raised_from(lower)
+  claim if assess(species, lower, age, suns) is some(before)
+      and assess(species, taller, age, suns) is some(after) {
+    after.added <= before.added
+      and after.added + after.by_buildings >= before.added + before.by_buildings
+      and after.possible == before.possible
+  }
+
+  if assess(species, lower, age, suns) is not none
+      and assess(species, taller, age, suns) is not none {
+    spec trees = row.plant(species, lower)
+    spec crown = growth.crown_at(species, age)
+    prove row.plant(species, taller) == trees
+    raising_at_each(suns, crown, trees, lower, taller)
+  }
+}
+
+proof fn raising_at_each(suns: [Sun], crown: Crown, trees: Row, lower: Street, taller: Street) {
+  require taller.is_raised_from(lower)
+  require every sun in suns { added_at(sun, crown, trees, lower) returns _ }
+  require every sun in suns { added_at(sun, crown, trees, taller) returns _ }
+  claim suns.sum(sun => added_at(sun, crown, trees, taller))
+    <= suns.sum(sun => added_at(sun, crown, trees, lower))
+  claim suns.sum(sun => any_shade_at(sun, crown, trees, taller))
+    >= suns.sum(sun => any_shade_at(sun, crown, trees, lower))
+
+  if suns.size > 0 {
+    raising_at(suns[suns.size - 1], crown, trees, lower, taller)
+    raising_at_each(suns[..suns.size - 1], crown, trees, lower, taller)
+  }
+}
+
+proof fn raising_at(sun: Sun, crown: Crown, trees: Row, lower: Street, taller: Street) {
+  require taller.is_raised_from(lower)
+  require added_at(sun, crown, trees, lower) returns _
+    and added_at(sun, crown, trees, taller) returns _
+  claim added_at(sun, crown, trees, taller) <= added_at(sun, crown, trees, lower)
+  claim any_shade_at(sun, crown, trees, taller) >= any_shade_at(sun, crown, trees, lower)
+
+  spec slant = buildings.slant_of(sun, lower.heading)
+  prove 0 <= added_at(sun, crown, trees, lower) and 0 <= added_at(sun, crown, trees, taller)
+  prove shade.can_count_all(shadow.cast(crown, sun, lower.heading), slant, trees, lower)
+  prove shade.can_count_all(
+    shadow.cast(crown, sun, taller.heading),
+    buildings.slant_of(sun, taller.heading),
+    trees,
+    taller,
+  )
+  shade.walls_take_over(shadow.cast(crown, sun, lower.heading), slant, trees, lower, taller)
+}
+
+// No setting of the buildings changes an exclusion, a count of trees or a water total.
+pub proof fn plants_the_same(species: Species, one: Street, other: Street, age: Age, suns: [Sun]) {
+  require one == Street {
+    ..other,
+    near_height: one.near_height,
+    far_height: one.far_height,
+    far_setback: one.far_setback,
+  }
+
+  claim clearance.broken_by(species, one) == clearance.broken_by(species, other)
+  claim if assess(species, one, age, suns) is some(first)
+      and assess(species, other, age, suns) is some(second) {
+    first.trees == second.trees and first.daily_liters == second.daily_liters
+  }
+}
+
 // What the buildings alone do for the sidewalk, whatever is planted.
 pub type Baseline = sunless | part(percent: F64) | whole
 
@@ -85,7 +191,14 @@ pub fn baseline(street: Street, suns: [Sun]) -> Baseline {
   if suns.is_empty() { return :sunless }
   squares = suns.sum(sun => by_buildings_at(sun, street))
   possible = suns.size * shade.sidewalk_squares(street)
-  if squares == possible { :whole } else { :part(100.0 * F64(squares) / F64(possible)) }
+  if squares == possible { :whole } else { :part(as_percent(squares, possible)) }
+}
+
+fn as_percent(part: Int, whole: Int) -> F64 {
+  proved require 0 <= part <= whole and whole > 0
+  claim is_percent(result, part, whole)
+
+  100.0 * F64(part) / F64(whole)
 }
 
 spec fn is_percent(percent: F64, part: Int, whole: Int) -> Bool {
@@ -118,8 +231,10 @@ pub fn Assessment.total_percent(self) -> F64? {
 }
 
 fn Assessment.share_of(self, squares: Int) -> F64? {
+  proved require 0 <= squares <= @possible
+
   if @samples == 0 { return none }
-  100.0 * F64(squares) / F64(@possible)
+  as_percent(squares, @possible)
 }
 
 // Any less than one square in 2,000 shows as 0.0%.

@@ -1,7 +1,7 @@
 // The shadows of the buildings. Each side of the road is one endless wall, so all that matters of a
 // point is its y, which is in meters from the line of trunks toward this side's wall.
 import ./meters { Meters, to_float }
-import ./street { Heading, Street, road_width }
+import ./street { BuildingHeight, Heading, Street, road_width }
 import ./sun { Sun }
 
 // Each meter of height throws a shadow this far along y. It's negative when the sun is behind this
@@ -27,6 +27,24 @@ pub fn hide_sun(y: F64, slant: F64, street: Street) -> Bool {
 // `rise` is how high the line is where it meets a wall. That's negative if it leads away from the
 // wall, and isn't finite if it runs along the street.
 fn is_below_top(rise: F64, height: Meters) -> Bool { 0.0 <= rise < to_float(height) }
+
+pub proof fn taller_hides_more(y: F64, slant: F64, lower: Street, taller: Street) {
+  require taller.is_raised_from(lower)
+  claim if hide_sun(y, slant, lower) { hide_sun(y, slant, taller) }
+
+  prove identical(near_wall(taller), near_wall(lower))
+    and identical(far_wall(taller), far_wall(lower))
+
+  stays_below_top((y - near_wall(lower)) / slant, lower.near_height, taller.near_height)
+  stays_below_top((y - far_wall(lower)) / slant, lower.far_height, taller.far_height)
+}
+
+proof fn stays_below_top(rise: F64, lower: BuildingHeight, taller: BuildingHeight) {
+  require lower <= taller
+  claim if is_below_top(rise, lower) { is_below_top(rise, taller) }
+
+  prove to_float(lower) <= to_float(taller) by { cases lower == taller }
+}
 
 // Returns the y at which the shade between the walls starts and the y at which it ends, or none if
 // there's no building on the sun's side.

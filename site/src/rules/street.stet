@@ -101,6 +101,13 @@ pub fn Street.resized(self, measure: Measure, length: Meters) -> Street? {
 
 pub fn Street.has_buildings(self) -> Bool { @near_height > 0 or @far_height > 0 }
 
+// Whether this is `lower` with either building raised, or both or neither, and all else the same.
+pub spec fn Street.is_raised_from(self, lower: Street) -> Bool {
+  @near_height >= lower.near_height
+    and @far_height >= lower.far_height
+    and self == Street { ..lower, near_height: @near_height, far_height: @far_height }
+}
+
 // The width of a crown, or of a spread of roots, that would just touch the wall.
 pub fn Street.wall_room(self) -> Meters { @strip + (@sidewalk + @setback) * 2 }
 
@@ -109,9 +116,15 @@ pub fn Street.wall_room(self) -> Meters { @strip + (@sidewalk + @setback) * 2 }
 pub fn Street.other_side(self) -> Street {
   claim (result.heading - @heading).abs() == 180
   claim result.near_height == @far_height and result.far_height == @near_height
-  claim Street { ..result, heading: @heading, near_height: @near_height, far_height: @far_height } == self
+  claim Street { ..result, heading: @heading, near_height: @near_height, far_height: @far_height }
+    == self
 
-  Street { ..self, heading: (@heading + 180) % 360, near_height: @far_height, far_height: @near_height }
+  Street {
+    ..self,
+    heading: (@heading + 180) % 360,
+    near_height: @far_height,
+    far_height: @near_height,
+  }
 }
 
 // The street with its sidewalk on the side that a heading stands for. If the street has been turned

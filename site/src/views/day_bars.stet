@@ -1,5 +1,5 @@
-// A bar for each hour of the day, which shows how much of the sidewalk the buildings and one species
-// shade then.
+// A bar for each hour of the day, which shows how much of the sidewalk the buildings and one
+// species shade then.
 import ../rules/assessment { assess }
 import ../rules/species { Species }
 import ../rules/times { Hour }
