@@ -151,14 +151,9 @@ proof fn raising_at(sun: Sun, crown: Crown, trees: Row, lower: Street, taller: S
   claim any_shade_at(sun, crown, trees, taller) >= any_shade_at(sun, crown, trees, lower)
 
   spec slant = buildings.slant_of(sun, lower.heading)
+
+  // Naming these calls brings in their claims, which the next lemma requires.
   prove 0 <= added_at(sun, crown, trees, lower) and 0 <= added_at(sun, crown, trees, taller)
-  prove shade.can_count_all(shadow.cast(crown, sun, lower.heading), slant, trees, lower)
-  prove shade.can_count_all(
-    shadow.cast(crown, sun, taller.heading),
-    buildings.slant_of(sun, taller.heading),
-    trees,
-    taller,
-  )
   shade.walls_take_over(shadow.cast(crown, sun, lower.heading), slant, trees, lower, taller)
 }
 

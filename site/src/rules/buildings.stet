@@ -32,9 +32,6 @@ pub proof fn taller_hides_more(y: F64, slant: F64, lower: Street, taller: Street
   require taller.is_raised_from(lower)
   claim if hide_sun(y, slant, lower) { hide_sun(y, slant, taller) }
 
-  prove identical(near_wall(taller), near_wall(lower))
-    and identical(far_wall(taller), far_wall(lower))
-
   stays_below_top((y - near_wall(lower)) / slant, lower.near_height, taller.near_height)
   stays_below_top((y - far_wall(lower)) / slant, lower.far_height, taller.far_height)
 }
@@ -42,8 +39,6 @@ pub proof fn taller_hides_more(y: F64, slant: F64, lower: Street, taller: Street
 proof fn stays_below_top(rise: F64, lower: BuildingHeight, taller: BuildingHeight) {
   require lower <= taller
   claim if is_below_top(rise, lower) { is_below_top(rise, taller) }
-
-  prove to_float(lower) <= to_float(taller) by { cases lower == taller }
 }
 
 // Returns the y at which the shade between the walls starts and the y at which it ends, or none if
