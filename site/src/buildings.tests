@@ -249,3 +249,17 @@ test "where buildings shade everything, no walker is in the sun and nothing is t
   expect umbrellas(tab) == [false, false, false, false, false]
   expect tab.count(css(".counted-shade")) == 0 and tab.count(css(".walled")) == 5
 }
+
+test "at any width, the bars' numbers stay apart when many of them are 100" {
+  set_time_limit(120s)
+  tab = open_tab("/")
+  set_heights(tab, "200", "200")
+  for width in [360, 576, 900, 1200, 1250, 1280, 1920] {
+    tab.resize(width, 800)
+    expect not tab.overflows_horizontally(css(".day li"))
+    numbers = tab.bounding_boxes(css(".day .share"))
+    for i in 1..numbers.size {
+      expect numbers[i].x - numbers[i - 1].x - numbers[i - 1].width >= 3.0
+    }
+  }
+}

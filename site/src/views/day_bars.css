@@ -26,6 +26,13 @@ li { position: relative; display: grid; gap: 2px; margin: 0; padding: 0 1px; col
 /* The number is a total, so it isn't in the trees' color. */
 .stacked .chosen { color: var(--foreground) }
 
+.share { justify-self: center }
+
+/* Buildings bring runs of three-digit numbers, which need the whole of a narrow stage. */
+@media (75rem <= width < 80rem) {
+  .stacked { margin-inline: 0 }
+}
+
 @media (width < 36rem) {
   .day { margin-inline: 0 }
 }
