@@ -196,6 +196,7 @@ test "the stage gives both areas, and each hour's bar stacks both shares" {
   expect text_of(tab, ".readout > span")
     == "Buildings shade 228 m² of the sidewalk | Trees add 127 m² (35.2%) | 0 m² on the road"
   expect text_of(tab, ".day .chosen .share") == "95 | 96 | 100"
+  expect text_of(tab, ".day .chosen .well + .sr-only").starts_with(", of which trees add 95 |")
   expect text_of(tab, ".day-key .key") == "Buildings | Added by trees"
   expect bar_part(tab, 14, "buildings") == 0.0 and bar_part(tab, 14, "trees").round() == 95.0
   expect bar_part(tab, 16, "buildings") == 100.0 and bar_part(tab, 16, "trees") == 0.0

@@ -153,8 +153,7 @@ fn Choices.any_listed(self, dice: Int) -> Species? {
   ranked[dice % ranked.size].species
 }
 
-// A walk takes seconds, so there are only a few. The last goes through a street with no trees
-// listed.
+// A walk takes seconds, so there are only a few.
 const seeds: List<u32> = [1, 2, 3, 4, 5, 1242522777]
 
 test "after any control is worked, all that the page shows is for the current choices" {
@@ -176,6 +175,11 @@ test "after any control is worked, all that the page shows is for the current ch
 
   // Few spacings crowd a row, so each walk ends with one of 3.0 to 3.9 m.
   choices.fill(tab, :spacing, dice.below(10))
+  expect_page(tab, choices)
+
+  // Nor do many walks empty the list, so each does that last of all.
+  choices.study.filters.liters = 0
+  tab.type("Water use", "0")
   expect_page(tab, choices)
 }
 
