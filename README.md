@@ -27,14 +27,25 @@ The rules are in site/src/rules, which has no vars or views. The proofs are abou
 and take the catalog's figures as given.
 
 **Only shade on the sidewalk counts, and overlapping shadows count once.** The sidewalk is divided
-into 10 cm squares. Given the squares that each shadow covers, it's proved that the total is the
-number of the sidewalk's own squares that at least one of the row's shadows covers, so it's never
-more than the sidewalk. Finding those squares is only tested, against a ray traced from every square
+into 10 cm squares. Given the squares that each shadow covers, it's proved that a tree's added shade
+is the number of the sidewalk's own squares that at least one crown shades and no building does. The
+buildings' squares and the tree's are proved to add up to those in any shade, and never to more than
+the sidewalk. Finding the squares that a crown or a wall covers is only tested, against rays traced
 on generated streets.
+
+**Buildings can only take shade from a tree.** It's proved that raising either building never raises
+a tree's added shade or lowers the total, and that with both heights at 0 they shade nothing, and a
+tree keeps every square that its crowns shade. None of their three lengths changes an exclusion, a
+count of trees or a water total. The rule behind "Buildings already shade all" is proved to be true
+just when there's some sun, and they shade every square at every moment.
+
+**Crossing the road** is proved to turn the heading by half a turn, swap the two heights and change
+nothing else, and choosing a side twice to be the same as once. That the buttons cross, and that the
+slider and the compass don't, is only tested.
 
 **Shade is averaged over the chosen hours.** It's proved that the moments are 10, 30 and 50 minutes
 past each chosen hour, once each, in the chosen city and month, and that a moment is left out
-exactly when the sun is under one degree high. The percentage and the area are proved to be the
+exactly when the sun is under one degree high. The percentages and the area are proved to be the
 average over all of those moments, out of the whole sidewalk, apart from rounding. Where the sun is
 at a moment is only tested, to a quarter of a degree of an almanac's formula, in every city and
 month at every minute from 06:00 to 19:00.
@@ -65,14 +76,15 @@ and a mature crown would pass the next trunk, which takes a fixed spacing. The s
 advised is proved to be half the crown's width, rounded up to a tenth, to be one that can be entered,
 and to end the crowding.
 
-**The ranking** is proved to put more shade first, and less water first between equals. Among two or
+**The ranking** is proved to put more added shade first, and less water first between equals. Among two or
 more finalists that aren't excluded, each badge is proved to go to just the best of those that give
-shade, and ties share it. So one that shades nothing wins no badge, and keeps none from the others.
-A finalist whose figure shows as 0.0% counts as giving no shade. Among the rest, badges go by the
-squares that were counted, and not by the rounded percentage.
+shade, and ties share it. One that adds under 0.05% gives none, so it wins no badge, and keeps none
+from the others. That those are just the ones that show as 0.0% is only tested. Among the rest,
+badges go by the squares that were counted, and not by the rounded percentage.
 
-**The drawings** are proved to be given the same trees and the same count of shade that the ranking
-would use for that sun. Whether a person stands in the sun is only tested, against traced rays.
+**The drawings** are proved to be given the same trees and the same counts of the trees' and the
+buildings' shade that the ranking would use for that sun. Where a wall's shadow is drawn, and whether
+a person stands in the sun, are only tested, against traced rays.
 
 **A saved study or a link** is checked as it's read, and refused if a value is out of range, or if
 it has over four finalists or one of them twice. A link has no checksum, so one that's altered but
@@ -97,7 +109,7 @@ is written by site/src/words.stet, with commas, and a no-break space before its 
 - Each side of the road is one unbroken wall of even height, from 0 to 200 m, that runs far past
   both ends of the block. This side's stands where "Sidewalk to wall" says. The other is 0 to 60 m
   beyond the far curb of a road that's always 7 m wide. So gaps, side streets, arcades and a mix of
-  heights are left out, and buildings' shade is overstated near a corner.
+  heights are left out, and buildings' shade may be overstated near a corner.
 - Buildings shade a square when the line from its center to the sun meets either wall below its top,
   at the same moments as for trees. They change no exclusion, count of trees or water total.
 - A tree is credited with just the squares that a crown shades and no building does, as a share of
@@ -111,6 +123,8 @@ is written by site/src/words.stet, with commas, and a no-break space before its 
 - Buildings stay put. Choosing the other side swaps the two heights and keeps every other length,
   and turning the street swaps nothing. In a tab that missed another's save, choosing a side swaps
   them if it's over a quarter turn from the side that was saved, so two tabs can't swap them twice.
+- Buildings' shadows are violet. The scene doesn't draw the buildings themselves, so its sun stays in
+  sight behind them. "Room to grow" draws this side's, and only marks the wall if its height is 0.
 - Studies and links from before there were buildings open with none, and 7 m to the far wall.
 
 ## What the brief left open
@@ -149,7 +163,8 @@ tooltips widgets. These were left out:
 - widgets/range_slider gives one range, and the hours that matter can be several.
 - extra/data_table isn't used for the finalists, which are cards with pictures.
 - extra/zoomable isn't needed, since the scene is already a close-up of the block's plan.
-- widgets/tabs and extra/panes would hide or squeeze views that are meant to be seen together.
+- widgets/tabs and extra/panes would hide or squeeze views that are meant to be seen together. The
+  settings below the sidebar's fold have buttons at its top, which scroll to them.
 - extra/undo keeps a history of every change, and only a study that's replaced needs keeping.
 
 There's no part for charts, so those are drawn in SVG.
