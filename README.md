@@ -12,7 +12,7 @@ Stet's pages are experimental, and this one has only been tried in Chromium.
 ## Using it
 
 1. Choose the hours, the month and the city. Turn the street, pick a side of the road, and enter
-   its widths, its clearances and the heights of its buildings.
+   its widths, where the trunks stand, its clearances and the heights of its buildings.
 2. Slide the years to grow the trees, and narrow the list by water, salt and root space.
 3. Click a tree to see its shade, and play the day. Only the teal shade counts for the tree.
 4. Star up to four finalists, to compare their shaded sidewalk and their water for the block. A
@@ -103,6 +103,23 @@ which checks that each changes just its own setting, even in a tab that missed a
 
 Figures line up across cards that stand side by side, which is tested at eight widths. Every amount
 is written by site/src/words.stet, with commas, and a no-break space before its unit.
+
+## Where the trunks stand
+
+- "By the curb" is 0.5 m from the strip's edge on the road's side, "By the sidewalk" is 0.5 m from
+  its other edge, and "Middle" is the default. On a strip of 1 m or less all three are the middle.
+- The choice is for every species. It's kept on a narrow strip, and when the strip is resized, the
+  street is turned or the road is crossed.
+- Shade is cast from where the trunks stand, and every drawing but the compass has them there.
+- Moving them never changes what buildings alone shade, or a row's count, spacing or water.
+- The wall's clearance is measured from where they stand, since no mature crown or root may pass the
+  wall. So "By the sidewalk" can exclude a tree that fits in the middle, and "By the curb" can admit
+  one that doesn't.
+- The other four clearances don't depend on the choice. A strip is judged by its whole width, even
+  with the trunks at its edge. "Trunk to buried pipes" is taken as entered, so a planner who moves
+  the row nearer to a pipe has to enter the new distance.
+- Saving, links, Undo and earlier studies carry the choice, and "Earlier studies" names it unless
+  it's "Middle". Studies and links from before there was a choice open with "Middle".
 
 ## Buildings
 
