@@ -1,5 +1,5 @@
 // The shadows of the buildings. Each side of the road is one endless wall, so all that matters of a
-// point is its y, which is in meters from the line of trunks toward this side's wall.
+// point is its y, which is in meters from the middle of the strip toward this side's wall.
 import ./meters { Meters, to_float }
 import ./street { BuildingHeight, Heading, Street, road_width }
 import ./sun { Sun }
@@ -10,7 +10,7 @@ pub fn slant_of(sun: Sun, heading: Heading) -> F64 {
   (sun.azimuth + 180.0 - F64(heading)).to_radians().sin() / sun.altitude.to_radians().tan()
 }
 
-fn near_wall(street: Street) -> F64 { to_float(street.wall_room()) / 2.0 }
+fn near_wall(street: Street) -> F64 { to_float(street.strip + (street.sidewalk + street.setback) * 2) / 2.0 }
 
 fn far_wall(street: Street) -> F64 {
   -to_float(street.strip) / 2.0 - to_float(road_width + street.far_setback)

@@ -27,6 +27,16 @@ pub fn Clearance.is_broken(self, species: Species, street: Street) -> Bool {
   if self is :headroom { gauge.tree < gauge.limit } else { gauge.tree > gauge.limit }
 }
 
+// This is measured from the strip's edges, and shares nothing with `wall_room`.
+spec fn twice_trunk_to_wall(street: Street) -> Meters {
+  paving_to_wall = street.sidewalk + street.setback
+  match street.trunks {
+    :by_curb if street.strip > 1.0 => (street.strip - 0.5 + paving_to_wall) * 2
+    :by_sidewalk if street.strip > 1.0 => (paving_to_wall + 0.5) * 2
+    else => street.strip + paving_to_wall * 2
+  }
+}
+
 pub fn broken_by(species: Species, street: Street) -> List<Clearance> {
   // An excluded tree always has a reason, and a tree that fits never does.
   claim result.is_empty() == fits(species, street)
@@ -35,9 +45,9 @@ pub fn broken_by(species: Species, street: Street) -> List<Clearance> {
   claim every clearance: Clearance { result.count(it => it == clearance) <= 1 }
   claim result.has(:strip) == (species.strip > street.strip)
   claim result.has(:pipes) == (species.roots > street.root_room)
-  spec twice_trunk_to_wall = street.strip + (street.sidewalk + street.setback) * 2
   claim result.has(:wall)
-    == (species.width > twice_trunk_to_wall or species.roots * 2 > twice_trunk_to_wall)
+    == (species.width > twice_trunk_to_wall(street)
+      or species.roots * 2 > twice_trunk_to_wall(street))
   claim result.has(:height) == (species.top > street.height_limit)
   claim result.has(:headroom) == (species.base < street.headroom)
 
@@ -48,8 +58,8 @@ pub fn fits(species: Species, street: Street) -> Bool {
   claim result
     == (species.strip <= street.strip
       and species.roots <= street.root_room
-      and species.width <= street.strip + street.sidewalk * 2 + street.setback * 2
-      and species.roots * 2 <= street.strip + street.sidewalk * 2 + street.setback * 2
+      and species.width <= twice_trunk_to_wall(street)
+      and species.roots * 2 <= twice_trunk_to_wall(street)
       and species.top <= street.height_limit
       and species.base >= street.headroom)
 
@@ -95,13 +105,12 @@ pub fn hangs_low(species: Species, street: Street, age: Age) -> Bool {
 // No part of a tree that fits ever grows past the pipes, the wall or the height limit.
 pub proof fn stays_clear(species: Species, street: Street, age: Age) {
   spec crown = growth.crown_at(species, age)
-  spec twice_trunk_to_wall = street.strip + (street.sidewalk + street.setback) * 2
 
   claim if fits(species, street) {
-    crown.width <= twice_trunk_to_wall and crown.top <= street.height_limit
+    crown.width <= twice_trunk_to_wall(street) and crown.top <= street.height_limit
   }
 
   claim if fits(species, street) {
-    species.roots * 2 <= twice_trunk_to_wall and species.roots <= street.root_room
+    species.roots * 2 <= twice_trunk_to_wall(street) and species.roots <= street.root_room
   }
 }

@@ -21,6 +21,14 @@ test "a tenth of a meter less rules it out, for that reason alone" {
   expect broken_by(:wadi_parasol, Street { ..snug, headroom: 3.1 }) == [:headroom]
 }
 
+// Its crown reaches 5 m, and the trunks are 1 m, 0.75 m or 0.5 m from a sidewalk of 3 m.
+test "the wall is measured from where the trunks stand" {
+  expect fits(:wadi_parasol, Street { ..snug, trunks: :by_curb, setback: 1.0 })
+  expect broken_by(:wadi_parasol, Street { ..snug, trunks: :by_curb, setback: 0.9 }) == [:wall]
+  expect fits(:wadi_parasol, Street { ..snug, trunks: :by_sidewalk, setback: 1.5 })
+  expect broken_by(:wadi_parasol, Street { ..snug, trunks: :by_sidewalk, setback: 1.4 }) == [:wall]
+}
+
 test "a tree that's ruled out always has a reason" (species: Species, street: Street) {
   expect fits(species, street) == broken_by(species, street).is_empty()
 }

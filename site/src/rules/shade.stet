@@ -25,7 +25,7 @@ pub fn stripes_in(line: Int, shadow: Shadow, row: Row, street: Street) -> Stripe
   // Every tree of the row casts its shadow, and no other does.
   claim result.count == row.count and result.spacing == row.spacing.units
 
-  (from, to) = shadow.chord(middle_of(line, street)) else (0.0, 0.0)
+  (from, to) = shadow.chord(middle_of(line, street) - street.trunk_y()) else (0.0, 0.0)
   Stripes {
     from: row.first.units + nearest_edge(from),
     to: row.first.units + nearest_edge(to),

@@ -3,6 +3,7 @@ import ./meters { Meters }
 import ./row
 import ./shadow
 import ./species { Species }
+import ./street { Trunks }
 import ./sun { Sun }
 
 pub type Altitude = Int where 1 <= it <= 90
@@ -29,9 +30,19 @@ pub fn closest_approach(east: F64, north: F64, sun: Sun, crown: Crown) -> F64 {
 // A square whose center is exactly on a shadow's edge may count either way.
 pub const rounding = 1e-9
 
-// Follows a ray from a point that's `right` meters to the right of the trunks, and returns how far
-// below the top of a wall it hits one, which is negative if it doesn't. This too works in east,
-// north and up, and knows nothing of slants.
+// Returns how many meters to the right of the strip's middle the trunks stand.
+pub fn right_of_middle(site: Street) -> F64 {
+  half_strip = F64(site.strip.units) / 20.0
+  match site.trunks {
+    :by_curb if site.strip > 1.0 => -half_strip + 0.5
+    :by_sidewalk if site.strip > 1.0 => half_strip - 0.5
+    else => 0.0
+  }
+}
+
+// Follows a ray from a point that's `right` meters to the right of the strip's middle, and returns
+// how far below the top of a wall it hits one, which is negative if it doesn't. This too works in
+// east, north and up, and knows nothing of slants.
 pub fn depth_below_roofs(right: F64, sun: Sun, site: Street) -> F64 {
   (altitude, azimuth) = (sun.altitude.to_radians(), sun.azimuth.to_radians())
   (east, north) = (altitude.cos() * azimuth.sin(), altitude.cos() * azimuth.cos())
@@ -53,9 +64,9 @@ pub fn depth_below_roofs(right: F64, sun: Sun, site: Street) -> F64 {
   depth
 }
 
-// Traces a ray from each square of a band that starts `near` meters to the right of the trunks.
-// Returns how many are in a crown's shade and no building's, first without those on an edge and
-// then with them.
+// Traces a ray from each square of a band that starts `near` meters to the right of the strip's
+// middle. Returns how many are in a crown's shade and no building's, first without those on an edge
+// and then with them.
 fn traced(
   near: F64,
   width: Meters,
@@ -70,11 +81,12 @@ fn traced(
   for line in 0..width.units {
     right = near + F64(line) / 10.0 + 0.05
     depth = depth_below_roofs(right, sun, street)
+    beside = right - right_of_middle(street)
     for square in 0..street.block.units {
       var closest = F64.infinity()
       for trunk in trunks {
         ahead = F64(square - trunk.units) / 10.0 + 0.05
-        (east, north) = (ahead * sin + right * cos, ahead * cos - right * sin)
+        (east, north) = (ahead * sin + beside * cos, ahead * cos - beside * sin)
         closest = min(closest, closest_approach(east, north, sun, crown))
       }
 
@@ -164,6 +176,14 @@ test "a sun that's exactly along the street leaves even the foot of a wall in th
 test "a shadow's edge can pass through the very center of a square" {
   site = Street { sidewalk: 2.0, strip: 0.5, block: 10.0 }
   expect_traced_shade(:barjeel_palm, 25, site, Sun { altitude: 90.0, azimuth: 0.0 })
+}
+
+test "shade is cast from each of the three places, on a strip of any width" {
+  (trunks, strip) = (each(Trunks.all), Meters.units(each(5, 9, 10, 11, 25, 50)))
+  site = Street { trunks, strip, block: 10.0, far_height: 20.0 }
+  for azimuth in [100.0, 250.0] {
+    expect_traced_shade(:jebel_silverleaf, 40, site, Sun { altitude: 70.0, azimuth })
+  }
 }
 
 const short_street = Street { block: 20.0, strip: 2.0, sidewalk: 4.0 }

@@ -67,10 +67,10 @@ pub fn Snapshot.new(species: Species, street: Street, age: Age, sun: Sun?) -> Sn
 
 pub fn Snapshot.percent(self) -> F64 { 100.0 * F64(@added) / F64(shade.sidewalk_squares(@street)) }
 
-// The point is in meters, from the start of the block and from the line of trunks.
+// The point is in meters, from the start of the block and from the middle of the strip.
 pub fn Snapshot.is_sunny_at(self, x: F64, y: F64) -> Bool {
   cast = @shadow else return false
   if @slant is some(slant) and buildings.hide_sun(y, slant, @street) { return false }
-  (from, to) = cast.chord(y) else return true
+  (from, to) = cast.chord(y - @street.trunk_y()) else return true
   not @trees.trunks().any(trunk => from < x - to_float(trunk) < to)
 }

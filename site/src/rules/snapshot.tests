@@ -1,4 +1,4 @@
-import ./shade { Altitude, closest_approach, depth_below_roofs, rounding }
+import ./shade { Altitude, closest_approach, depth_below_roofs, right_of_middle, rounding }
 
 // The one tree stands 5 m along, and its shadow is centered 10 m beyond that.
 test "a shadow that falls ahead of a tree leaves the ground behind it in the sun" {
@@ -29,8 +29,8 @@ test "a point is sunny exactly when its ray misses every crown and both walls" (
       (x, y) = (to_float(site.block) * F64(step) / 40.0, F64(across))
       var closest = F64.infinity()
       for trunk in moment.trees.trunks() {
-        ahead = x - to_float(trunk)
-        (east, north) = (ahead * sin + y * cos, ahead * cos - y * sin)
+        (ahead, beside) = (x - to_float(trunk), y - right_of_middle(site))
+        (east, north) = (ahead * sin + beside * cos, ahead * cos - beside * sin)
         closest = min(closest, closest_approach(east, north, sun, moment.crown))
       }
 
@@ -39,7 +39,7 @@ test "a point is sunny exactly when its ray misses every crown and both walls" (
 
       // A point at the very foot of a wall may count either way.
       depth = depth_below_roofs(y, sun, site)
-      is_at_wall = y * 2.0 == to_float(site.wall_room())
+      is_at_wall = y * 2.0 == to_float(site.strip + (site.sidewalk + site.setback) * 2)
       if depth.abs() > rounding and not is_at_wall {
         expect moment.is_sunny_at(x, y) == (closest > 1.0 and depth < 0.0)
       }

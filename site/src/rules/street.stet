@@ -1,7 +1,7 @@
-// The street that's being planted. Across it come the road, the planting strip with the trunks down
-// its middle, the sidewalk, an open setback, and then the walls of the buildings. Other buildings
-// stand across the road.
-import ./meters { Meters }
+// The street that's being planted. Across it come the road, the planting strip with its row of
+// trunks, the sidewalk, an open setback, and then the walls of the buildings. Other buildings stand
+// across the road.
+import ./meters { Meters, to_float }
 
 pub const road_width: Meters = 7.0
 
@@ -19,11 +19,22 @@ pub type Headroom = Meters where 1.5 <= it <= 5
 pub type BuildingHeight = Meters where 0 <= it <= 200
 pub type FarSetback = Meters where 0 <= it <= 60
 
+// Where the row stands in the planting strip.
+pub table Trunks | label: Str {
+  by_curb | "By the curb"
+  middle | "Middle"
+  by_sidewalk | "By the sidewalk"
+}
+
+// Trunks that are by an edge of the strip stand this far from it.
+const edge_gap: Meters = 0.5
+
 pub data Street {
   // Someone who faces this way has the trees on their left, and the buildings on their right.
   heading: Heading = 0,
   sidewalk: SidewalkWidth = 3.0,
   strip: StripWidth = 2.0,
+  trunks: Trunks = :middle,
   block: BlockLength = 120.0,
   // Trees stand a mature crown's width apart, unless the spacing is fixed.
   is_spacing_fixed: Bool = false,
@@ -81,7 +92,7 @@ pub fn Street.resized(self, measure: Measure, length: Meters) -> Street? {
   }
 
   claim if result is some(street) {
-    street.heading == @heading and street.is_spacing_fixed == @is_spacing_fixed
+    street.heading == @heading and street.is_spacing_fixed == @is_spacing_fixed and street.trunks == @trunks
   }
 
   match measure {
@@ -108,8 +119,21 @@ pub spec fn Street.is_raised_from(self, lower: Street) -> Bool {
     and self == Street { ..lower, near_height: @near_height, far_height: @far_height }
 }
 
+// Half of a strip may not be a whole number of tenths, so this is doubled to keep it exact.
+fn Street.twice_trunk_y(self) -> Meters {
+  spare = max(@strip - edge_gap * 2, 0.0)
+  match @trunks {
+    :by_curb => -spare
+    :middle => 0.0
+    :by_sidewalk => spare
+  }
+}
+
+// How far the trunks stand from the middle of the strip, in meters toward the sidewalk.
+pub fn Street.trunk_y(self) -> F64 { to_float(@twice_trunk_y()) / 2.0 }
+
 // The width of a crown, or of a spread of roots, that would just touch the wall.
-pub fn Street.wall_room(self) -> Meters { @strip + (@sidewalk + @setback) * 2 }
+pub fn Street.wall_room(self) -> Meters { @strip - @twice_trunk_y() + (@sidewalk + @setback) * 2 }
 
 // The same street, with its sidewalk and trees on the other side of the road. The buildings stay
 // put, so the far ones become the near ones.

@@ -40,6 +40,7 @@ test "a link can hold a value at its limit, but none beyond it" {
     (`{"age":?}`, "40", "41"),
     (`{"street":{"heading":?}}`, "359", "360"),
     (`{"street":{"block":?}}`, "300", "300.1"),
+    (`{"street":{"trunks":?}}`, `"by_curb"`, `"on_road"`),
     (`{"street":{"spacing":?}}`, "3", "2.9"),
     (`{"street":{"near_height":?}}`, "200", "200.1"),
     (`{"street":{"far_height":?}}`, "200", "200.1"),
