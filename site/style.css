@@ -123,6 +123,7 @@ output { font-variant-numeric: tabular-nums; font-weight: 600 }
   h2 { padding-bottom: 0.3rem; border-bottom: 1px solid var(--rule) }
   .segmented { display: flex; width: 100% }
   .segmented button { flex: 1; padding-inline: 0.3rem }
+  .trunks button { flex: auto }
 }
 
 .direction {

@@ -1,8 +1,8 @@
 // What the page does with buildings. The figures are those that the owner gave.
 import test_tabs { BrowserTab, css, open_tab }
 import ./helpers {
-  attribute_of, box, building_lengths, enter, figure, listed, number, set_heights, star, text_of,
-  umbrellas,
+  attribute_of, box, building_lengths, choose_hours, enter, expect_alone, figure, leader, listed,
+  number, set_heights, star, text_of, umbrellas,
 }
 
 with test_tabs
@@ -11,20 +11,6 @@ const the_three: List<Str> = ["Wadi Parasol", "Copper Flame", "Sabkha Feather"]
 
 const all_shaded =
   "Buildings already shade all of this sidewalk in your hours. Trees would add nothing."
-
-fn expect_alone(tab: BrowserTab, percent: Str) {
-  expect text_of(tab, ".buildings-alone")
-    == "Buildings alone shade {percent} of the sidewalk in your hours."
-}
-
-fn choose_hours(tab: BrowserTab, from: Int, to: Int) {
-  for hour in 6..=18 {
-    button = css(".hours button", text: "{hour}")
-    if (tab.attribute(button, "aria-pressed") == "true") != (from <= hour < to) {
-      tab.click(button)
-    }
-  }
-}
 
 fn drag_half_a_turn(tab: BrowserTab) {
   tab.point_at(css(".compass"), 40.0, 0.0)
@@ -50,11 +36,6 @@ test "choosing the other side swaps the heights, and turning the street doesn't"
   expect building_lengths(tab) == ["15", "30", "9"]
   tab.type("Street direction", "179")
   expect building_lengths(tab) == ["15", "30", "9"]
-}
-
-fn leader(tab: BrowserTab) -> Text {
-  tree = listed(tab)[0]
-  "{tree} {figure(tab, tree, ".shade-figure")}"
 }
 
 test "the far wall's height and distance, and the strip, all move its shadow" {

@@ -26,6 +26,25 @@ pub fn figure(tab: BrowserTab, tree: Str, selector: Str) -> Text {
   tab.texts(css(".catalog {selector}"))[row]
 }
 
+pub fn leader(tab: BrowserTab) -> Text {
+  tree = listed(tab)[0]
+  "{tree} {figure(tab, tree, ".shade-figure")}"
+}
+
+pub fn expect_alone(tab: BrowserTab, percent: Str) {
+  expect text_of(tab, ".buildings-alone")
+    == "Buildings alone shade {percent} of the sidewalk in your hours."
+}
+
+pub fn choose_hours(tab: BrowserTab, from: Int, to: Int) {
+  for hour in 6..=18 {
+    button = css(".hours button", text: "{hour}")
+    if (tab.attribute(button, "aria-pressed") == "true") != (from <= hour < to) {
+      tab.click(button)
+    }
+  }
+}
+
 pub fn enter(tab: BrowserTab, field: Str, text: Str) {
   tab.type(field, text)
   tab.press("enter")
@@ -49,6 +68,8 @@ pub fn set_heights(tab: BrowserTab, near: Str, far: Str) {
 pub fn building_lengths(tab: BrowserTab) -> List<Text> {
   ["Height on this side", "Height across the road", "Far curb to wall"].map(it => tab.value(it))
 }
+
+pub fn chosen_trunks(tab: BrowserTab) -> Text { text_of(tab, ".trunks [aria-pressed=true]") }
 
 // Returns the box of the first element that matches.
 pub fn box(tab: BrowserTab, selector: Str) -> BoundingBox { tab.bounding_boxes(css(selector))[0] }

@@ -98,7 +98,7 @@ fn Choices.work(edit self, tab: BrowserTab, control: Control, dice: Int) {
     }
     :side => {
       @study.street = @study.street.other_side()
-      tab.click(css(".segmented [aria-pressed=false]"))
+      tab.click(css(`[aria-label="Side of the road"] [aria-pressed=false]`))
     }
     :hour => {
       @study.times.toggle(6 + dice % 13)

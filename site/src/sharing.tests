@@ -2,7 +2,7 @@ import codec
 import json
 import random
 import test_tabs { BrowserTab, css, open_tab, role, wait }
-import ./helpers { building_lengths, enter, set_heights, text_of }
+import ./helpers { building_lengths, chosen_trunks, enter, leader, set_heights, text_of }
 import ./rules/street { Street }
 
 with test_tabs
@@ -235,14 +235,48 @@ test "a link with a building that's too tall is refused" {
   expect building_lengths(tab) == ["0", "0", "7"]
 }
 
-// The page wrote this before it had buildings.
+test "the trunks' place survives a reload, a link, Undo and a time among the earlier studies" {
+  (place, summary, best) = each(
+    ("By the curb", "Trunks by the curb", "Wadi Parasol 77.3%"),
+    ("By the sidewalk", "Trunks by the sidewalk", "Wadi Parasol 67.5%"),
+  )
+  tab = open_tab("/")
+  tab.click(place)
+  tab.reload()
+  expect chosen_trunks(tab) == place
+  colleague = open_tab(copied_address(tab), browser: "colleague")
+  expect chosen_trunks(colleague) == place and leader(colleague) == best
+
+  tab.click("Start over")
+  tab.click("Undo")
+  expect chosen_trunks(tab) == place
+
+  tab.click("Start over")
+  expect chosen_trunks(tab) == "Middle"
+  tab.click("Earlier studies")
+  expect text_of(tab, ".summary .trunks") == summary
+  tab.click(role(:menuitem))
+  expect chosen_trunks(tab) == place and leader(tab) == best
+}
+
+test "a link whose trunks are in none of the three places is refused" {
+  tab = open_tab("/")
+  tab.click("By the curb")
+  place = each(`"on_road"`, `""`, "2", "null")
+  tab.visit("/?study={codec.base64_url(`{"street":{"trunks":?}}`.replace("?", place))}")
+  expect tab.is_visible("That link is damaged, so nothing was changed.")
+  expect chosen_trunks(tab) == "By the curb"
+}
+
+// The page wrote this before it had buildings, or a choice of place for the trunks.
 const older_study = `{"street":{"heading":0,"sidewalk":3.0,"strip":2.0,"block":120.0,`
   + `"is_spacing_fixed":false,"spacing":8.0,"setback":2.0,"root_room":4.5,"height_limit":15.0,`
   + `"headroom":2.4},"times":{"city":"abu_dhabi","month":"july","hours":[14,15,16]},"age":15,`
   + `"filters":{"liters":240,"salt":"low","soil":60},"finalists":{"trees":["wadi_parasol"]}}`
 
-test "an older link, saved study or earlier study opens with no buildings" {
+test "an older link, saved study or earlier study opens with no buildings, and in the middle" {
   tab = open_tab("/")
+  tab.click("By the curb")
   set_heights(tab, "10", "20")
   match each("link", "saved", "earlier") {
     "link" => tab.visit("/?study={codec.base64_url(older_study)}")
@@ -257,7 +291,7 @@ test "an older link, saved study or earlier study opens with no buildings" {
     }
   }
 
-  expect building_lengths(tab) == ["0", "0", "7"]
+  expect building_lengths(tab) == ["0", "0", "7"] and chosen_trunks(tab) == "Middle"
   expect text_of(tab, ".finalist .big") == "72.9% | 780 L"
 }
 

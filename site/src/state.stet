@@ -9,7 +9,7 @@ import ./rules/ranking { Filters, LiterLimit, SoilLimit }
 import ./rules/shelf { Shelf }
 import ./rules/shortlist { max_finalists }
 import ./rules/species { Salt, Species }
-import ./rules/street { Heading, Measure }
+import ./rules/street { Heading, Measure, Trunks }
 import ./rules/study { Study }
 import ./rules/sun { City, Month }
 import ./rules/times { Hour }
@@ -59,6 +59,7 @@ pub fn pick(tree: Species) { @picked = tree }
 // newest study, and none takes a whole street, or flips a setting that the planner hasn't seen.
 pub fn turn_to(heading: Heading) { @saved.change(it => it.street.heading = heading) }
 pub fn choose_side(heading: Heading) { @saved.change(it => it.street = it.street.on_side(heading)) }
+pub fn place_trunks(place: Trunks) { @saved.change(it => it.street.trunks = place) }
 pub fn fix_spacing(is_fixed: Bool) { @saved.change(it => it.street.is_spacing_fixed = is_fixed) }
 pub fn set_month(month: Month) { @saved.change(it => it.times.month = month) }
 pub fn set_city(city: City) { @saved.change(it => it.times.city = city) }

@@ -27,6 +27,7 @@ type Control =
   | side
   | compass
   | cross
+  | trunks
   | fixed_spacing
   | hour_on
   | hour_off
@@ -65,6 +66,10 @@ fn work(tab: BrowserTab, control: Control, edit study: Study) {
     :cross => {
       tab.click("Cross the road")
       go_east(edit study.street)
+    }
+    :trunks => {
+      tab.click("By the curb")
+      study.street.trunks = :by_curb
     }
     :fixed_spacing => {
       tab.click("Same spacing for every tree")
@@ -159,7 +164,7 @@ test "a tab that missed another's crossing doesn't swap the heights again" {
 test "every control leaves the rest of a study that differs in every setting" {
   set_time_limit(5m)
   var missed = Study {
-    street: Street { heading: 45 },
+    street: Street { heading: 45, trunks: :by_sidewalk },
     times: Times { city: :al_ain, month: :may, hours: [8, 9] },
     age: 30,
     filters: Filters { liters: 200, salt: :moderate, soil: 40 },

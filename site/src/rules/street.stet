@@ -119,9 +119,12 @@ pub spec fn Street.is_raised_from(self, lower: Street) -> Bool {
     and self == Street { ..lower, near_height: @near_height, far_height: @far_height }
 }
 
+pub fn Street.has_room_to_move(self) -> Bool { @strip > edge_gap * 2 }
+
 // Half of a strip may not be a whole number of tenths, so this is doubled to keep it exact.
 fn Street.twice_trunk_y(self) -> Meters {
-  spare = max(@strip - edge_gap * 2, 0.0)
+  if not @has_room_to_move() { return 0.0 }
+  spare = @strip - edge_gap * 2
   match @trunks {
     :by_curb => -spare
     :middle => 0.0

@@ -25,6 +25,9 @@ view Summary(study: Study) {
     <small>
       "{when.city.label}, {words.years(study.age)}, {when.month.label} {words.hours(when.hours)}"
     </small>
+    if street.trunks is not :middle {
+      <small class="trunks">"Trunks {street.trunks.label.lower_ascii()}"</small>
+    }
     if street.has_buildings() {
       <small class="heights">
         "Buildings {words.length(street.near_height)} on this side, {words.length(street.far_height)} across the road"

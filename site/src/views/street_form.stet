@@ -1,5 +1,5 @@
 // The street's direction and size.
-import ../rules/street { Heading }
+import ../rules/street { Heading, Trunks }
 import ../state
 import ../words
 import ./compass { Compass }
@@ -11,6 +11,7 @@ pub view StreetForm() {
     <DirectionField/>
     <LengthField measure={:sidewalk} label="Sidewalk width"/>
     <LengthField measure={:strip} label="Planting strip"/>
+    <TrunksField/>
     <LengthField measure={:block} label="Block length" step={1.0}/>
     <SpacingField/>
   </section>
@@ -43,6 +44,22 @@ view DirectionField() {
       <button aria-pressed={option == @heading} on.click={state.choose_side(option)}>
         {words.capitalized(words.sidewalk_side(Heading(option)))}
       </button>
+    }
+  </div>
+}
+
+view TrunksField() {
+  <div class="field">
+    <span class="field-top">"Trunks"</span>
+    <div class="segmented trunks" role="group" aria-label="Trunks">
+      for place in Trunks.all {
+        <button aria-pressed={place == state.street.trunks} on.click={state.place_trunks(place)}>
+          {place.label}
+        </button>
+      }
+    </div>
+    if not state.street.has_room_to_move() {
+      <small id="narrow-strip">"On a strip this narrow, all three are the middle."</small>
     }
   </div>
 }
