@@ -200,7 +200,7 @@ test "buildings don't change the figure for the road" {
   expect text_of(tab, ".missed") == before and before != "0 m² on the road"
 }
 
-// Returns where a band starts, in meters from the trunks, and its width.
+// Returns where a band starts, in meters from the middle of the strip, and its width.
 fn band(tab: BrowserTab, selector: Str) -> List<F64> {
   ["y", "height"].map(name => number(attribute_of(tab, selector, name)).round_to(1))
 }

@@ -4,7 +4,7 @@
 import random
 import test_tabs { BrowserTab, css, open_tab }
 import ./helpers {
-  attribute_of, badly_written, enter, listed, number, points_of, text_of, umbrellas,
+  attribute_of, badly_written, chosen_trunks, enter, listed, number, points_of, text_of, umbrellas,
 }
 import ./rules/assessment { Assessment, assess }
 import ./rules/clearance
@@ -12,11 +12,11 @@ import ./rules/growth
 import ./rules/meters { Meters, to_float }
 import ./rules/ranking
 import ./rules/row
-import ./rules/shade
+import ./rules/shade { right_of_middle }
 import ./rules/shortlist
 import ./rules/snapshot { Snapshot }
 import ./rules/species { Salt, Species }
-import ./rules/street { Measure, Street }
+import ./rules/street { Measure, Street, Trunks }
 import ./rules/study { Study }
 import ./rules/sun { City, Month, Sun }
 import ./rules/times { Times }
@@ -53,6 +53,7 @@ fn Choices.moment(self, tree: Species) -> Snapshot {
 type Control =
   | direction
   | side
+  | trunks
   | hour
   | month
   | city
@@ -99,6 +100,10 @@ fn Choices.work(edit self, tab: BrowserTab, control: Control, dice: Int) {
     :side => {
       @study.street = @study.street.other_side()
       tab.click(css(`[aria-label="Side of the road"] [aria-pressed=false]`))
+    }
+    :trunks => {
+      @study.street.trunks = if dice % 2 == 0 { Trunks.by_curb } else { Trunks.by_sidewalk }
+      tab.click(@study.street.trunks.label)
     }
     :hour => {
       @study.times.toggle(6 + dice % 13)
@@ -384,6 +389,7 @@ fn expect_controls(tab: BrowserTab, choices: Choices) {
     expect Meters.read(tab.value(field.label)) == site.length_of(field.measure)
   }
 
+  expect chosen_trunks(tab) == site.trunks.label
   expect tab.is_checked("Same spacing for every tree") == site.is_spacing_fixed
   expect tab.value("Street direction") == "{site.heading % 180}"
   expect tab.value("Years since planting") == "{choices.study.age}"
@@ -395,6 +401,11 @@ fn expect_controls(tab: BrowserTab, choices: Choices) {
 // Positions are drawn rounded, to a tenth at the coarsest.
 fn is_at(drawn: (F64, F64), expected: (F64, F64)) -> Bool {
   (drawn.0 - expected.0).abs() < 0.051 and (drawn.1 - expected.1).abs() < 0.051
+}
+
+// A trunk's place isn't rounded, and can move by as little as 5 cm.
+fn is_exactly_at(drawn: (F64, F64), expected: (F64, F64)) -> Bool {
+  drawn.0 == expected.0 and (drawn.1 - expected.1).abs() < 1e-9
 }
 
 fn center_of(tab: BrowserTab, circle: Str) -> (F64, F64) {
@@ -473,7 +484,7 @@ fn expect_charts(tab: BrowserTab, choices: Choices) {
   }
 }
 
-// A band runs along the street, and starts `near` meters from the trunks.
+// A band runs along the street, and starts `near` meters from the middle of the strip.
 fn expect_band(tab: BrowserTab, band: Str, near: F64, width: Meters) {
   drawn = (number(attribute_of(tab, band, "y")), number(attribute_of(tab, band, "height")))
   expect is_at(drawn, (near, to_float(width)))
@@ -519,13 +530,16 @@ fn expect_plan(tab: BrowserTab, plan: Str, moment: Snapshot) {
 
   last_trunk = to_float(moment.trees.trunks().last() else return)
   crown = "{plan} .crown:nth-last-of-type(2)"
-  expect number(attribute_of(tab, crown, "cx")) == last_trunk
+  for circle in [crown, "{plan} .trunk:last-of-type"] {
+    expect is_exactly_at(center_of(tab, circle), (last_trunk, right_of_middle(site)))
+  }
+
   expect number(attribute_of(tab, crown, "r")) == to_float(moment.crown.width) / 2.0
 
   shadow = moment.shadow else return
   ellipse = "{plan} .{if is_open { "counted" } else { "missed" }}-shade ellipse:last-of-type"
   expect attribute_of(tab, ellipse, "transform")
-    == "translate({(last_trunk + shadow.x).to_fixed(2)} {shadow.y.to_fixed(2)}) rotate({shadow.degrees.to_fixed(1)})"
+    == "translate({(last_trunk + shadow.x).to_fixed(2)} {(right_of_middle(site) + shadow.y).to_fixed(2)}) rotate({shadow.degrees.to_fixed(1)})"
   radii = (number(attribute_of(tab, ellipse, "rx")), number(attribute_of(tab, ellipse, "ry")))
   expect is_at(radii, (shadow.reach, shadow.breadth))
 }
@@ -541,9 +555,10 @@ fn places_of(tab: BrowserTab, thing: Str) -> List<(F64, F64)> {
 
 fn expect_scene(tab: BrowserTab, moment: Snapshot) {
   site = moment.street
-  trunks = moment.trees.trunks().map(trunk => (to_float(trunk), 0.0))
+  trunks = moment.trees.trunks().map(trunk => (to_float(trunk), right_of_middle(site)))
   trees = places_of(tab, ".tree")
-  expect trees.is_empty() == trunks.is_empty() and trees.all(it => trunks.has(it))
+  expect trees.is_empty() == trunks.is_empty()
+    and trees.all(it => trunks.any(trunk => is_exactly_at(it, trunk)))
 
   // The eye looks across the road, so it sees the sun when the shadows fall toward it.
   is_sun_ahead = moment.shadow is some(shadow) and shadow.y > 0.0
@@ -562,6 +577,9 @@ fn expect_scene(tab: BrowserTab, moment: Snapshot) {
 fn expect_room(tab: BrowserTab, site: Street, tree: Species) {
   expect text_of(tab, ".room figcaption strong") == "{tree.label} fits."
   expect tab.count(css(".broken")) == 0
+  foot = attribute_of(tab, ".cross-section g:has(> .roots):has(> .tree)", "transform")
+  expect (number(foot.replace("translate(", "").replace(" 0)", "")) - right_of_middle(site)).abs()
+    < 1e-9
   if site.near_height > 0 {
     expect_band(tab, ".building", -to_float(site.near_height), site.near_height)
   } else {

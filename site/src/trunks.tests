@@ -1,7 +1,7 @@
 // What the page does with the trunks' place. The figures of shade are those that the owner gave.
-import test_tabs { BrowserTab, css, open_tab }
+import test_tabs { BoundingBox, BrowserTab, css, open_tab }
 import ./helpers {
-  choose_hours, chosen_trunks, enter, expect_alone, figure, leader, listed, set_heights, star,
+  box, choose_hours, chosen_trunks, enter, expect_alone, figure, leader, listed, set_heights, star,
   text_of,
 }
 
@@ -128,4 +128,75 @@ test "a tree is excluded if it would pass the wall from where its trunk stands" 
   expect not listed(tab).has("Copper Flame")
   tab.click("By the curb")
   expect listed(tab).has("Copper Flame")
+}
+
+fn middle_of(it: BoundingBox) -> (F64, F64) { (it.x + it.width / 2.0, it.y + it.height / 2.0) }
+
+// Measures each drawing on the screen, and expects its trunks so many meters from the road.
+fn expect_trunks_drawn(tab: BrowserTab, strip: F64, from_road: F64) {
+  (scene, trunk) = (box(tab, ".scene .strip"), box(tab, ".scene .wood"))
+  var shares: List<F64> = [(trunk.y + trunk.height - scene.y) / scene.height]
+  for plan in [".stage .plan", ".finalist .plan"] {
+    band = box(tab, "{plan} .strip")
+    for part in [".trunk", ".crown"] {
+      shares.push((middle_of(box(tab, "{plan} {part}")).1 - band.y) / band.height)
+    }
+  }
+
+  // The pipes' two lines stand on either side of the trunk.
+  slice = box(tab, ".cross-section .strip")
+  for part in [".roots", ".pipes-limit path"] {
+    shares.push((middle_of(box(tab, part)).0 - slice.x) / slice.width)
+  }
+
+  for share in shares { expect (share * strip - from_road).abs() < 0.02 }
+}
+
+test "the scene, the plans and the cross section draw the trunks where they stand" {
+  set_time_limit(120s)
+  tab = open_wide_strip_at_midday()
+  tab.click("Copper Flame")
+  star(tab, ["Copper Flame"])
+  for (place, from_road) in [("Middle", 2.0), ("By the sidewalk", 3.5), ("By the curb", 0.5)] {
+    tab.click(place)
+    expect_trunks_drawn(tab, 4.0, from_road)
+  }
+}
+
+test "on a strip of 0.8 m, each choice draws the trunks in the middle" {
+  set_time_limit(120s)
+  tab = open_tab("/")
+  enter(tab, "Planting strip", "0.8")
+  star(tab, ["Corniche Fan"])
+  for place in places {
+    tab.click(place)
+    expect_trunks_drawn(tab, 0.8, 0.4)
+  }
+}
+
+fn expect_inside(tab: BrowserTab, drawing: Str, part: Str) {
+  (frame, it) = (box(tab, drawing), box(tab, "{drawing} {part}"))
+  expect frame.y < it.y and it.y + it.height < frame.y + frame.height
+}
+
+test "at the edge of the widest strip, no crown or pipe runs off its drawing" {
+  set_time_limit(120s)
+  tab = open_tab("/")
+  for (field, length) in [
+    ("Planting strip", "5"), ("Sidewalk width", "1"), ("Sidewalk to wall", "7"),
+    ("Trunk to buried pipes", "10"), ("Height limit", "17"),
+  ] {
+    enter(tab, field, length)
+  }
+
+  tab.click(each("By the curb", "By the sidewalk"))
+  tab.type("Years since planting", "40")
+  tab.click("Caravan Giant")
+  expect_inside(tab, ".scene", ".tree")
+  expect_inside(tab, ".stage .plan", ".crown")
+
+  // A low limit lets the cross section take its largest scale.
+  enter(tab, "Height limit", "7")
+  (frame, pipes) = (box(tab, ".cross-section"), box(tab, ".pipes-limit path"))
+  expect frame.x < pipes.x and pipes.x + pipes.width < frame.x + frame.width
 }

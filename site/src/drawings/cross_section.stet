@@ -12,14 +12,17 @@ import ./tree { Outline, Tree }
 const width = 600.0
 const height = 340.0
 
-// The foot of the trunk is at this point of the picture.
-const trunk_x = 260.0
+// The middle of the strip is at this point of the picture.
+const strip_x = 260.0
 const ground_y = 276.0
 
 fn pixels_per_meter(species: Species, street: Street) -> F64 {
   tallest = to_float(max(species.top, street.height_limit))
-  rightmost = max(Edges(street).wall + 2.0, to_float(max(species.roots, street.root_room)) + 1.0)
-  min(22.0, min((ground_y - 28.0) / tallest, (width - trunk_x) / rightmost))
+  reach = to_float(max(species.roots, street.root_room)) + 1.0
+  leftmost = max(-Edges(street).curb, reach - street.trunk_y())
+  rightmost = max(Edges(street).wall + 2.0, reach + street.trunk_y())
+  across = min(strip_x / leftmost, (width - strip_x) / rightmost)
+  min(22.0, min((ground_y - 28.0) / tallest, across))
 }
 
 pub view CrossSection(species: Species, street: Street) {
@@ -29,7 +32,7 @@ pub view CrossSection(species: Species, street: Street) {
 
   <svg
     class="cross-section"
-    viewBox="{-trunk_x} {-ground_y} {width} {height}"
+    viewBox="{-strip_x} {-ground_y} {width} {height}"
     role="img"
     aria-label="A mature {species.label} and the street's clearances"
   >
@@ -44,8 +47,10 @@ pub view CrossSection(species: Species, street: Street) {
       <rect class="road" x={@at.far_curb} width={@at.curb - @at.far_curb} height="0.35"/>
       <rect class="strip" x={@at.curb} width={to_float(street.strip)} height="0.35"/>
       <rect class="paving" x={@at.sidewalk} width={to_float(street.sidewalk)} height="0.35"/>
-      <path class="roots" d={roots(to_float(species.roots))}/>
-      <Tree species={species} outline={Outline(growth.crown_at(species, growth.max_age), 0.0)}/>
+      <g transform="translate({street.trunk_y()} 0)">
+        <path class="roots" d={roots(to_float(species.roots))}/>
+        <Tree species={species} outline={Outline(growth.crown_at(species, growth.max_age), 0.0)}/>
+      </g>
       <g transform="translate({(@at.sidewalk + @at.back) / 2.0} 0)">
         <Walker dress={:kandura} is_in_sun={false}/>
       </g>
@@ -71,7 +76,7 @@ fn roots(reach: F64) -> Text {
 
 view Limit(limit: Clearance, street: Street, scale: F64) {
   live at = Edges(street)
-  live left = 12.0 - trunk_x
+  live left = 12.0 - strip_x
 
   match limit {
     :strip => <path
@@ -79,8 +84,9 @@ view Limit(limit: Clearance, street: Street, scale: F64) {
       d="M {@at.curb * scale} 8 v -16 M {@at.sidewalk * scale} 8 v -16"
     />
     :pipes => {
-      x = to_float(street.root_room) * scale
-      <path d="M {x} 8 V 44 M {-x} 8 V 44"/>
+      (trunk, room) = (street.trunk_y() * scale, to_float(street.root_room) * scale)
+      x = trunk + room
+      <path d="M {x} 8 V 44 M {trunk - room} 8 V 44"/>
       <circle cx={x + 8.0} cy="26" r="6"/>
       <text x={x} y="58" text-anchor="middle">"Pipes {words.length(street.root_room)}"</text>
     }

@@ -1,4 +1,4 @@
-// Where the parts of a street lie, in meters from the line of trunks toward the buildings.
+// Where the parts of a street lie, in meters from the middle of the strip toward the buildings.
 import ../rules/meters { to_float }
 import ../rules/street { Street, road_width }
 

@@ -1,5 +1,5 @@
 // The street and its shadows, seen from above. The units are meters, with x from the start of the
-// block and y from the line of trunks.
+// block and y from the middle of the strip.
 import ../rules/buildings
 import ../rules/meters { Meters, to_float }
 import ../rules/snapshot { Snapshot }
@@ -63,7 +63,7 @@ view Shadows(moment: Snapshot) {
   shadow = moment.shadow else return
 
   for i, trunk in moment.trees.trunks() key i {
-    (x, y) = ((to_float(trunk) + shadow.x).to_fixed(2), shadow.y.to_fixed(2))
+    (x, y) = ((to_float(trunk) + shadow.x).to_fixed(2), (moment.street.trunk_y() + shadow.y).to_fixed(2))
     <ellipse
       rx={shadow.reach.round_to(2)}
       ry={shadow.breadth.round_to(2)}

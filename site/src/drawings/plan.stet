@@ -12,8 +12,9 @@ pub view Plan(moment: Snapshot, span: F64? = none) {
   live at = Edges(moment.street)
   live length = to_float(moment.street.block)
   live width = span else max(@length + 6.0, least_span)
+  live trunk_y = moment.street.trunk_y()
   live top = @at.far_curb - 1.5
-  live height = max(@at.back + 2.5, 8.5) - @top
+  live height = max(@at.back + 2.5, @trunk_y + 8.5) - @top
 
   <svg
     class="plan"
@@ -23,8 +24,8 @@ pub view Plan(moment: Snapshot, span: F64? = none) {
   >
     <Ground moment={moment}/>
     for i, trunk in moment.trees.trunks() key i {
-      <circle class="crown" cx={to_float(trunk)} r={to_float(moment.crown.width) / 2.0}/>
-      <circle class="trunk" cx={to_float(trunk)} r="0.3"/>
+      <circle class="crown" cx={to_float(trunk)} cy={@trunk_y} r={to_float(moment.crown.width) / 2.0}/>
+      <circle class="trunk" cx={to_float(trunk)} cy={@trunk_y} r="0.3"/>
     }
   </svg>
 }

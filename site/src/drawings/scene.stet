@@ -13,8 +13,8 @@ import ./tree { Outline, Tree }
 const width = 720.0
 const height = 400.0
 
-// The feet of the trunks are this far down the picture.
-const trunk_line = 292.0
+// The middle of the strip is this far down the picture.
+const strip_line = 292.0
 
 // The eye looks down at this angle, which shortens distances across the street.
 const tilt = pi / 6.0
@@ -29,16 +29,17 @@ const walkers: List<(Dress, F64, F64)> = [
 
 // This goes by the mature tree, so that the picture holds still while the tree grows.
 fn pixels_per_meter(moment: Snapshot) -> F64 {
-  tallest = Outline(growth.crown_at(moment.species, growth.max_age), tilt).top()
+  mature = Outline(growth.crown_at(moment.species, growth.max_age), tilt)
+  tallest = mature.top() - moment.street.trunk_y() * squash
   nearest = (Edges(moment.street).back + 1.5) * squash
-  min(26.0, min((trunk_line - 16.0) / tallest, (height - trunk_line) / nearest))
+  min(26.0, min((strip_line - 16.0) / tallest, (height - strip_line) / nearest))
 }
 
 pub view Scene(moment: Snapshot, sun: Sun?) {
   live scale = pixels_per_meter(moment)
   live middle = to_float(moment.street.block) / 2.0
   live at = Edges(moment.street)
-  live camera = "translate({width / 2.0 - @middle * @scale} {trunk_line}) scale({@scale})"
+  live camera = "translate({width / 2.0 - @middle * @scale} {strip_line}) scale({@scale})"
   live outline = Outline(moment.crown, tilt)
   live reach = width / 2.0 / @scale + @outline.across
 
@@ -50,7 +51,7 @@ pub view Scene(moment: Snapshot, sun: Sun?) {
   >
     <g transform="{@camera} scale(1 {squash})"><Ground moment={moment}/></g>
     <Backdrop
-      horizon={trunk_line + (@at.far_curb - 2.0) * squash * @scale}
+      horizon={strip_line + (@at.far_curb - 2.0) * squash * @scale}
       sun={sun}
       heading={moment.street.heading}
     />
@@ -61,7 +62,7 @@ pub view Scene(moment: Snapshot, sun: Sun?) {
       <g transform={standing_at(@middle + 9.0, @at.curb - 1.2)}><Car color="#b8452f"/></g>
       for i, trunk in moment.trees.trunks() key i {
         if (to_float(trunk) - @middle).abs() > @reach { continue }
-        <g transform={standing_at(to_float(trunk), 0.0)}>
+        <g transform={standing_at(to_float(trunk), moment.street.trunk_y())}>
           <Tree species={moment.species} outline={@outline}/>
         </g>
       }
