@@ -118,12 +118,13 @@ output { font-variant-numeric: tabular-nums; font-weight: 600 }
   grid-template-columns: minmax(0, 1fr);
   gap: 0.6rem;
   align-content: start;
+  scroll-margin-block: 0.5rem;
 
   &:focus { outline: none }
   h2 { padding-bottom: 0.3rem; border-bottom: 1px solid var(--rule) }
   .segmented { display: flex; width: 100% }
   .segmented button { flex: 1; padding-inline: 0.3rem }
-  .trunks button { flex: auto }
+  .trunks button { flex: auto; height: auto; min-width: 0; white-space: normal }
 }
 
 .direction {

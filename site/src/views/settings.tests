@@ -47,6 +47,18 @@ test "nothing runs off the side of the screen, at any width" {
   }
 }
 
+test "the three places for the trunks fit their column, in the sidebar and in the sheet" {
+  set_time_limit(120s)
+  tab = open_tab("/")
+  expect not tab.overflows_horizontally(css(".sidebar, .trunks, .trunks button"))
+  tab.resize(360, 800)
+  tab.click("Edit street")
+  for width in [360, 560, 570, 840, 890] {
+    tab.resize(width, 800)
+    expect not tab.overflows_horizontally(css(".settings, .trunks, .trunks button"))
+  }
+}
+
 test "on a phone, picking a tree brings its picture into view" {
   tab = open_tab("/")
   tab.resize(390, 800)
