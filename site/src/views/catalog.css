@@ -11,13 +11,13 @@ footer { display: flex; flex-wrap: wrap; gap: 0.2rem 0.8rem; margin-top: auto; f
 .buildings-alone { margin: 0; padding: 0.35rem 0.6rem; background: color-mix(in srgb, var(--building-shade) 20%, transparent); border-radius: 8px }
 
 .name-cell { display: flex; gap: 0.45rem; align-items: center }
-.about { display: flex; flex-wrap: wrap; column-gap: 0.3rem; align-items: center }
+.about { min-width: 0; display: flex; flex-wrap: wrap; column-gap: 0.3rem; align-items: center }
 
 small { display: block }
 .crowded { padding: 0 0.3rem; font-size: 0.68rem; line-height: 1.5 }
 .needs { width: 100%; font-size: 0.72rem; white-space: normal }
 .place { color: var(--muted-foreground) }
-.tree-name { font-weight: 600 }
+.tree-name { max-width: 100%; font-weight: 600; text-align: start; white-space: normal }
 .shade-figure { color: var(--shade); font-weight: 700 }
 .water-figure { color: var(--water); font-weight: 600 }
 

@@ -1,5 +1,5 @@
 import test_tabs { BrowserTab, css, open_blank_tab, open_tab, wait }
-import ../helpers { listed, text_of }
+import ../helpers { enter, fix_spacing, listed, set_heights, text_of }
 
 with test_tabs
 
@@ -44,6 +44,33 @@ test "nothing runs off the side of the screen, at any width" {
     tab.resize(width, 800)
     expect not tab.overflows_horizontally(css("html"))
     expect not tab.overflows_horizontally(css(".ranking"))
+  }
+}
+
+test "every name in the list can be read whole, beside even the widest figures" {
+  set_time_limit(120s)
+  tab = open_tab("/")
+  set_heights(tab, "0", each("0", "20"))
+  expect_whole_names(tab)
+
+  for (field, length) in [
+    ("Planting strip", "3"), ("Trunk to buried pipes", "8"), ("Sidewalk to wall", "3.5"),
+    ("Height limit", "17"), ("Headroom under crown", "1.9"), ("Block length", "300"),
+  ] {
+    enter(tab, field, length)
+  }
+
+  fix_spacing(tab, "3")
+  expect listed(tab).size == 16
+  expect_whole_names(tab)
+}
+
+fn expect_whole_names(tab: BrowserTab) {
+  for width in [360, 390, 480, 1200, 1280] {
+    tab.resize(width, 800)
+    expect not tab.overflows_horizontally(
+      css(".ranking, .ranking td:has(.tree-name), .about, .tree-name")
+    )
   }
 }
 
