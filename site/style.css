@@ -65,9 +65,10 @@ output { font-variant-numeric: tabular-nums; font-weight: 600 }
 
 .finalists, .room { grid-column: 1 / -1 }
 
-/* Each finalist has a color, on its card and in the charts. */
+/* Each finalist has a color, on its card and in the charts. Shade, water and the sun have taken
+   the other hues, so the second is ink on the light page, and chalk on the dark one. */
 .series-0 { --series: light-dark(#c8501e, #f58f5e) }
-.series-1 { --series: light-dark(#6d49b8, #b79cf5) }
+.series-1 { --series: light-dark(#2b2118, #faf3e3) }
 .series-2 { --series: light-dark(#4a7d1c, #9bd164) }
 .series-3 { --series: light-dark(#c02f7a, #f58cc2) }
 
