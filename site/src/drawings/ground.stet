@@ -63,7 +63,8 @@ view Shadows(moment: Snapshot) {
   shadow = moment.shadow else return
 
   for i, trunk in moment.trees.trunks() key i {
-    (x, y) = ((to_float(trunk) + shadow.x).to_fixed(2), (moment.street.trunk_y() + shadow.y).to_fixed(2))
+    (x, y) =
+      ((to_float(trunk) + shadow.x).to_fixed(2), (moment.street.trunk_y() + shadow.y).to_fixed(2))
     <ellipse
       rx={shadow.reach.round_to(2)}
       ry={shadow.breadth.round_to(2)}

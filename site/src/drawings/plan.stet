@@ -24,7 +24,12 @@ pub view Plan(moment: Snapshot, span: F64? = none) {
   >
     <Ground moment={moment}/>
     for i, trunk in moment.trees.trunks() key i {
-      <circle class="crown" cx={to_float(trunk)} cy={@trunk_y} r={to_float(moment.crown.width) / 2.0}/>
+      <circle
+        class="crown"
+        cx={to_float(trunk)}
+        cy={@trunk_y}
+        r={to_float(moment.crown.width) / 2.0}
+      />
       <circle class="trunk" cx={to_float(trunk)} cy={@trunk_y} r="0.3"/>
     }
   </svg>

@@ -10,7 +10,9 @@ pub fn slant_of(sun: Sun, heading: Heading) -> F64 {
   (sun.azimuth + 180.0 - F64(heading)).to_radians().sin() / sun.altitude.to_radians().tan()
 }
 
-fn near_wall(street: Street) -> F64 { to_float(street.strip + (street.sidewalk + street.setback) * 2) / 2.0 }
+fn near_wall(street: Street) -> F64 {
+  to_float(street.strip + (street.sidewalk + street.setback) * 2) / 2.0
+}
 
 fn far_wall(street: Street) -> F64 {
   -to_float(street.strip) / 2.0 - to_float(road_width + street.far_setback)
