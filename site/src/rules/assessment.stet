@@ -7,7 +7,7 @@ import ./row { Row }
 import ./shade
 import ./shadow
 import ./species { Species }
-import ./street { Street }
+import ./street { Street, Trunks }
 import ./sun { Sun }
 
 // `added`, `by_buildings` and `possible` count the sidewalk's squares, once for each of the
@@ -170,6 +170,32 @@ pub proof fn plants_the_same(species: Species, one: Street, other: Street, age: 
   claim if assess(species, one, age, suns) is some(first)
       and assess(species, other, age, suns) is some(second) {
     first.trees == second.trees and first.daily_liters == second.daily_liters
+  }
+}
+
+// Moving the trunks never changes a row's count, spacing or water, or what buildings alone shade.
+// The wall is the only clearance that it can make or break.
+pub proof fn moving_the_trunks(
+  species: Species,
+  street: Street,
+  trunks: Trunks,
+  age: Age,
+  suns: [Sun],
+) {
+  spec moved = Street { ..street, trunks }
+  claim row.plant(species, moved) == row.plant(species, street)
+  claim suns.sum(sun => by_buildings_at(sun, moved))
+    == suns.sum(sun => by_buildings_at(sun, street))
+  claim identical(baseline(moved, suns), baseline(street, suns))
+  claim if assess(species, street, age, suns) is some(before)
+      and assess(species, moved, age, suns) is some(after) {
+    after.trees == before.trees
+      and after.daily_liters == before.daily_liters
+      and after.by_buildings == before.by_buildings
+  }
+
+  claim every limit: clearance.Clearance {
+    limit is :wall or limit.is_broken(species, moved) == limit.is_broken(species, street)
   }
 }
 

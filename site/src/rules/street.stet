@@ -21,9 +21,9 @@ pub type FarSetback = Meters where 0 <= it <= 60
 
 // Where the row stands in the planting strip.
 pub table Trunks | label: Str {
-  by_curb | "By the curb"
-  middle | "Middle"
-  by_sidewalk | "By the sidewalk"
+  by_curb        | "By the curb"
+  middle         | "Middle"
+  by_sidewalk    | "By the sidewalk"
 }
 
 // Trunks that are by an edge of the strip stand this far from it.
@@ -92,7 +92,9 @@ pub fn Street.resized(self, measure: Measure, length: Meters) -> Street? {
   }
 
   claim if result is some(street) {
-    street.heading == @heading and street.is_spacing_fixed == @is_spacing_fixed and street.trunks == @trunks
+    street.heading == @heading
+      and street.is_spacing_fixed == @is_spacing_fixed
+      and street.trunks == @trunks
   }
 
   match measure {
@@ -123,6 +125,17 @@ pub fn Street.has_room_to_move(self) -> Bool { @strip > edge_gap * 2 }
 
 // Half of a strip may not be a whole number of tenths, so this is doubled to keep it exact.
 fn Street.twice_trunk_y(self) -> Meters {
+  spec twice_to_curb = @strip + result
+  spec twice_to_sidewalk = @strip - result
+  claim match @trunks {
+    :by_curb if @strip > 1.0 => twice_to_curb == 1.0
+    :by_sidewalk if @strip > 1.0 => twice_to_sidewalk == 1.0
+    else => twice_to_curb == twice_to_sidewalk
+  }
+
+  // No trunk ever stands in the road or on the paving.
+  claim twice_to_curb > 0 and twice_to_sidewalk > 0
+
   if not @has_room_to_move() { return 0.0 }
   spare = @strip - edge_gap * 2
   match @trunks {
