@@ -43,6 +43,12 @@ just when there's some sun, and they shade every square at every moment.
 nothing else, and choosing a side twice to be the same as once. That the buttons cross, and that the
 slider and the compass don't, is only tested.
 
+**Moving the trunks** is proved to change no row's count, spacing or water, nothing that buildings
+alone shade, and no clearance but the wall's. It's proved that the trunks stand 0.5 m from the chosen
+edge of a strip that's over 1 m wide and otherwise in its middle, that the wall is measured from
+there, and that resizing the street or crossing the road keeps the choice. That shade is cast from
+there is only tested, against traced rays, and so is where the trunks are drawn.
+
 **Shade is averaged over the chosen hours.** It's proved that the moments are 10, 30 and 50 minutes
 past each chosen hour, once each, in the chosen city and month, and that a moment is left out
 exactly when the sun is under one degree high. The percentages and the area are proved to be the
@@ -101,8 +107,10 @@ and after each change compares the page's figures, charts and drawings with what
 new figure or setting should be added there. A new control also belongs in site/src/state.tests,
 which checks that each changes just its own setting, even in a tab that missed another's save.
 
-Figures line up across cards that stand side by side, which is tested at eight widths. Every amount
-is written by site/src/words.stet, with commas, and a no-break space before its unit.
+Figures line up across cards that stand side by side, which is tested at eight widths. A name in the
+list wraps, and is never cut off. No finalist has the color of shade or water: they're orange, black
+(white in the dark look), green and pink. Every amount is written by site/src/words.stet, with
+commas, and a no-break space before its unit.
 
 ## Where the trunks stand
 
@@ -118,6 +126,8 @@ is written by site/src/words.stet, with commas, and a no-break space before its 
 - The other four clearances don't depend on the choice. A strip is judged by its whole width, even
   with the trunks at its edge. "Trunk to buried pipes" is taken as entered, so a planner who moves
   the row nearer to a pipe has to enter the new distance.
+- The wall across the road is no clearance. By the curb, the widest crown or roots can pass it if
+  "Far curb to wall" is under 0.5 m.
 - Saving, links, Undo and earlier studies carry the choice, and "Earlier studies" names it unless
   it's "Middle". Studies and links from before there was a choice open with "Middle".
 

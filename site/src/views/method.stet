@@ -6,6 +6,7 @@ pub view Method() {
       <h2>"How shade is counted"</h2>
       <p>
         "The sun is placed three times in each of your hours, leaving out any when it's down. "
+        "Shade is cast from where the trunks stand: in the middle of the strip, or 0.5\u{a0}m from either edge. "
         "The sidewalk is divided into 10 cm squares, and a square counts once, however many crowns or buildings shade it. "
         "Shade on the road, on the strip or past the ends of the block counts for nothing. "
         "A figure for an hour near sunrise or sunset can be ten points or more out."
@@ -33,6 +34,8 @@ pub view Method() {
         "The trees are made up, and the sun's position is approximate. Crowns are solid and rounded, so real "
         "shade would be more dappled. Trunks cast no shadows, and the road is taken to be 7\u{a0}m wide. "
         "Each side's buildings are one unbroken wall of even height that runs far past the block, with no gaps or corners. "
+        "Moving the trunks changes their distance to the wall, but the pipes stay as far from them as you entered, "
+        "and the strip is judged by its whole width. "
         "Headroom for trucks and buses isn't checked separately."
       </p>
     </section>
