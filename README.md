@@ -23,48 +23,49 @@ Stet's pages are experimental, and this one has only been tried in Chromium.
 
 ## The rules, and how each is checked
 
-The rules are in site/src/rules, which has no vars or views. The proofs are about calls that return,
-and take the catalog's figures as given.
+The rules are in site/src/rules. The proofs take the catalog's figures and the study's settings as
+given, and don't rule out a crash. Reading what's typed is only tested, and an entry that's refused
+leaves the old value in force.
+
+**Shade is averaged over three moments in each chosen hour.** It's proved that these are 10, 30 and
+50 minutes past, once each, in the chosen city and month, leaving out just those when the sun is
+under one degree high. The list's and the cards' percentages and areas are proved to be the average
+over those moments, out of the whole sidewalk. No rule about shade covers the minutes in between, so
+an hour's figure can be ten points or more out near sunrise or sunset, or between tall buildings.
+The sun's position is only tested, to a quarter of a degree of an almanac's formula, in every city
+and month at every minute from 06:00 to 19:00.
 
 **Only shade on the sidewalk counts, and overlapping shadows count once.** The sidewalk is divided
-into 10 cm squares. Given the squares that each shadow covers, it's proved that a tree's added shade
-is the number of the sidewalk's own squares that at least one crown shades and no building does. The
-buildings' squares and the tree's are proved to add up to those in any shade, and never to more than
-the sidewalk. Finding the squares that a crown or a wall covers is only tested, against rays traced
-on generated streets.
+into 10 cm squares. It's proved that a tree's added shade is the number of those that at least one
+crown shades and no building does. The buildings' squares and the tree's are proved to add up to
+those in any shade, and never to more than the sidewalk. Finding the squares that a crown or a wall
+shades is only tested, against rays traced on generated streets.
 
-**Buildings can only take shade from a tree.** It's proved that raising either building never raises
-a tree's added shade or lowers the total, and that with both heights at 0 they shade nothing, and a
-tree keeps every square that its crowns shade. None of their three lengths changes an exclusion, a
-count of trees or a water total. The rule behind "Buildings already shade all" is proved to be true
-just when there's some sun, and they shade every square at every moment.
+**A taller building never raises a tree's added shade,** and never lowers the total. That's proved,
+and so is that with both heights at 0, a tree keeps every square that its crowns shade. The two
+heights and "Far curb to wall" are proved to change no exclusion, count of trees or water total.
+"Buildings already shade all" is proved to mean every square at each of the moments that are
+counted. The sun may still reach the sidewalk between them.
 
-**Crossing the road** is proved to turn the heading by half a turn, swap the two heights and change
-nothing else, and choosing a side twice to be the same as once. That the buttons cross, and that the
-slider and the compass don't, is only tested.
+**Crossing the road** is proved to move the sidewalk to the opposite side, swap the two heights and
+change nothing else. Choosing a side twice is proved to be the same as once. That the buttons cross,
+and that the slider and the compass don't, is only tested.
 
-**Moving the trunks** is proved to change no row's count, spacing or water, nothing that buildings
-alone shade, and no clearance but the wall's. It's proved that the trunks stand 0.5 m from the chosen
-edge of a strip that's over 1 m wide and otherwise in its middle, that the wall is measured from
-there, and that resizing the street or crossing the road keeps the choice. That shade is cast from
-there is only tested, against traced rays, and so is where the trunks are drawn.
-
-**Shade is averaged over the chosen hours.** It's proved that the moments are 10, 30 and 50 minutes
-past each chosen hour, once each, in the chosen city and month, and that a moment is left out
-exactly when the sun is under one degree high. The percentages and the area are proved to be the
-average over all of those moments, out of the whole sidewalk, apart from rounding. Where the sun is
-at a moment is only tested, to a quarter of a degree of an almanac's formula, in every city and
-month at every minute from 06:00 to 19:00.
+**The trunks** are proved to stand 0.5 m from the chosen edge of a strip that's over 1 m wide, and
+otherwise in its middle. It's proved that this side's wall is measured from there, and that resizing
+the street or crossing the road keeps the choice. Moving them is proved to change no other
+clearance, no row's count, spacing or water, and nothing that buildings alone shade. That shade is
+cast from there is only tested, against traced rays, and so is where the trunks are drawn.
 
 **A tree whose mature roots or crown would break a clearance is excluded at every age.** It's proved
 that a tree is ranked, once, exactly when it meets all five clearances at full size and passes the
-filters, and that an excluded tree gets no figure to rank or compare. The reasons for excluding it
-are proved to be just the clearances that it breaks, and their wording and numbers are only tested,
-the wall's for every species at every distance.
-It's also proved that a tree that fits is never too wide for the wall or too tall for the limit at
-any age, that its mature roots pass neither the wall nor the pipes, and that its crown leaves the
-headroom from the age that's worked out for it, and not before. The rule behind a card's warning of
-a low crown is proved to be true at just the ages before that one.
+filters. An excluded tree is proved to get no figures, and to have just the clearances that it
+breaks as its reasons. Their wording and numbers are only tested.
+
+It's also proved that a tree that fits never grows past this side's wall, the height limit or the
+entered distance to the pipes. That distance doesn't follow the trunks when they move, and nothing
+checks the wall across the road. A young crown may hang below the headroom. The age at which it
+first clears is proved to be right, and the warning of a low crown to apply at just the ages before.
 
 **The filters** are proved to pass a tree exactly when, at full size, it needs no more water or soil
 than is allowed, and tolerates at least the chosen salt. One that passes never drinks more than the
@@ -77,20 +78,20 @@ start at a sapling's, never to fall, and to reach the catalog's figures at full 
 between is only tested, for every species at every age. So are the water for a year and for a square
 meter of shade, by examples.
 
-**A crowded row.** It's proved that a row counts as crowded exactly when it has two or more trees
-and a mature crown would pass the next trunk, which takes a fixed spacing. The spacing that's
-advised is proved to be half the crown's width, rounded up to a tenth, to be one that can be entered,
-and to end the crowding.
+**A row is crowded** exactly when it has two or more trees and a mature crown would pass the next
+trunk. That's proved, and so is that it can only happen with a fixed spacing. The spacing that's
+advised is proved to be half the crown's width, rounded up to a tenth, to be one that can be
+entered, and to end the crowding.
 
-**The ranking** is proved to put more added shade first, and less water first between equals. Among two or
-more finalists that aren't excluded, each badge is proved to go to just the best of those that give
-shade, and ties share it. One that adds under 0.05% gives none, so it wins no badge, and keeps none
-from the others. That those are just the ones that show as 0.0% is only tested. Among the rest,
-badges go by the squares that were counted, and not by the rounded percentage.
+**The ranking** is proved to put more added shade first, and less water first between equals. Among
+two or more finalists that aren't excluded, each badge is proved to go to just the best of those
+that give shade, and ties share it. Places and badges go by the squares that were counted, so two
+trees that show the same percentage may not be tied. A finalist that adds under 0.05% wins no badge,
+and keeps none from the others. That those are just the ones that show as 0.0% is only tested.
 
-**The drawings** are proved to be given the same trees and the same counts of the trees' and the
-buildings' shade that the ranking would use for that sun. Where a wall's shadow is drawn, and whether
-a person stands in the sun, are only tested, against traced rays.
+**The trees and the sidewalk's shade in a drawing** are proved to be counted as the ranking would
+count them for that sun. Drawing them is only tested. So are the shade on the road, where a wall's
+shadow is drawn, and whether a person stands in the sun.
 
 **A saved study or a link** is checked as it's read, and refused if a value is out of range, or if
 it has over four finalists or one of them twice. A link has no checksum, so one that's altered but
@@ -146,7 +147,8 @@ commas, and a no-break space before its unit.
   which is never over 100%. Each is rounded by itself, so what's shown may not quite add up.
 - Raising a building never raises a tree's added shade, and never lowers the total. With both heights
   at 0, every figure, place and exclusion is what the trees alone give.
-- The list says that buildings shade all of the sidewalk only if they miss no square at any moment.
+- The list says that buildings shade all of the sidewalk only if they miss no square at any of the
+  moments that are counted.
 - Buildings stay put. Choosing the other side swaps the two heights and keeps every other length,
   and turning the street swaps nothing. In a tab that missed another's save, choosing a side swaps
   them if it's over a quarter turn from the side that was saved, so two tabs can't swap them twice.
@@ -170,7 +172,7 @@ commas, and a no-break space before its unit.
   the block is too short, and nothing about headroom.
 - Shade is averaged over three moments in each chosen hour, on the 21st of the month. Moments when
   the sun is under one degree high are left out. A figure for an hour near sunrise or sunset can be
-  ten points or more out, as the page says.
+  ten points or more out, as the page says. So can one between tall buildings, which it doesn't say.
 - The growth chart joins 13 ages, and in a trial was up to 5 points out between them.
 - Crowns are solid spheroids on level ground. Trunks cast no shadows, and there's no clearance for
   trucks, as the page says.
