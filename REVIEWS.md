@@ -64,3 +64,69 @@ All of it was on the built site, in Chromium.
   after the other tab's edit, full storage and saved text that was cut short.
 - Sorting the list, a drag that ends off the compass, and 360 px in the dark look. The largest
   street, with every hour and four finalists, turns in about 0.2 s a step.
+
+## 2027-01-09, second review, of fb180c6
+
+One more bug, and two more questions for the owner. The code is as it was for the review above, so
+all of that still stands. Each input starts from the default study.
+
+### The bug: scrolling with a finger overwrites the clearances, and trees that break them are ranked
+
+**Input.** On a touch screen of 390 × 800, tap "Edit street", and enter 1.8 in "Trunk to buried
+pipes". Only Barjeel Palm and Corniche Fan are left. Now scroll on toward "Buildings": put a finger
+on the slider just under that field, three quarters of the way along and well clear of its knob, and
+swipe straight up by 200 px. Tap "Done".
+
+**Right answer.** The sheet scrolls, the pipes stay at 1.8 m, and the same two trees are listed. The
+planner only scrolled, and SPEC.md excludes a tree whose roots break the clearance that she entered.
+A swipe that starts on the field's label does just that.
+
+**What happened.** The sheet scrolls, and the pipes become 7.7 m, while the same swipe carries the
+number up under the sheet's heading. Twelve trees are ranked, and the page says "Wadi Parasol fits",
+though its roots reach 3.5 m. The 7.7 is saved, and is there after a reload. There's no message and
+no Undo, and the 1.8 isn't under "Earlier studies".
+
+It's hard to avoid, since the length sliders span the sheet, which takes five swipes to get through.
+In 20 runs from its top to its bottom, with each swipe starting at a random point in its lower right,
+every run changed a setting. One made the block 224 m and the pipes 8.6 m, and another put a 177 m
+building on this side. The sidebar of a tablet at 1180 × 820 does the same. So does the page itself:
+scrolling past the list's sliders moved the age from 15 to 24, and set filters that left 6 trees.
+
+This was seen with Chromium's emulated touch, and not on a real phone. A bare slider on an empty page
+jumps in the same way there, so other browsers may differ.
+
+### For the owner to decide
+
+README.md names the rule behind each of these, so they aren't counted as bugs.
+
+1. **Should crossing the road keep each building's distance from its curb?** README.md says
+   "Buildings stay put", but only the heights are swapped. Choose the west side, and set "Height on
+   this side" to 20 m. That building is 7 m from its curb. Set "Far curb to wall" to 40 m, and click
+   Wadi Parasol. The hint says that it "would add 72.9% on the east side". After "Cross the road" it
+   leads with that, and buildings shade 0.0%, as the building is now 40 m from its curb. Put it back
+   at 7 m, and buildings shade 51.5%, Wadi Parasol is fourth with 43.0%, and Sabkha Feather leads.
+   With "Far curb to wall" at 0, the hint offers a sidewalk where the wall stands at the curb. The
+   page never says that the distances need entering again.
+2. **Is the growth chart close enough between its 13 ages?** README.md's trial found 5 points, but it
+   can be 10. Choose March, just 07:00–08:00, 90° on the north side, a sidewalk of 2 m and a strip of
+   3 m, star Dhow Sail, and slide to 3 years. Its dot is at 85.6%, and its line passes at about 76%.
+   The other 109 streets that were tried stayed under 5 points, at every age.
+
+### Smaller things
+
+- Printing drops content. On A4, the list's 11th tree is cut through and the 12th is missing. On
+  Letter, the first page is nearly blank, and none of the fields for lengths is printed. Neither
+  SPEC.md nor README.md promises printing.
+- With the browser's storage blocked, the page works and says that it can't save. But once anything
+  is changed, "Start over" is refused for want of "room", and only a reload starts again.
+
+### What was tried, and held
+
+All of it was on the built site, in Chromium. The shade and water weren't traced again.
+
+- A good entry that's typed without Enter is kept by "Done", by a tap outside the sheet and by
+  turning a tablet either way. Escape drops it. Playing the day doesn't disturb typing.
+- "Copy link" on a plain-HTTP address, pasted back. Links with an added parameter or `#finalists`,
+  and the page's own links with Back, a reload and a sorted list.
+- Starring and removing a finalist by keyboard, 320 px wide, and the sheet on a phone on its side.
+- A minute of playing the day on the largest street, with four finalists. Memory stays level.
