@@ -1,6 +1,6 @@
 // The figures of shade in the page tests come from a separate program, which traced a ray from each
 // square of ground toward a sun that it placed more exactly than the page does.
-import test_tabs { BoundingBox, BrowserTab, css }
+import test_tabs { BoundingBox, BrowserTab, css, open_blank_tab, wait }
 
 // The two suns differ by a fraction of a degree, which moves a share by less than this.
 const tolerance = 0.3
@@ -14,6 +14,20 @@ pub fn is_about(shown: Str, percent: F64) -> Bool {
 pub fn is_about_area(shown: Str, square_meters: F64) -> Bool {
   number = shown.strip_suffix(" m²")?.to_float() else return false
   (number - square_meters).abs() <= 0.5 + square_meters / 200.0
+}
+
+pub fn open_touch_screen(width: Int, height: Int) -> BrowserTab {
+  tab = open_blank_tab()
+  tab.add_touch_screen()
+  tab.resize(width, height)
+  tab.visit("/")
+  tab
+}
+
+// Waits until the sheet has slid into place.
+pub fn open_sheet(tab: BrowserTab) {
+  tab.tap("Edit street")
+  wait(1s)
 }
 
 pub fn text_of(tab: BrowserTab, selector: Str) -> Text { tab.texts(css(selector)).join(" | ") }

@@ -1,0 +1,73 @@
+// What a finger does to the sliders.
+import test_tabs { BrowserTab, wait }
+import ./helpers { enter, listed, open_sheet, open_touch_screen, text_of }
+
+with test_tabs
+
+// Puts a finger on a slider, `along` of the way from its left end, and moves it to each point in
+// turn. The points are in pixels from where it came down. Returns how far the slider scrolled.
+fn swipe(tab: BrowserTab, slider: Str, along: F64, path: [(F64, F64)]) -> F64 {
+  // This leaves room to scroll either way, clear of the sheet's heading and the phone's bar.
+  tab.focus(slider)
+  tab.scroll_by(slider, 0.0, tab.bounding_box(slider).y - 680.0)
+  wait(1s)
+
+  start = tab.bounding_box(slider)
+  (x, y) = (8.0 + (start.width - 16.0) * along, start.height / 2.0)
+  tab.finger_down(slider, x, y)
+  for (right, down) in path {
+    tab.finger_move(slider, x + right, y + down + start.y - tab.bounding_box(slider).y)
+  }
+
+  tab.finger_up()
+  wait(1s)
+  tab.bounding_box(slider).y - start.y
+}
+
+fn expect_lengths_kept(tab: BrowserTab) {
+  expect tab.value("Trunk to buried pipes") == "1.8" and tab.value("Height on this side") == "20.3"
+  expect listed(tab).sorted() == ["Barjeel Palm", "Corniche Fan"]
+}
+
+test "a finger that starts on a length's slider scrolls the settings, and changes no length" {
+  set_time_limit(3m)
+  (width, height) = each((390, 800), (1180, 820))
+  tab = open_touch_screen(width, height)
+  if width == 390 { open_sheet(tab) }
+  enter(tab, "Height on this side", "20.3")
+  enter(tab, "Trunk to buried pipes", "1.8")
+  expect swipe(tab, "Trunk to buried pipes slider", 0.75, [(0.0, -200.0)]) < -10.0
+  expect_lengths_kept(tab)
+
+  for (slider, along) in [
+    ("Height on this side slider", 0.75),
+    ("Height on this side slider", 20.5 / 200.0),
+    ("Trunk to buried pipes slider", 1.3 / 9.5),
+  ] {
+    expect swipe(tab, slider, along, [(10.0, 100.0)]) > 10.0
+    expect swipe(tab, slider, along, [(-10.0, -100.0)]) < -10.0
+    expect_lengths_kept(tab)
+  }
+
+  tab.reload()
+  if width == 390 { open_sheet(tab) }
+  expect_lengths_kept(tab)
+}
+
+test "a finger scrolls the page from the age, the filters and the clock, and can still drag a knob" {
+  set_time_limit(3m)
+  tab = open_touch_screen(390, 800)
+  for slider in [
+    "Time of day",
+    "Years since planting",
+    "Water use",
+    "Salt tolerance",
+    "Root space",
+  ] {
+    expect swipe(tab, slider, 0.6, [(0.0, -200.0)]) < -10.0
+  }
+
+  expect text_of(tab, "#age, .filters small, #time") == "15:30 | 15 years | Any | Any | Any"
+  _ = swipe(tab, "Years since planting", 15.0 / 40.0, [(85.0, 0.0)])
+  expect text_of(tab, "#age") == "25 years"
+}
