@@ -1,5 +1,6 @@
 // What a finger does to the sliders.
-import test_tabs { BrowserTab, wait }
+import random
+import test_tabs { BrowserTab, css, wait }
 import ./helpers { enter, listed, open_sheet, open_touch_screen, text_of }
 
 with test_tabs
@@ -70,4 +71,49 @@ test "a finger scrolls the page from the age, the filters and the clock, and can
   expect text_of(tab, "#age, .filters small, #time") == "15:30 | 15 years | Any | Any | Any"
   _ = swipe(tab, "Years since planting", 15.0 / 40.0, [(85.0, 0.0)])
   expect text_of(tab, "#age") == "25 years"
+}
+
+// These are found by the Tab key, so a slider that's added later is tried too.
+fn sliders_from(tab: BrowserTab, first: Str) -> List<Text> {
+  var found = List<Text>()
+  tab.focus(first)
+  loop {
+    tab.press("tab")
+    if tab.is_focused(first) { return found }
+    if tab.count(css("[type=range]:focus")) == 1 { found.push(tab.name_of(css(":focus"))) }
+  }
+}
+
+fn settings(tab: BrowserTab) -> (Text?, Text) {
+  (tab.stored(:local, "study"), text_of(tab, "#time"))
+}
+
+fn between(edit dice: random.Rng, low: F64, high: F64) -> F64 { low + (high - low) * dice.float() }
+
+test "on every slider, a finger that sets off up or down changes nothing, and a sideways one does" {
+  set_time_limit(10m)
+  (width, height) = each((390, 800), (1180, 820))
+  var dice = random.new(u32(width))
+  tab = open_touch_screen(width, height)
+  if width == 390 { open_sheet(tab) }
+  tab.click("Same spacing for every tree")
+  sliders = sliders_from(tab, "Same spacing for every tree")
+  expect sliders.size
+    == tab.bounding_boxes(
+      css(if width == 390 { "dialog [type=range]" } else { "[type=range]" })
+    ).size
+
+  for slider in sliders {
+    before = settings(tab)
+    for down in [between(edit dice, 30.0, 100.0), between(edit dice, -100.0, -30.0)] {
+      // It leans by up to 40 degrees, and may then turn sideways.
+      right = down * between(edit dice, -0.8, 0.8)
+      path = [(right, down), (between(edit dice, -20.0, 20.0), down)]
+      _ = swipe(tab, slider, between(edit dice, 0.3, 0.7), path)
+      expect settings(tab) == before
+    }
+
+    _ = swipe(tab, slider, 0.2, [(tab.bounding_box(slider).width * 0.5, 4.0)])
+    expect settings(tab) != before
+  }
 }
