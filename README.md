@@ -113,6 +113,13 @@ list wraps, and is never cut off. No finalist has the color of shade or water: t
 (white in the dark look), green and pink. Every amount is written by site/src/words.stet, with
 commas, and a no-break space before its unit.
 
+## Sliders and entries
+
+- A scroll changes no setting, wherever on a slider it starts. A finger sets a slider by a tap, or
+  once it has gone 12 px, and more sideways than up or down. One that sets off up or down sets
+  nothing until it's lifted. That's tested on every slider, with Chromium's emulated touch and not on
+  a real phone. A new slider should be drawn by site/src/views/slider.stet.
+
 ## Where the trunks stand
 
 - "By the curb" is 0.5 m from the strip's edge on the road's side, "By the sidewalk" is 0.5 m from

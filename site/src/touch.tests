@@ -8,9 +8,10 @@ with test_tabs
 // Puts a finger on a slider, `along` of the way from its left end, and moves it to each point in
 // turn. The points are in pixels from where it came down. Returns how far the slider scrolled.
 fn swipe(tab: BrowserTab, slider: Str, along: F64, path: [(F64, F64)]) -> F64 {
-  // This leaves room to scroll either way, clear of the sheet's heading and the phone's bar.
+  // The slider is brought low on the screen, so that there's room to scroll the way that it goes.
+  top = if path[0].1 < 0.0 { 715.0 } else { 640.0 }
   tab.focus(slider)
-  tab.scroll_by(slider, 0.0, tab.bounding_box(slider).y - 680.0)
+  tab.scroll_by(slider, 0.0, tab.bounding_box(slider).y - top)
   wait(1s)
 
   start = tab.bounding_box(slider)
@@ -71,6 +72,32 @@ test "a finger scrolls the page from the age, the filters and the clock, and can
   expect text_of(tab, "#age, .filters small, #time") == "15:30 | 15 years | Any | Any | Any"
   _ = swipe(tab, "Years since planting", 15.0 / 40.0, [(85.0, 0.0)])
   expect text_of(tab, "#age") == "25 years"
+}
+
+test "a finger that wanders sideways before it sets off changes nothing" {
+  tab = open_touch_screen(390, 800)
+  _ = swipe(tab, "Years since planting", each(15.0 / 40.0, 0.8), [(10.0, 0.0), (10.0, -150.0)])
+  expect text_of(tab, "#age") == "15 years" and tab.value("Years since planting") == "15"
+}
+
+test "after a scroll, the keys, a tap and the mouse all still set a slider" {
+  set_time_limit(2m)
+  (tab, slider) = (open_touch_screen(390, 800), "Years since planting")
+  _ = swipe(tab, slider, 0.8, [(0.0, -100.0)])
+  tab.press_in(slider, "right")
+  expect text_of(tab, "#age") == "16 years"
+
+  _ = swipe(tab, slider, 0.8, [(0.0, -100.0)])
+  tab.tap(slider)
+  expect text_of(tab, "#age") == "20 years"
+
+  _ = swipe(tab, slider, 0.8, [(0.0, -100.0)])
+  tab.point_at(slider, 2.0, 12.0)
+  tab.pointer_down()
+  expect text_of(tab, "#age") == "0 years"
+  tab.point_at(slider, tab.bounding_box(slider).width, -50.0)
+  tab.pointer_up()
+  expect text_of(tab, "#age") == "40 years"
 }
 
 // These are found by the Tab key, so a slider that's added later is tried too.

@@ -10,6 +10,7 @@ import ../rules/species { Species }
 import ../state
 import ../words
 import ./filter_form { FilterForm }
+import ./slider { WholeSlider }
 
 data Entry { place: Int, species: Species, name: Text, percent: F64?, trees: Int, liters: Int }
 Entry is fields.Fields
@@ -126,13 +127,12 @@ view AgeField() {
       <span>"Time since planting"</span>
       <output id="age">{words.years(state.age)}</output>
     </div>
-    <input
-      type="range"
+    <WholeSlider
       aria-label="Years since planting"
       min="0"
       max={growth.max_age}
-      value={state.age}
-      on.input={state.set_age(value)}
+      level={state.age}
+      on.slide={state.set_age(value)}
     />
   </div>
 }

@@ -3,6 +3,7 @@ import ../rules/ranking { most_liters, most_soil }
 import ../rules/species { Salt }
 import ../state
 import ../words
+import ./slider { WholeSlider }
 
 table at_least(salt: Salt) -> Str {
   :low      => "Any"
@@ -47,15 +48,14 @@ pub view FilterForm() {
 view Filter(label: Str, reading: Str, level: Int, max: Int, step: Int = 1, on.slide: Int) {
   <div class="field">
     <span>{label}</span>
-    <input
-      type="range"
+    <WholeSlider
       aria-label={label}
       aria-valuetext={reading}
       min="0"
       max={max}
       step={step}
-      value={level}
-      on.input={on.slide(value)}
+      level={level}
+      on.slide={on.slide(value)}
     />
     <small>{reading}</small>
   </div>

@@ -3,6 +3,7 @@ import ../rules/meters { Meters, to_float }
 import ../rules/street { Measure }
 import ../state
 import ../words
+import ./slider { Slider }
 
 pub view LengthField(measure: Measure, label: Str, step: Meters = 0.1) {
   live length = state.street.length_of(measure)
@@ -29,14 +30,13 @@ pub view LengthField(measure: Measure, label: Str, step: Meters = 0.1) {
         "m"
       </span>
     </label>
-    <input
-      type="range"
+    <Slider
       aria-label="{label} slider"
       min="{measure.low}"
       max="{measure.high}"
       step="{step}"
-      value={to_float(@length)}
-      on.input={enter(value)}
+      level={to_float(@length)}
+      on.slide={enter(value)}
     />
     if @kept == @length {
       <small class="danger" role="alert">

@@ -13,7 +13,7 @@ header :global(.crowded) { margin-top: 0.4rem }
 
 .time-field { display: grid; grid-template-columns: var(--play-width) 1fr var(--time-width); align-items: center }
 .time-field button { justify-self: start }
-.time-field input { width: 100%; min-width: 0; margin: 0 }
+.time-field :global(input) { width: 100%; min-width: 0; margin: 0 }
 .time-field span { font-size: 1.15rem; font-weight: 700; font-variant-numeric: tabular-nums; text-align: end }
 
 .better-side {

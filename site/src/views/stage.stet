@@ -10,6 +10,7 @@ import ../state
 import ../words
 import ./crowding { Crowding }
 import ./day_bars { DayBars }
+import ./slider { WholeSlider }
 
 pub view Stage() {
   <section class="panel stage" id="stage">
@@ -82,14 +83,13 @@ view TimeField() {
     >
       if clock.is_playing { <Icon name={icons.pause}/> } else { <Icon name={icons.play}/> }
     </button>
-    <input
-      type="range"
+    <WholeSlider
       aria-label="Time of day"
       aria-valuetext={words.clock_time(clock.minute)}
       min={clock.first_minute}
       max={clock.last_minute}
-      value={clock.minute}
-      on.input={clock.set(value)}
+      level={clock.minute}
+      on.slide={clock.set(value)}
     />
     <span id="time">{words.clock_time(clock.minute)}</span>
   </div>

@@ -4,6 +4,7 @@ import ../state
 import ../words
 import ./compass { Compass }
 import ./length_field { LengthField }
+import ./slider { WholeSlider }
 
 pub view StreetForm() {
   <section class="settings">
@@ -28,13 +29,12 @@ view DirectionField() {
     <div class="field">
       <span>"Direction"</span>
       <output id="direction">"{words.street_direction(@heading)}, {@bearing}°"</output>
-      <input
-        type="range"
+      <WholeSlider
         aria-label="Street direction"
         min="0"
         max="179"
-        value={@bearing}
-        on.input={state.turn_to(@heading - @bearing + value)}
+        level={@bearing}
+        on.slide={state.turn_to(@heading - @bearing + value)}
       />
       <small>"Or drag the compass."</small>
     </div>
