@@ -88,6 +88,18 @@ pub fn chosen_trunks(tab: BrowserTab) -> Text { text_of(tab, ".trunks [aria-pres
 // Returns the box of the first element that matches.
 pub fn box(tab: BrowserTab, selector: Str) -> BoundingBox { tab.bounding_boxes(css(selector))[0] }
 
+pub fn notices(tab: BrowserTab) -> List<Text> { tab.texts(css(".toast > span:not(:empty)")) }
+
+// Expects that this is the only notice, and that all of it is in the window, with nothing over it.
+pub fn expect_in_sight(tab: BrowserTab, notice: Str, width: Int, height: Int) {
+  wait(1s)
+  expect notices(tab) == [Text(notice)]
+  it = box(tab, ".toast")
+  expect 0.0 <= it.x and it.x + it.width <= F64(width)
+  expect 0.0 <= it.y and it.y + it.height <= F64(height)
+  tab.point_at(css(".toast"), it.width / 2.0, it.height / 2.0)
+}
+
 // Returns whether each of the people in the scene has an umbrella up, from left to right.
 pub fn umbrellas(tab: BrowserTab) -> List<Bool> {
   List.filled_by(tab.count(css(".scene .walker")), i => {

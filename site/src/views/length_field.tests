@@ -1,6 +1,9 @@
 import json
-import test_tabs { BrowserTab, open_blank_tab, role }
-import ../helpers { building_lengths, enter, set_heights }
+import test_tabs { BrowserTab, css, open_blank_tab, open_tab, role, wait }
+import ../helpers {
+  building_lengths, enter, expect_in_sight, listed, notices, open_sheet, open_touch_screen,
+  set_heights,
+}
 import ../rules/study { Study }
 
 with test_tabs
@@ -87,4 +90,47 @@ test "every tenth that can be entered comes back from its float exactly" {
   for tenths in 0..=3000 {
     expect Meters.read("{to_float(Meters.units(tenths))}") == Meters.units(tenths)
   }
+}
+
+const pipes_refused = "Your entry for “Trunk to buried pipes” was refused. "
+  + "Enter 0.5 to 10.0 m, to the nearest 0.1. It's still 4.5 m."
+
+fn tap_outside_sheet(tab: BrowserTab) {
+  tab.finger_down(css(".settings-sheet"), 5.0, -60.0)
+  tab.finger_up()
+}
+
+test "on a phone, an entry that's refused as the sheet closes is reported, and a good one isn't" {
+  set_time_limit(3m)
+  is_by_done = each(true, false)
+  tab = open_touch_screen(390, 800)
+  for text in ["1.75", "350", "1,8", "NaN", "", "1.8"] {
+    open_sheet(tab)
+    tab.type("Trunk to buried pipes", text)
+    if is_by_done { tab.tap("Done") } else { tap_outside_sheet(tab) }
+    wait(1s)
+    expect not tab.is_visible("Done")
+    if text == "1.8" {
+      expect notices(tab).is_empty() and listed(tab).size == 2
+    } else {
+      expect_in_sight(tab, pipes_refused, 390, 800)
+      expect listed(tab).size == 12
+      tab.tap("Dismiss")
+    }
+  }
+}
+
+test "on a laptop, a refusal at the foot of the sidebar is all in the window" {
+  tab = open_tab("/")
+  tab.resize(1280, 800)
+  tab.click("Clearances ↓")
+  wait(1s)
+  enter(tab, "Headroom under crown", "3.25")
+  expect_in_sight(
+    tab,
+    "Your entry for “Headroom under crown” was refused. "
+      + "Enter 1.5 to 5.0 m, to the nearest 0.1. It's still 2.4 m.",
+    1280,
+    800,
+  )
 }
