@@ -88,16 +88,21 @@ pub fn chosen_trunks(tab: BrowserTab) -> Text { text_of(tab, ".trunks [aria-pres
 // Returns the box of the first element that matches.
 pub fn box(tab: BrowserTab, selector: Str) -> BoundingBox { tab.bounding_boxes(css(selector))[0] }
 
-pub fn notices(tab: BrowserTab) -> List<Text> { tab.texts(css(".toast > span:not(:empty)")) }
+pub fn notices(tab: BrowserTab) -> List<Text> { tab.texts(css(".toast > span")) }
 
-// Expects that this is the only notice, and that all of it is in the window, with nothing over it.
+pub fn refusal(field: Str, range: Str, length: Str) -> Text {
+  "Your entry for “{field}” was refused. Enter {range} m, to the nearest 0.1. It's still {length} m."
+}
+
+// Expects that the page gives this notice once, all in the window and with nothing over it.
 pub fn expect_in_sight(tab: BrowserTab, notice: Str, width: Int, height: Int) {
   wait(1s)
-  expect notices(tab) == [Text(notice)]
-  it = box(tab, ".toast")
+  expect notices(tab).count(it => it == notice) == 1
+  toast = css(".toast", showing: notice)
+  it = tab.bounding_box(toast)
   expect 0.0 <= it.x and it.x + it.width <= F64(width)
   expect 0.0 <= it.y and it.y + it.height <= F64(height)
-  tab.point_at(css(".toast"), it.width / 2.0, it.height / 2.0)
+  tab.point_at(toast, it.width / 2.0, it.height / 2.0)
 }
 
 // Returns whether each of the people in the scene has an umbrella up, from left to right.

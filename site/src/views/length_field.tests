@@ -1,7 +1,8 @@
 import json
+import random
 import test_tabs { BrowserTab, css, open_blank_tab, open_tab, role, wait }
 import ../helpers {
-  building_lengths, enter, expect_in_sight, listed, notices, open_sheet, open_touch_screen,
+  building_lengths, enter, expect_in_sight, listed, notices, open_sheet, open_touch_screen, refusal,
   set_heights,
 }
 import ../rules/study { Study }
@@ -92,9 +93,6 @@ test "every tenth that can be entered comes back from its float exactly" {
   }
 }
 
-const pipes_refused = "Your entry for “Trunk to buried pipes” was refused. "
-  + "Enter 0.5 to 10.0 m, to the nearest 0.1. It's still 4.5 m."
-
 fn tap_outside_sheet(tab: BrowserTab) {
   tab.finger_down(css(".settings-sheet"), 5.0, -60.0)
   tab.finger_up()
@@ -113,7 +111,7 @@ test "on a phone, an entry that's refused as the sheet closes is reported, and a
     if text == "1.8" {
       expect notices(tab).is_empty() and listed(tab).size == 2
     } else {
-      expect_in_sight(tab, pipes_refused, 390, 800)
+      expect_in_sight(tab, refusal("Trunk to buried pipes", "0.5 to 10.0", "4.5"), 390, 800)
       expect listed(tab).size == 12
       tab.tap("Dismiss")
     }
@@ -126,11 +124,97 @@ test "on a laptop, a refusal at the foot of the sidebar is all in the window" {
   tab.click("Clearances ↓")
   wait(1s)
   enter(tab, "Headroom under crown", "3.25")
-  expect_in_sight(
-    tab,
-    "Your entry for “Headroom under crown” was refused. "
-      + "Enter 1.5 to 5.0 m, to the nearest 0.1. It's still 2.4 m.",
-    1280,
-    800,
-  )
+  expect_in_sight(tab, refusal("Headroom under crown", "1.5 to 5.0", "2.4"), 1280, 800)
+}
+
+// The ways to leave a field, other than Escape.
+table Exit        | width: Int {
+  enter_in_sheet  | 390
+  tab_in_sheet    | 390
+  another_field   | 390
+  done            | 390
+  outside_sheet   | 390
+  push_sheet_away | 390
+  back_button     | 390
+  enter           | 1180
+  shift_tab       | 1180
+  pick_tree       | 1180
+  fix_spacing     | 1180
+  cross_road      | 1180
+  start_over      | 1180
+}
+
+fn leave(tab: BrowserTab, exit: Exit) {
+  match exit {
+    :enter_in_sheet | :enter => tab.press("enter")
+    :tab_in_sheet => tab.press("tab")
+    :shift_tab => tab.press("shift+tab")
+    :another_field => tab.focus("Month")
+    :done => tab.tap("Done")
+    :outside_sheet => tap_outside_sheet(tab)
+    :push_sheet_away => {
+      tab.scroll_by(css(".sheet-top"), 0.0, -5000.0)
+      wait(1s)
+      tab.finger_down(css(".sheet-top"), 150.0, 20.0)
+      tab.finger_move(css(".sheet-top"), 150.0, 380.0)
+      tab.finger_up()
+    }
+    :back_button => tab.fire_event(css(".settings-sheet"), "cancel")
+    :pick_tree => tab.tap("Oryx Thorn")
+    :fix_spacing => tab.tap("Same spacing for every tree")
+    :cross_road => tab.tap(css(`[aria-label="Side of the road"] [aria-pressed=false]`))
+    :start_over => tab.tap("Start over")
+  }
+
+  wait(1s)
+}
+
+fn type_and_leave(tab: BrowserTab, measure: Measure, text: Str, exit: Exit) {
+  tab.store(:local, "study", `{"street":{"is_spacing_fixed":true,"near_height":9,"far_setback":8}}`)
+  tab.reload()
+  if exit.width == 390 { open_sheet(tab) }
+  tab.type(label(measure), text)
+  leave(tab, exit)
+}
+
+test "however a field is left, its entry is either taken, or refused in sight" {
+  set_time_limit(5m)
+  exit = each(Exit.all)
+  var dice = random.new(u32(Int(exit)))
+  tab = open_touch_screen(exit.width, 800)
+
+  // These are the fields that the exit itself takes away or changes.
+  measure = match exit {
+    :fix_spacing => Measure.spacing
+    :cross_road | :start_over => Measure.near_height
+    else => Measure.all[dice.below(Measure.all.size)]
+  }
+
+  for texts in [
+    ["{measure.low}5", "{measure.low - 0.1}", "{measure.high + 0.1}", "1e30"],
+    ["", " ", "-", "."],
+    ["1,8", "NaN", "Infinity", "4 m"],
+  ] {
+    type_and_leave(tab, measure, texts[dice.below(4)], exit)
+    holds = saved_length(tab, measure) else panic("there's a saved study")
+    expect_in_sight(
+      tab,
+      refusal(label(measure), "{measure.low} to {measure.high}", "{holds}"),
+      exit.width,
+      800,
+    )
+  }
+
+  if exit is :cross_road | :start_over { return }
+  type_and_leave(tab, measure, "{measure.high}", exit)
+  expect saved_length(tab, measure) == measure.high and notices(tab).is_empty()
+}
+
+test "Escape drops an entry in the sheet without a word" {
+  tab = open_touch_screen(390, 800)
+  open_sheet(tab)
+  tab.type("Trunk to buried pipes", each("1.8", "1.75", "1,8"))
+  tab.press("escape")
+  wait(1s)
+  expect not tab.is_visible("Done") and notices(tab).is_empty() and listed(tab).size == 12
 }
