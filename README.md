@@ -119,6 +119,12 @@ commas, and a no-break space before its unit.
   once it has gone 12 px, and more sideways than up or down. One that sets off up or down sets
   nothing until it's lifted. That's tested on every slider, with Chromium's emulated touch and not on
   a real phone. A new slider should be drawn by site/src/views/slider.stet.
+- An entry is taken or refused when its field is left in any way, even by closing the sheet. Only
+  Escape drops it. Anything that isn't a length in range is refused, including an empty
+  field, and "1,8" in a language that writes 1.8.
+- A refusal brings up a notice, which names the field, its range and the length that holds. It stays
+  until it's dismissed, that field is given a good length, or another entry is refused. That it's in
+  the window is tested for fourteen ways of leaving a field.
 
 ## Where the trunks stand
 

@@ -114,6 +114,9 @@ output { font-variant-numeric: tabular-nums; font-weight: 600 }
 
 /* Settings */
 
+/* Notices keep clear of the sheet's fields, and of the keyboard that comes up for them. */
+.app:has(.settings-sheet) .toasts { --toasts-inset: 1rem 1rem auto auto }
+
 .settings {
   display: grid;
   grid-template-columns: minmax(0, 1fr);

@@ -1,5 +1,5 @@
-import test_tabs { css, open_tab, role }
-import ./helpers { box, enter, figure, is_about, listed, set_heights, text_of }
+import test_tabs { css, open_tab }
+import ./helpers { box, enter, figure, is_about, listed, notices, refusal, set_heights, text_of }
 
 with test_tabs
 
@@ -72,16 +72,16 @@ test "trees that are crowded together drink more, but their shared shade counts 
 test "a length that's out of range is refused, with the reason" {
   tab = open_tab("/")
   enter(tab, "Sidewalk width", "30")
-  expect tab.texts(role(:alert)) == ["Enter 1.0 to 8.0 m, to the nearest 0.1. It's still 3.0 m."]
+  expect notices(tab) == [refusal("Sidewalk width", "1.0 to 8.0", "3.0")]
   expect tab.value("Sidewalk width") == "3"
   enter(tab, "Sidewalk width", "8")
-  expect tab.count(role(:alert)) == 0 and tab.value("Sidewalk width slider") == "8"
+  expect notices(tab).is_empty() and tab.value("Sidewalk width slider") == "8"
 }
 
 test "a length can be written to the centimeter, as it is on a drawing" {
   tab = open_tab("/")
   enter(tab, "Sidewalk width", "2.50")
-  expect tab.value("Sidewalk width slider") == "2.5" and tab.count(role(:alert)) == 0
+  expect tab.value("Sidewalk width slider") == "2.5" and notices(tab).is_empty()
 }
 
 test "a length that isn't a number changes nothing" {

@@ -98,7 +98,8 @@ pub fn refusal(field: Str, range: Str, length: Str) -> Text {
 pub fn expect_in_sight(tab: BrowserTab, notice: Str, width: Int, height: Int) {
   wait(1s)
   expect notices(tab).count(it => it == notice) == 1
-  toast = css(".toast", showing: notice)
+  place = notices(tab).find(notice) else panic("it's there")
+  toast = css(".toast:nth-child({place + 1})")
   it = tab.bounding_box(toast)
   expect 0.0 <= it.x and it.x + it.width <= F64(width)
   expect 0.0 <= it.y and it.y + it.height <= F64(height)

@@ -1,20 +1,63 @@
 // One of the street's lengths, which can be typed or slid.
+import editing { Draft }
+import widgets/toasts
 import ../rules/meters { Meters, to_float }
 import ../rules/street { Measure }
 import ../state
 import ../words
 import ./slider { Slider }
 
+data Refusal { measure: Measure, label: Text }
+
+// The latest refusal is kept here, since its field may be out of sight by now, or off the page.
+var refused: Refusal? = none
+
+live notice = @refused.map(it => {
+  "Your entry for “{it.label}” was refused. "
+    + "Enter {it.measure.low} to {words.length(it.measure.high)}, to the nearest 0.1. "
+    + "It's still {words.length(state.street.length_of(it.measure))}."
+})
+
+task report_refusal {
+  restart on @notice
+
+  _ = await toasts.show_with_button(@notice else return, "OK", kind: :error, duration: 0s)
+  @refused = none
+}
+
 pub view LengthField(measure: Measure, label: Str, step: Meters = 0.1) {
   live length = state.street.length_of(measure)
 
-  // This is the length that was kept when an entry was refused. The warning goes once it changes.
-  var kept: Meters? = none
-
   // The fields hold floats, since one that holds Meters refuses "2.50" for its second place.
-  fn enter(number: F64) {
-    is_taken = Meters.read("{number}") is some(entered) and state.resize(measure, entered)
-    @kept = if is_taken { none } else { @length }
+  var typed = Draft.of(to_float(@length))
+  var is_typing = false
+
+  // An entry that was taken keeps the planner's own spelling.
+  fn show_length() {
+    if @typed.value() != to_float(@length) { @typed.set(to_float(@length)) }
+    @is_typing = false
+  }
+
+  task follow_the_street {
+    restart on @length
+
+    show_length()
+  }
+
+  // The browser sends no change for a field that's removed, as when the sheet is pushed away.
+  task finish_on_removal {
+    on_exit(() => if @is_typing { enter(@typed.value()) })
+    await until false
+  }
+
+  fn enter(entry: F64?) {
+    if entry is some(number)
+        and Meters.read("{number}") is some(entered)
+        and state.resize(measure, entered) {
+      if @refused?.measure == measure { @refused = none }
+    } else {
+      @refused = Refusal { measure, label }
+    }
   }
 
   <div class="field">
@@ -24,8 +67,13 @@ pub view LengthField(measure: Measure, label: Str, step: Meters = 0.1) {
         <input
           aria-label={label}
           inputmode="decimal"
-          value={to_float(@length)}
-          on.change={enter(value)}
+          value={edit @typed}
+          on.input={@is_typing = true}
+          on.change={
+            enter(@typed.value())
+            show_length()
+          }
+          on.keydown.escape={show_length()}
         />
         "m"
       </span>
@@ -38,10 +86,5 @@ pub view LengthField(measure: Measure, label: Str, step: Meters = 0.1) {
       level={to_float(@length)}
       on.slide={enter(value)}
     />
-    if @kept == @length {
-      <small class="danger" role="alert">
-        "Enter {measure.low} to {words.length(measure.high)}, to the nearest 0.1. It's still {words.length(@length)}."
-      </small>
-    }
   </div>
 }

@@ -57,7 +57,7 @@ test "every field takes a length that's in range, however it's spelled" {
       else => plain
     })
 
-    expect saved_length(tab, measure) == length and tab.count(role(:alert)) == 0
+    expect saved_length(tab, measure) == length and notices(tab).is_empty()
   }
 }
 
@@ -66,7 +66,7 @@ test "a length between two tenths isn't rounded, and the planner is told why it'
   for text in ["2.55", "2.5001", "1e30"] {
     enter(tab, "Sidewalk width", text)
     expect saved_length(tab, :sidewalk) == 3.0
-    expect tab.texts(role(:alert)) == ["Enter 1.0 to 8.0 m, to the nearest 0.1. It's still 3.0 m."]
+    expect notices(tab) == [refusal("Sidewalk width", "1.0 to 8.0", "3.0")]
   }
 }
 
@@ -76,15 +76,25 @@ test "a building's length that's out of range or too fine is refused, and the ol
   field = each("Height on this side", "Height across the road")
   for text in ["200.1", "-1", "12.55"] {
     enter(tab, field, text)
-    expect tab.texts(role(:alert))
-      == ["Enter 0.0 to 200.0 m, to the nearest 0.1. It's still 5.0 m."]
+    expect notices(tab) == [refusal(field, "0.0 to 200.0", "5.0")]
     expect building_lengths(tab) == ["5", "5", "7"]
   }
 
   enter(tab, "Far curb to wall", "60.1")
-  expect tab.texts(role(:alert)).last()
-    == "Enter 0.0 to 60.0 m, to the nearest 0.1. It's still 7.0 m."
+  expect notices(tab) == [refusal("Far curb to wall", "0.0 to 60.0", "7.0")]
   expect building_lengths(tab) == ["5", "5", "7"]
+}
+
+test "a refusal stays until it's dismissed, and the same entry brings it back" {
+  (tab, text) = (open_tab("/"), each("30", "wide", ""))
+  for button in ["OK", "Dismiss"] {
+    enter(tab, "Sidewalk width", text)
+    enter(tab, "Block length", "50")
+    wait(10m)
+    expect notices(tab) == [refusal("Sidewalk width", "1.0 to 8.0", "3.0")]
+    tab.click(button)
+    expect notices(tab).is_empty() and tab.value("Sidewalk width") == "3"
+  }
 }
 
 test "every tenth that can be entered comes back from its float exactly" {
@@ -138,10 +148,11 @@ table Exit        | width: Int {
   back_button     | 390
   enter           | 1180
   shift_tab       | 1180
-  pick_tree       | 1180
+  elsewhere       | 1180
   fix_spacing     | 1180
   cross_road      | 1180
   start_over      | 1180
+  turn_tablet     | 1180
 }
 
 fn leave(tab: BrowserTab, exit: Exit) {
@@ -160,10 +171,11 @@ fn leave(tab: BrowserTab, exit: Exit) {
       tab.finger_up()
     }
     :back_button => tab.fire_event(css(".settings-sheet"), "cancel")
-    :pick_tree => tab.tap("Oryx Thorn")
+    :elsewhere => tab.tap(css("h1"))
     :fix_spacing => tab.tap("Same spacing for every tree")
     :cross_road => tab.tap(css(`[aria-label="Side of the road"] [aria-pressed=false]`))
     :start_over => tab.tap("Start over")
+    :turn_tablet => tab.resize(800, 1180)
   }
 
   wait(1s)
@@ -171,10 +183,14 @@ fn leave(tab: BrowserTab, exit: Exit) {
 
 fn type_and_leave(tab: BrowserTab, measure: Measure, text: Str, exit: Exit) {
   tab.store(:local, "study", `{"street":{"is_spacing_fixed":true,"near_height":9,"far_setback":8}}`)
+  tab.resize(exit.width, 800)
   tab.reload()
   if exit.width == 390 { open_sheet(tab) }
   tab.type(label(measure), text)
   leave(tab, exit)
+
+  // Stet has a message of its own for text that isn't a number, which gives no range.
+  expect tab.count(role(:alert)) == 0
 }
 
 test "however a field is left, its entry is either taken, or refused in sight" {
@@ -197,12 +213,9 @@ test "however a field is left, its entry is either taken, or refused in sight" {
   ] {
     type_and_leave(tab, measure, texts[dice.below(4)], exit)
     holds = saved_length(tab, measure) else panic("there's a saved study")
-    expect_in_sight(
-      tab,
-      refusal(label(measure), "{measure.low} to {measure.high}", "{holds}"),
-      exit.width,
-      800,
-    )
+    message = refusal(label(measure), "{measure.low} to {measure.high}", "{holds}")
+    (width, height) = if exit is :turn_tablet { (800, 1180) } else { (exit.width, 800) }
+    expect_in_sight(tab, message, width, height)
   }
 
   if exit is :cross_road | :start_over { return }
@@ -210,11 +223,13 @@ test "however a field is left, its entry is either taken, or refused in sight" {
   expect saved_length(tab, measure) == measure.high and notices(tab).is_empty()
 }
 
-test "Escape drops an entry in the sheet without a word" {
-  tab = open_touch_screen(390, 800)
-  open_sheet(tab)
+test "Escape drops an entry without a word, in the sheet or the sidebar" {
+  width = each(390, 1180)
+  tab = open_touch_screen(width, 800)
+  if width == 390 { open_sheet(tab) }
   tab.type("Trunk to buried pipes", each("1.8", "1.75", "1,8"))
   tab.press("escape")
+  tab.press("tab")
   wait(1s)
   expect not tab.is_visible("Done") and notices(tab).is_empty() and listed(tab).size == 12
 }
