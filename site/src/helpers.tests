@@ -83,6 +83,11 @@ pub fn building_lengths(tab: BrowserTab) -> List<Text> {
   ["Height on this side", "Height across the road", "Far curb to wall"].map(it => tab.value(it))
 }
 
+// Returns "Sidewalk to wall" and "Far curb to wall".
+pub fn wall_lengths(tab: BrowserTab) -> List<Text> {
+  ["Sidewalk to wall", "Far curb to wall"].map(it => tab.value(it))
+}
+
 pub fn chosen_trunks(tab: BrowserTab) -> Text { text_of(tab, ".trunks [aria-pressed=true]") }
 
 // Returns the box of the first element that matches.
