@@ -179,8 +179,30 @@ pub fn Street.on_side(self, heading: Heading) -> Street {
   Street { ..side, heading }
 }
 
-// Crossing back restores the street, and two tabs that choose the same side only cross once.
+// A building as it's seen from the road, whichever side the sidewalk is on.
+spec data Building { height: Meters, from_curb: Meters }
+
+spec fn near_building(street: Street) -> Building {
+  Building {
+    height: street.near_height,
+    from_curb: street.strip + street.sidewalk + street.setback,
+  }
+}
+
+spec fn far_building(street: Street) -> Building {
+  Building { height: street.far_height, from_curb: street.far_setback }
+}
+
 pub proof fn buildings_stay_put(street: Street, heading: Heading) {
+  // Crossing moves neither building, if the sidewalk would end 0 to 10 m from the far one.
+  spec back_of_sidewalk = street.strip + street.sidewalk
+  claim if street.has_buildings()
+      and back_of_sidewalk <= street.far_setback <= back_of_sidewalk + 10.0 {
+    near_building(street.other_side()) == far_building(street)
+      and far_building(street.other_side()) == near_building(street)
+  }
+
+  // Crossing back restores the street, and two tabs that choose the same side only cross once.
   claim street.other_side().other_side() == street
   claim street.on_side(heading).on_side(heading) == street.on_side(heading)
 }

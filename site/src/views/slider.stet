@@ -23,7 +23,9 @@ pub view Slider(level: F64, on.slide: F64, ...input) {
     :landed(from) = @finger else return
     touch = browser.event_of(handle)?.as<TouchEvent>()?.changed_touches.first() else return
     (across, along) = ((touch.client_x - from.x).abs(), (touch.client_y - from.y).abs())
-    if max(across, along) >= slack { @finger = if across > along { :dragging } else { :scrolling } }
+    if max(across, along) >= slack {
+      @finger = if across > along { :dragging } else { :scrolling }
+    }
   }
 
   fn offer(wanted: F64) {
