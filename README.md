@@ -47,9 +47,12 @@ heights and "Far curb to wall" are proved to change no exclusion, count of trees
 "Buildings already shade all" is proved to mean every square at each of the moments that are
 counted. The sun may still reach the sidewalk between them.
 
-**Crossing the road** is proved to move the sidewalk to the opposite side, swap the two heights and
-change nothing else. Choosing a side twice is proved to be the same as once. That the buttons cross,
-and that the slider and the compass don't, is only tested.
+**Crossing the road** is proved to move the sidewalk to the opposite side and swap the two heights.
+Where there are buildings, and the new "Sidewalk to wall" would be 0 to 10 m, it's proved to keep each
+wall as far from its own curb. Otherwise it's proved to keep both distances as entered, and it never
+changes anything else. Crossing twice is proved to give back the same street, and choosing a side
+twice to be the same as once. That the buttons cross, and that the slider and the compass don't, is
+only tested. So are the notices, and that the hint's figure is the one that the list then shows.
 
 **The trunks** are proved to stand 0.5 m from the chosen edge of a strip that's over 1 m wide, and
 otherwise in its middle. It's proved that this side's wall is measured from there, and that resizing
@@ -162,9 +165,16 @@ commas, and a no-break space before its unit.
   at 0, every figure, place and exclusion is what the trees alone give.
 - The list says that buildings shade all of the sidewalk only if they miss no square at any of the
   moments that are counted.
-- Buildings stay put. Choosing the other side swaps the two heights and keeps every other length,
-  and turning the street swaps nothing. In a tab that missed another's save, choosing a side swaps
-  them if it's over a quarter turn from the side that was saved, so two tabs can't swap them twice.
+- Buildings stay put. Choosing the other side swaps the two heights, and turning the street swaps
+  nothing. In a tab that missed another's save, choosing a side only crosses if it's over a quarter
+  turn from the side that was saved, so two tabs can't cross twice.
+- While either height is above 0, crossing keeps each wall as far from its own curb. "Far curb to
+  wall" becomes the strip, the sidewalk and the old "Sidewalk to wall" together. "Sidewalk to wall"
+  becomes the old "Far curb to wall" less the strip and the sidewalk, and trees are judged by it. A
+  notice gives the two lengths if they change. With both heights at 0, they're kept.
+- If the new "Sidewalk to wall" would be under 0 or over 10 m, there's no hint to cross. Crossing
+  then swaps only the heights, and a notice says that both distances need checking. Either notice
+  stays until it's dismissed or the street is changed.
 - Buildings' shadows are violet. The scene doesn't draw the buildings themselves, so its sun stays in
   sight behind them. "Room to grow" draws this side's, and only marks the wall if its height is 0.
 - Studies and links from before there were buildings open with none, and 7 m to the far wall.

@@ -26,7 +26,7 @@ test "choosing the other side swaps the heights, and turning the street doesn't"
   enter(tab, "Far curb to wall", "9")
   for _ in 0..2 {
     tab.click("West side")
-    expect building_lengths(tab) == ["30", "15", "9"] and tab.value("Sidewalk to wall") == "2"
+    expect building_lengths(tab) == ["30", "15", "7"] and tab.value("Sidewalk to wall") == "4"
   }
 
   tab.click("East side")

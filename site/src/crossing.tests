@@ -1,9 +1,14 @@
 // What crossing the road does with the buildings. The figures are those that the owner gave.
+import json
+import random
 import test_tabs { BrowserTab, css, open_tab }
 import ./helpers {
-  building_lengths, enter, expect_alone, figure, leader, listed, notices, set_heights, text_of,
-  wall_lengths,
+  box, building_lengths, enter, expect_alone, expect_in_sight, figure, leader, listed, notices,
+  open_sheet, set_heights, text_of, wall_lengths,
 }
+import ./rules/meters { Meters }
+import ./rules/street { Trunks }
+import ./rules/study { Study }
 
 with test_tabs
 
@@ -66,4 +71,58 @@ test "if the far wall can't be entered as this side's, there's no hint, and cros
   tab.click("East side")
   expect building_lengths(tab) == ["0", "20", length] and wall_lengths(tab) == ["2", length]
   expect notices(tab) == [Text(needs_checking)]
+}
+
+test "the notice goes once the street is changed, and there's none if the lengths stay" {
+  tab = open_west_side("20", "40")
+  tab.click("East side")
+  tab.click("East side")
+  tab.type("Years since planting", "3")
+  expect notices(tab) == [Text(needs_checking)]
+  enter(tab, "Far curb to wall", "7")
+  expect notices(tab).is_empty()
+  tab.click("West side")
+  expect wall_lengths(tab) == ["2", "7"] and notices(tab).is_empty()
+}
+
+test "on a phone, the notice is in sight above the sheet" {
+  tab = open_west_side("20", "15")
+  tab.resize(390, 800)
+  open_sheet(tab)
+  tab.click("East side")
+  expect_in_sight(tab, moved("10.0", "7.0"), 390, 800)
+  expect not box(tab, ".toast").overlaps(box(tab, ".settings-sheet"))
+}
+
+test "the hint's figure is the one that the list then shows, and crossing back restores the street" {
+  set_time_limit(2m)
+  var dice = random.new(1), hints = 0
+  tab = open_tab("/")
+  for _ in 0..30 {
+    site = Street {
+      heading: 150 + dice.below(60),
+      strip: Meters.units(15 + dice.below(20)),
+      trunks: Trunks.all[dice.below(3)],
+      setback: Meters.units(dice.below(101)),
+      near_height: Meters.units(dice.below(200)),
+      far_height: Meters.units(dice.below(200)),
+      far_setback: Meters.units(dice.below(200)),
+    }
+
+    saved = json.encode(Study { street: site })
+    tab.store(:local, "study", saved)
+    (tree, promised) = (text_of(tab, ".stage h2"), text_of(tab, ".better-side strong"))
+    if promised.is_empty() {
+      tab.click(css(`[aria-label="Side of the road"] [aria-pressed=false]`))
+    } else {
+      hints += 1
+      tab.click("Cross the road")
+      expect figure(tab, tree, ".shade-figure") == promised
+    }
+
+    tab.click(css(`[aria-label="Side of the road"] [aria-pressed=false]`))
+    expect tab.stored(:local, "study") == saved
+  }
+
+  expect hints >= 10
 }

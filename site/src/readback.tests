@@ -366,8 +366,14 @@ fn expect_stage(tab: BrowserTab, choices: Choices, tree: Species) {
   expect text_of(tab, ".better-side span") == (advice(choices, tree) else "")
 }
 
-// The other side of the road is mentioned if it would gain five points or more.
+// The other side of the road is mentioned if it would gain five points or more, and the buildings
+// could be left where they stand.
 fn advice(choices: Choices, tree: Species) -> Text? {
+  site = choices.study.street
+  if has_buildings(site) and not (0 <= site.far_setback - site.strip - site.sidewalk <= 10) {
+    return none
+  }
+
   var crossed = choices
   crossed.study.street = choices.study.street.other_side()
   (here, there) = (try choices.assess(tree)?.percent(), try crossed.assess(tree)?.percent())

@@ -9,7 +9,7 @@ import ./rules/ranking { Filters, LiterLimit, SoilLimit }
 import ./rules/shelf { Shelf }
 import ./rules/shortlist { max_finalists }
 import ./rules/species { Salt, Species }
-import ./rules/street { Heading, Measure, Trunks }
+import ./rules/street { Heading, Measure, Street, Trunks }
 import ./rules/study { Study }
 import ./rules/sun { City, Month }
 import ./rules/times { Hour }
@@ -58,7 +58,6 @@ pub fn pick(tree: Species) { @picked = tree }
 // A tab that was frozen may have missed a save. So each of these writes just one setting into the
 // newest study, and none takes a whole street, or flips a setting that the planner hasn't seen.
 pub fn turn_to(heading: Heading) { @saved.change(it => it.street.heading = heading) }
-pub fn choose_side(heading: Heading) { @saved.change(it => it.street = it.street.on_side(heading)) }
 pub fn place_trunks(place: Trunks) { @saved.change(it => it.street.trunks = place) }
 pub fn fix_spacing(is_fixed: Bool) { @saved.change(it => it.street.is_spacing_fixed = is_fixed) }
 pub fn set_month(month: Month) { @saved.change(it => it.times.month = month) }
@@ -68,6 +67,15 @@ pub fn limit_water(liters: LiterLimit) { @saved.change(it => it.filters.liters =
 pub fn require_salt(salt: Salt) { @saved.change(it => it.filters.salt = salt) }
 pub fn limit_soil(soil: SoilLimit) { @saved.change(it => it.filters.soil = soil) }
 pub fn clear_filters() { @saved.change(it => it.filters = Filters {}) }
+
+// Returns the street as it was.
+pub fn choose_side(heading: Heading) -> Street {
+  @saved.change(it => {
+    before = it.street
+    it.street = before.on_side(heading)
+    before
+  })
+}
 
 // Returns false if the length is out of range.
 pub fn resize(measure: Measure, length: Meters) -> Bool {

@@ -1,7 +1,6 @@
 import json
 import test_tabs { BrowserTab, css, open_blank_tab, open_tab }
 import ./helpers { enter }
-import ./rules/street { Street }
 import ./rules/times { Times }
 
 with test_tabs
@@ -128,6 +127,11 @@ fn work(tab: BrowserTab, control: Control, edit study: Study) {
 fn go_east(edit site: Street) {
   if F64(site.heading + 90).to_radians().sin() < -0.001 {
     site = Street { ..site, near_height: site.far_height, far_height: site.near_height }
+    (near, far) =
+      (site.far_setback - site.strip - site.sidewalk, site.strip + site.sidewalk + site.setback)
+    if site.near_height + site.far_height > 0 and 0 <= near <= 10 {
+      site = Street { ..site, setback: near, far_setback: far }
+    }
   }
 
   site.heading = 0
@@ -155,9 +159,9 @@ test "a control changes just its own setting, whatever was saved meanwhile" (
   expect_only_its_change(control, missed)
 }
 
-test "a tab that missed another's crossing doesn't swap the heights again" {
+test "a tab that missed another's crossing doesn't swap the buildings again" {
   (control, heading) = (each(Control.side, Control.cross), each(0, 90, 91, 180, 269, 270))
-  site = Street { heading, near_height: 15.0, far_height: 30.0 }
+  site = Street { heading, near_height: 15.0, far_height: 30.0, far_setback: 9.0 }
   expect_only_its_change(control, Study { street: site })
 }
 

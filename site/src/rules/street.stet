@@ -151,21 +151,50 @@ pub fn Street.trunk_y(self) -> F64 { to_float(@twice_trunk_y()) / 2.0 }
 // The width of a crown, or of a spread of roots, that would just touch the wall.
 pub fn Street.wall_room(self) -> Meters { @strip - @twice_trunk_y() + (@sidewalk + @setback) * 2 }
 
+// What "Sidewalk to wall" would be across the road, or none if that's out of its range.
+fn Street.setback_across(self) -> Setback? { Setback.of(@far_setback - @strip - @sidewalk) }
+
+// Whether there are buildings that crossing the road can't leave where they stand.
+pub fn Street.crossing_moves_walls(self) -> Bool {
+  claim result
+    == (@has_buildings() and not (@strip + @sidewalk <= @far_setback <= @strip + @sidewalk + 10.0))
+
+  @has_buildings() and @setback_across() is none
+}
+
 // The same street, with its sidewalk and trees on the other side of the road. The buildings stay
 // put, so the far ones become the near ones.
 pub fn Street.other_side(self) -> Street {
   claim (result.heading - @heading).abs() == 180
   claim result.near_height == @far_height and result.far_height == @near_height
-  claim Street { ..result, heading: @heading, near_height: @near_height, far_height: @far_height }
-    == self
+  claim if not @has_buildings() or @crossing_moves_walls() {
+    result.setback == @setback and result.far_setback == @far_setback
+  }
 
-  Street {
+  claim self == Street {
+    ..result,
+    heading: @heading,
+    near_height: @near_height,
+    far_height: @far_height,
+    setback: @setback,
+    far_setback: @far_setback,
+  }
+
+  swapped = Street {
     ..self,
     heading: (@heading + 180) % 360,
     near_height: @far_height,
     far_height: @near_height,
   }
+
+  if @has_buildings() and @setback_across() is some(setback) {
+    return Street { ..swapped, setback, far_setback: @strip + @sidewalk + @setback }
+  }
+
+  swapped
 }
+
+pub fn Street.is_across(self, heading: Heading) -> Bool { 90 < (heading - @heading).abs() < 270 }
 
 // The street with its sidewalk on the side that a heading stands for. If the street has been turned
 // since that side was offered, this only crosses the road if the other side is the closer match.
@@ -174,8 +203,7 @@ pub fn Street.on_side(self, heading: Heading) -> Street {
   claim if heading == @heading { result == self }
   claim if heading == @other_side().heading { result == @other_side() }
 
-  is_across = 90 < (heading - @heading).abs() < 270
-  side = if is_across { @other_side() } else { self }
+  side = if @is_across(heading) { @other_side() } else { self }
   Street { ..side, heading }
 }
 

@@ -17,7 +17,8 @@ pub view Method() {
       <p>
         "Buildings shade a square when the line from its center to the sun meets either wall below its top. "
         "A tree is credited with just the shade that it adds, as a share of the whole sidewalk, and one that "
-        "shows 0.0% wins no badge. Crossing the road swaps the two heights, and turning the street doesn't."
+        "shows 0.0% wins no badge. Crossing the road swaps the two heights, and turning the street doesn't. "
+        "Crossing also keeps each building as far from its own curb, unless the page says that it can't."
       </p>
     </section>
     <section>

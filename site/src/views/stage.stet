@@ -6,6 +6,7 @@ import ../drawings/scene { Scene }
 import ../rules/assessment { Assessment, assess }
 import ../rules/snapshot { Snapshot }
 import ../clock
+import ../crossing
 import ../state
 import ../words
 import ./crowding { Crowding }
@@ -105,8 +106,11 @@ view BetterSide(here: Assessment) {
   // The tree is picked so that it stays on show, even if another is better over there.
   fn cross() {
     state.pick(here.species)
-    state.choose_side(@across.heading)
+    crossing.choose_side(@across.heading)
   }
+
+  // The figure would be for buildings that aren't where they stand.
+  if state.street.crossing_moves_walls() { return }
 
   if @share is some(there) and here.percent() is some(percent) and there >= percent + notable_gain {
     <p class="better-side">
