@@ -130,6 +130,25 @@ test "where buildings shade everything, trees add nothing, and the hint points a
   expect figure(tab, "Oryx Thorn", ".shade-figure") == "49.5%"
 }
 
+test "trees are only said to add nothing if the sun never gets between the buildings" {
+  tab = open_tab("/")
+  tab.type("Month", "December")
+  choose_hours(tab, 9, 10)
+  tab.type("Street direction", "135")
+  tab.click("Southwest side")
+  set_heights(tab, "200", "200")
+  tab.type("Time of day", "560")
+  expect text_of(tab, ".by-buildings strong") == "0 m²"
+  expect text_of(tab, ".buildings-alone")
+    == "Buildings shade all of this sidewalk at the moments that are counted, but the sun reaches it in between."
+  expect tab.texts(css(".shade-figure")) == List.filled(12, Text("0.0%"))
+
+  tab.click("Start over")
+  tab.click("West side")
+  set_heights(tab, "20", "0")
+  expect text_of(tab, ".buildings-alone") == all_shaded
+}
+
 test "over a whole day, both walls count, from either side of the road" {
   tab = open_tab("/")
   choose_hours(tab, 9, 16)

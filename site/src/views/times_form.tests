@@ -1,5 +1,5 @@
 import test_tabs { BrowserTab, css, open_tab, role }
-import ../helpers { figure, is_about, text_of }
+import ../helpers { choose_hours, figure, is_about, text_of }
 
 with test_tabs
 
@@ -54,6 +54,16 @@ test "with no hours, or only dark ones, there's a reason in place of the shade" 
   tab.type("Month", "December")
   expect tab.texts(role(:alert))
     == ["The sun is down in all of your hours in December, so there's no shade to rank."]
+}
+
+test "the sun isn't said to be down for all of an hour in whose last minutes it rises" {
+  tab = open_tab("/")
+  tab.type("Month", "November")
+  choose_hours(tab, 6, 7)
+  tab.type("Time of day", "419")
+  expect text_of(tab, ".readout") != "The sun is down."
+  expect tab.texts(role(:alert))
+    == ["The sun is down at the moments that are counted in November, so there's no shade to rank."]
 }
 
 test "the page points out when the other side of the road would do better" {
