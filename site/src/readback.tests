@@ -232,7 +232,7 @@ fn has_buildings(site: Street) -> Bool { site.near_height + site.far_height > 0 
 
 fn about_buildings(study: Study) -> Text {
   if not has_buildings(study.street) { return "" }
-  match assessment.baseline(study.street, study.times.suns()) {
+  match assessment.baseline(study.street, study.times) {
     :sunless => ""
     :part(share) => "Buildings alone shade {words.percent(share)} of the sidewalk in your hours."
     :whole => "Buildings already shade all of this sidewalk in your hours. Trees would add nothing."

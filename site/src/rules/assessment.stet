@@ -9,6 +9,7 @@ import ./shadow
 import ./species { Species }
 import ./street { Street, Trunks }
 import ./sun { Sun }
+import ./times { Times }
 
 // `added`, `by_buildings` and `possible` count the sidewalk's squares, once for each of the
 // `samples` of the sun. The trees have only `added` those that no building shades.
@@ -186,7 +187,7 @@ pub proof fn moving_the_trunks(
   claim row.plant(species, moved) == row.plant(species, street)
   claim suns.sum(sun => by_buildings_at(sun, moved))
     == suns.sum(sun => by_buildings_at(sun, street))
-  claim identical(baseline(moved, suns), baseline(street, suns))
+  claim identical(baseline_at(moved, suns), baseline_at(street, suns))
   claim if assess(species, street, age, suns) is some(before)
       and assess(species, moved, age, suns) is some(after) {
     after.trees == before.trees
@@ -202,7 +203,25 @@ pub proof fn moving_the_trunks(
 // What the buildings alone do for the sidewalk, whatever is planted.
 pub type Baseline = sunless | part(percent: F64) | whole
 
-pub fn baseline(street: Street, suns: [Sun]) -> Baseline {
+spec fn is_out_of_sun(street: Street, times: Times, minute: Int) -> Bool {
+  up = sun.position(times.city, times.month, minute) else return true
+  every line in 0..street.sidewalk.units {
+    shade.is_walled_off(line, buildings.slant_of(up, street.heading), street)
+  }
+}
+
+pub fn baseline(street: Street, times: Times) -> Baseline {
+  // Trees are never said to add nothing to a sidewalk that the sun reaches in the chosen hours.
+  claim if result is :whole {
+    every hour in times.hours {
+      every minute in hour * 60..hour * 60 + 60 { is_out_of_sun(street, times, minute) }
+    }
+  }
+
+  baseline_at(street, times.suns())
+}
+
+fn baseline_at(street: Street, suns: [Sun]) -> Baseline {
   spec shaded = suns.sum(sun => by_buildings_at(sun, street))
   spec whole = suns.size * street.sidewalk.units * street.block.units
   claim (result is :sunless) == suns.is_empty()

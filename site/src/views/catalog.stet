@@ -99,7 +99,7 @@ view LeftOut() {
 }
 
 view BuildingsAlone() {
-  live baseline = assessment.baseline(state.street, state.suns)
+  live baseline = assessment.baseline(state.street, state.times)
 
   if @baseline is :sunless { return }
   <p class="buildings-alone">
