@@ -30,7 +30,7 @@ leaves the old value in force.
 **Shade is averaged over three moments in each chosen hour.** It's proved that these are 10, 30 and
 50 minutes past, once each, in the chosen city and month, leaving out just those when the sun is
 under one degree high. The list's and the cards' percentages and areas are proved to be the average
-over those moments, out of the whole sidewalk. No rule about shade covers the minutes in between, so
+over those moments, out of the whole sidewalk. No figure covers the minutes in between, so
 an hour's figure can be ten points or more out near sunrise or sunset, or between tall buildings.
 The sun's position is only tested, to a quarter of a degree of an almanac's formula, in every city
 and month at every minute from 06:00 to 19:00.
@@ -44,8 +44,11 @@ shades is only tested, against rays traced on generated streets.
 **A taller building never raises a tree's added shade,** and never lowers the total. That's proved,
 and so is that with both heights at 0, a tree keeps every square that its crowns shade. The two
 heights and "Far curb to wall" are proved to change no exclusion, count of trees or water total.
-"Buildings already shade all" is proved to mean every square at each of the moments that are
-counted. The sun may still reach the sidewalk between them.
+
+**"Buildings already shade all"** is proved to mean every square, at every minute of the chosen hours
+when the sun is up. It's proved that "the sun reaches it in between" is given just when they shade
+every square at the moments that are counted, and miss one at some other minute. "The sun is down in
+all of your hours" is proved to go by every minute too.
 
 **Crossing the road** is proved to move the sidewalk to the opposite side and swap the two heights.
 Where there are buildings, and the new "Sidewalk to wall" would be 0 to 10 m, it's proved to keep each
@@ -163,8 +166,10 @@ commas, and a no-break space before its unit.
   which is never over 100%. Each is rounded by itself, so what's shown may not quite add up.
 - Raising a building never raises a tree's added shade, and never lowers the total. With both heights
   at 0, every figure, place and exclusion is what the trees alone give.
-- The list says that buildings shade all of the sidewalk only if they miss no square at any of the
-  moments that are counted.
+- The list says that buildings shade all of the sidewalk only if they miss no square at any minute
+  of the chosen hours, from :00 to :59, when the sun is at least one degree high. If that's only so
+  at the moments that are counted, it says that the sun reaches the sidewalk in between. The figures
+  still go by those moments.
 - Buildings stay put. Choosing the other side swaps the two heights, and turning the street swaps
   nothing. In a tab that missed another's save, choosing a side only crosses if it's over a quarter
   turn from the side that was saved, so two tabs can't cross twice.
@@ -195,7 +200,8 @@ commas, and a no-break space before its unit.
   the block is too short, and nothing about headroom.
 - Shade is averaged over three moments in each chosen hour, on the 21st of the month. Moments when
   the sun is under one degree high are left out. A figure for an hour near sunrise or sunset can be
-  ten points or more out, as the page says. So can one between tall buildings, which it doesn't say.
+  ten points or more out, and so can one between tall buildings, as the page says. If the sun is only
+  up between those moments, there are no figures, and the list says that it's down at those moments.
 - The growth chart joins 13 ages, and in a trial was up to 5 points out between them.
 - Crowns are solid spheroids on level ground. Trunks cast no shadows, and there's no clearance for
   trucks, as the page says.

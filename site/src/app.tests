@@ -109,7 +109,7 @@ test "the page says what its figures can miss" {
   tab = open_tab("/")
   expect tab.has_text(
     css(".method section", showing: "How shade is counted"),
-    "A figure for an hour near sunrise or sunset can be ten points or more out.",
+    "A figure for an hour near sunrise or sunset can be ten points or more out. So can one between tall buildings,",
   )
   expect tab.has_text(css(".method"), "Headroom for trucks and buses isn't checked separately.")
   expect tab.has_text(css(".method"), "A tree is credited with just the shade that it adds")

@@ -235,6 +235,7 @@ fn about_buildings(study: Study) -> Text {
   match assessment.baseline(study.street, study.times) {
     :sunless => ""
     :part(share) => "Buildings alone shade {words.percent(share)} of the sidewalk in your hours."
+    :whole_when_counted => "Buildings shade all of this sidewalk at the moments that are counted, but the sun reaches it in between."
     :whole => "Buildings already shade all of this sidewalk in your hours. Trees would add nothing."
   }
 }

@@ -201,7 +201,7 @@ pub proof fn moving_the_trunks(
 }
 
 // What the buildings alone do for the sidewalk, whatever is planted.
-pub type Baseline = sunless | part(percent: F64) | whole
+pub type Baseline = sunless | part(percent: F64) | whole_when_counted | whole
 
 spec fn is_out_of_sun(street: Street, times: Times, minute: Int) -> Bool {
   up = sun.position(times.city, times.month, minute) else return true
@@ -210,20 +210,45 @@ spec fn is_out_of_sun(street: Street, times: Times, minute: Int) -> Bool {
   }
 }
 
-pub fn baseline(street: Street, times: Times) -> Baseline {
-  // Trees are never said to add nothing to a sidewalk that the sun reaches in the chosen hours.
-  claim if result is :whole {
-    every hour in times.hours {
-      every minute in hour * 60..hour * 60 + 60 { is_out_of_sun(street, times, minute) }
-    }
+spec fn is_always_out_of_sun(street: Street, times: Times) -> Bool {
+  every hour in times.hours {
+    every minute in hour * 60..hour * 60 + 60 { is_out_of_sun(street, times, minute) }
   }
-
-  baseline_at(street, times.suns())
 }
 
+pub fn baseline(street: Street, times: Times) -> Baseline {
+  // Trees are never said to add nothing to a sidewalk that the sun reaches in the chosen hours, and
+  // the sun is never said to reach one that it doesn't.
+  claim if result is :whole { is_always_out_of_sun(street, times) }
+  claim if result is :whole_when_counted { not is_always_out_of_sun(street, times) }
+  spec when_counted = baseline_at(street, times.suns())
+  claim if when_counted is :whole {
+    result is :whole | :whole_when_counted
+  } else {
+    identical(result, when_counted)
+  }
+
+  counted = baseline_at(street, times.suns())
+  if counted is :whole and times.minutes().any(minute => is_reached(street, times, minute)) {
+    return :whole_when_counted
+  }
+
+  counted
+}
+
+// Whether the sun gets past the buildings to any of the sidewalk.
+fn is_reached(street: Street, times: Times, minute: Int) -> Bool {
+  claim result == not is_out_of_sun(street, times, minute)
+
+  up = sun.position(times.city, times.month, minute) else return false
+  by_buildings_at(up, street) < shade.sidewalk_squares(street)
+}
+
+// This knows of no sun but those that it's given.
 fn baseline_at(street: Street, suns: [Sun]) -> Baseline {
   spec shaded = suns.sum(sun => by_buildings_at(sun, street))
   spec whole = suns.size * street.sidewalk.units * street.block.units
+  claim result is not :whole_when_counted
   claim (result is :sunless) == suns.is_empty()
   claim (result is :whole) == (not suns.is_empty() and shaded == whole)
   claim if result is :part(percent) { is_percent(percent, shaded, whole) }

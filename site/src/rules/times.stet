@@ -47,6 +47,26 @@ proof fn skipped_hours_add_nothing(times: Times, hours: [Hour]) {
   if hours.size > 0 { skipped_hours_add_nothing(times, hours[..hours.size - 1]) }
 }
 
+// Every minute of the chosen hours, counted from midnight. What's said of the whole of those hours
+// has to go by these, and not by `suns`.
+pub fn Times.minutes(self) -> List<Int> {
+  claim every minute: Int {
+    result.has(minute) == any hour in @hours { hour * 60 <= minute < hour * 60 + 60 }
+  }
+
+  List
+    .filled_by(24 * 60, minute => minute)
+    .filter(minute => @hours.any(hour => hour == minute / 60))
+}
+
+pub fn Times.is_always_dark(self) -> Bool {
+  claim result == every hour in @hours {
+    every minute in hour * 60..hour * 60 + 60 { sun.position(@city, @month, minute) is none }
+  }
+
+  @minutes().all(minute => sun.position(@city, @month, minute) is none)
+}
+
 pub fn Times.toggle(edit self, hour: Hour) {
   claim every other: Hour {
     @hours.has(other) == (old @hours.has(other) != (other == hour))

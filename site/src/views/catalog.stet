@@ -101,22 +101,25 @@ view LeftOut() {
 view BuildingsAlone() {
   live baseline = assessment.baseline(state.street, state.times)
 
-  if @baseline is :sunless { return }
-  <p class="buildings-alone">
-    if @baseline is :part(percent) {
+  finding = match @baseline {
+    :sunless => return
+    :part(percent) =>
       "Buildings alone shade {words.percent(percent)} of the sidewalk in your hours."
-    } else {
-      "Buildings already shade all of this sidewalk in your hours. Trees would add nothing."
-    }
-  </p>
+    :whole_when_counted => "Buildings shade all of this sidewalk at the moments that are counted, but the sun reaches it in between."
+    :whole => "Buildings already shade all of this sidewalk in your hours. Trees would add nothing."
+  }
+
+  <p class="buildings-alone">{finding}</p>
 }
 
 view NoSun() {
   <p class="alert warning" role="alert">
     if state.times.hours.is_empty() {
       "Choose the hours when people walk here, to rank these by shade."
-    } else {
+    } else if state.times.is_always_dark() {
       "The sun is down in all of your hours in {state.times.month.label}, so there's no shade to rank."
+    } else {
+      "The sun is down at the moments that are counted in {state.times.month.label}, so there's no shade to rank."
     }
   </p>
 }

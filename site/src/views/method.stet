@@ -9,7 +9,8 @@ pub view Method() {
         "Shade is cast from where the trunks stand: in the middle of the strip, or 0.5\u{a0}m from either edge. "
         "The sidewalk is divided into 10 cm squares, and a square counts once, however many crowns or buildings shade it. "
         "Shade on the road, on the strip or past the ends of the block counts for nothing. "
-        "A figure for an hour near sunrise or sunset can be ten points or more out."
+        "A figure for an hour near sunrise or sunset can be ten points or more out. "
+        "So can one between tall buildings, where the sun may come and go between those three times."
       </p>
     </section>
     <section>
