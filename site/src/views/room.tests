@@ -149,3 +149,38 @@ test "the wall's reason names the crown or the roots, when both would pass it" {
     expect tab.texts(css(".excluded li:nth-of-type({place + 1}) small")).has(reason)
   }
 }
+
+fn reasons_of(tab: BrowserTab, tree: Str) -> List<Text> {
+  place = excluded(tab).find(tree) else return []
+  tab.texts(css(".excluded li:nth-of-type({place + 1}) small"))
+}
+
+// The wall across the road is 7.5 m from the trunks, and this side's is 8.5 m.
+fn open_with_far_wall_nearer() -> BrowserTab {
+  tab = open_tab("/")
+  tab.click("By the curb")
+  for (field, length) in [
+    ("Planting strip", "3"), ("Trunk to buried pipes", "8"), ("Sidewalk to wall", "3"),
+    ("Height limit", "20"), ("Height across the road", "20"), ("Far curb to wall", "0"),
+  ] {
+    enter(tab, field, length)
+  }
+
+  tab
+}
+
+test "the wall across the road excludes a tree that would pass it, whatever its height" {
+  tab = open_with_far_wall_nearer()
+  enter(tab, "Height across the road", each("20", "0"))
+  for (length, room) in [("0", "15.0"), ("0.4", "15.8")] {
+    enter(tab, "Far curb to wall", length)
+    expect reasons_of(tab, "Caravan Giant")
+      == ["Spreads 16.0 m, and the wall across the road leaves room for {room} m."]
+    expect reasons_of(tab, "Diver's Fig")
+      == ["Roots spread 16.0 m, and the wall across the road leaves room for {room} m."]
+    expect not listed(tab).has("Caravan Giant") and not listed(tab).has("Diver's Fig")
+  }
+
+  enter(tab, "Far curb to wall", "0.5")
+  expect listed(tab).has("Caravan Giant") and listed(tab).has("Diver's Fig")
+}
