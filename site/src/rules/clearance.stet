@@ -37,6 +37,12 @@ spec fn twice_trunk_to_wall(street: Street) -> Meters {
   }
 }
 
+// The trunks stand somewhere between the two walls, and the road is 7 m wide.
+spec fn twice_trunk_to_far_wall(street: Street) -> Meters {
+  wall_to_wall = street.far_setback + 7.0 + street.strip + street.sidewalk + street.setback
+  wall_to_wall * 2 - twice_trunk_to_wall(street)
+}
+
 pub fn broken_by(species: Species, street: Street) -> List<Clearance> {
   // An excluded tree always has a reason, and a tree that fits never does.
   claim result.is_empty() == fits(species, street)
@@ -102,7 +108,7 @@ pub fn hangs_low(species: Species, street: Street, age: Age) -> Bool {
   growth.crown_at(species, age).base < street.headroom
 }
 
-// No part of a tree that fits ever grows past the pipes, the wall or the height limit.
+// No part of a tree that fits ever grows past the pipes, either wall or the height limit.
 pub proof fn stays_clear(species: Species, street: Street, age: Age) {
   spec crown = growth.crown_at(species, age)
 
@@ -112,5 +118,10 @@ pub proof fn stays_clear(species: Species, street: Street, age: Age) {
 
   claim if fits(species, street) {
     species.roots * 2 <= twice_trunk_to_wall(street) and species.roots <= street.root_room
+  }
+
+  claim if fits(species, street) {
+    crown.width <= twice_trunk_to_far_wall(street)
+      and species.roots * 2 <= twice_trunk_to_far_wall(street)
   }
 }
