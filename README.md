@@ -43,7 +43,8 @@ shades is only tested, against rays traced on generated streets.
 
 **A taller building never raises a tree's added shade,** and never lowers the total. That's proved,
 and so is that with both heights at 0, a tree keeps every square that its crowns shade. The two
-heights and "Far curb to wall" are proved to change no exclusion, count of trees or water total.
+heights are proved to change no exclusion, count of trees or water total. "Far curb to wall" is proved
+to change no count or water total, and no clearance but the wall's.
 
 **"Buildings already shade all"** is proved to mean every square, at every minute of the chosen hours
 when the sun is up. It's proved that "the sun reaches it in between" is given just when they shade
@@ -58,7 +59,7 @@ twice to be the same as once. That the buttons cross, and that the slider and th
 only tested. So are the notices, and that the hint's figure is the one that the list then shows.
 
 **The trunks** are proved to stand 0.5 m from the chosen edge of a strip that's over 1 m wide, and
-otherwise in its middle. It's proved that this side's wall is measured from there, and that resizing
+otherwise in its middle. It's proved that both walls are measured from there, and that resizing
 the street or crossing the road keeps the choice. Moving them is proved to change no other
 clearance, no row's count, spacing or water, and nothing that buildings alone shade. That shade is
 cast from there is only tested, against traced rays, and so is where the trunks are drawn.
@@ -68,9 +69,9 @@ that a tree is ranked, once, exactly when it meets all five clearances at full s
 filters. An excluded tree is proved to get no figures, and to have just the clearances that it
 breaks as its reasons. Their wording and numbers are only tested.
 
-It's also proved that a tree that fits never grows past this side's wall, the height limit or the
-entered distance to the pipes. That distance doesn't follow the trunks when they move, and nothing
-checks the wall across the road. A young crown may hang below the headroom. The age at which it
+It's also proved that a tree that fits never grows past either wall, the height limit or the
+entered distance to the pipes, and that the wall's clearance goes by the nearer wall. The pipes'
+distance doesn't follow the trunks when they move. A young crown may hang below the headroom. The age at which it
 first clears is proved to be right, and the warning of a low crown to apply at just the ages before.
 
 **The filters** are proved to pass a tree exactly when, at full size, it needs no more water or soil
@@ -140,14 +141,15 @@ commas, and a no-break space before its unit.
   street is turned or the road is crossed.
 - Shade is cast from where the trunks stand, and every drawing but the compass has them there.
 - Moving them never changes what buildings alone shade, or a row's count, spacing or water.
-- The wall's clearance is measured from where they stand, since no mature crown or root may pass the
-  wall. So "By the sidewalk" can exclude a tree that fits in the middle, and "By the curb" can admit
+- The wall's clearance is measured from where they stand, since no mature crown or root may pass
+  either wall. So "By the sidewalk" can exclude a tree that fits in the middle, and "By the curb" can admit
   one that doesn't.
 - The other four clearances don't depend on the choice. A strip is judged by its whole width, even
   with the trunks at its edge. "Trunk to buried pipes" is taken as entered, so a planner who moves
   the row nearer to a pipe has to enter the new distance.
-- The wall across the road is no clearance. By the curb, the widest crown or roots can pass it if
-  "Far curb to wall" is under 0.5 m.
+- The wall's clearance goes by the nearer wall, whatever its height, and by this side's on a tie. So
+  "Far curb to wall" can exclude a tree. When the wall across the road is the nearer, the reason
+  names it, and "Room to grow" marks it and doesn't blame this side's.
 - Saving, links, Undo and earlier studies carry the choice, and "Earlier studies" names it unless
   it's "Middle". Studies and links from before there was a choice open with "Middle".
 
@@ -158,7 +160,7 @@ commas, and a no-break space before its unit.
   beyond the far curb of a road that's always 7 m wide. So gaps, side streets, arcades and a mix of
   heights are left out, and buildings' shade may be overstated near a corner.
 - Buildings shade a square when the line from its center to the sun meets either wall below its top,
-  at the same moments as for trees. They change no exclusion, count of trees or water total.
+  at the same moments as for trees. Their heights change no exclusion, count of trees or water total.
 - A tree is credited with just the squares that a crown shades and no building does, as a share of
   the whole sidewalk. That drives the ranking, the badges, the water per m², the charts and the hint
   to cross the road. The stage's figure for the road is still all of the crowns' shade there.

@@ -593,8 +593,14 @@ fn expect_room(tab: BrowserTab, site: Street, tree: Species) {
     expect tab.count(css(".building")) == 0
   }
 
+  (first, wall) = if site.is_far_wall_nearer() {
+    ("Wall | ", "Wall across the road")
+  } else {
+    ("", "Wall")
+  }
+
   expect text_of(tab, ".limit text")
-    == "Pipes {site.root_room} m | Wall | Height limit {site.height_limit} m | Headroom {site.headroom} m"
+    == "{first}Pipes {site.root_room} m | {wall} | Height limit {site.height_limit} m | Headroom {site.headroom} m"
   age = clearance.age_of_headroom(tree, site) else panic("it fits")
   expect text_of(tab, "#young-crown")
     == if age == 0 {

@@ -72,12 +72,13 @@ pub fn too_short(spacing: Meters) -> Text {
 
 pub fn breach(broken: Clearance, tree: Species, street: Street) -> Text {
   gauge = broken.gauge(tree, street)
+  wall = if street.is_far_wall_nearer() { "the wall across the road" } else { "the wall" }
   match broken {
     :strip => "Needs a strip of {length(gauge.tree)}, and has {length(gauge.limit)}."
     :pipes => "Roots reach {length(gauge.tree)}, with pipes at {length(gauge.limit)}."
     :wall if gauge.tree > tree.width =>
-      "Roots spread {length(gauge.tree)}, and the wall leaves room for {length(gauge.limit)}."
-    :wall => "Spreads {length(gauge.tree)}, and the wall leaves room for {length(gauge.limit)}."
+      "Roots spread {length(gauge.tree)}, and {wall} leaves room for {length(gauge.limit)}."
+    :wall => "Spreads {length(gauge.tree)}, and {wall} leaves room for {length(gauge.limit)}."
     :height => "Grows to {length(gauge.tree)}, over the limit of {length(gauge.limit)}."
     :headroom => "Leaves {length(gauge.tree)} of headroom, and you need {length(gauge.limit)}."
   }

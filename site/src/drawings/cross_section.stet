@@ -19,7 +19,13 @@ const ground_y = 276.0
 fn pixels_per_meter(species: Species, street: Street) -> F64 {
   tallest = to_float(max(species.top, street.height_limit))
   reach = to_float(max(species.roots, street.root_room)) + 1.0
-  leftmost = max(-Edges(street).curb, reach - street.trunk_y())
+  left_edge = if street.is_far_wall_nearer() {
+    Edges(street).far_wall - 1.0
+  } else {
+    Edges(street).curb
+  }
+
+  leftmost = max(-left_edge, reach - street.trunk_y())
   rightmost = max(Edges(street).wall + 2.0, reach + street.trunk_y())
   across = min(strip_x / leftmost, (width - strip_x) / rightmost)
   min(22.0, min((ground_y - 28.0) / tallest, across))
@@ -55,6 +61,9 @@ pub view CrossSection(species: Species, street: Street) {
         <Walker dress={:kandura} is_in_sun={false}/>
       </g>
     </g>
+
+    // This side's wall is still marked when it isn't the one that the clearance goes by.
+    if street.is_far_wall_nearer() { <g class="limit"><NearWall x={@at.wall * @scale}/></g> }
     for limit in Clearance.all {
       <g class="limit {limit.name}-limit" class.broken={limit.is_broken(species, street)}>
         <Limit limit={limit} street={street} scale={@scale}/>
@@ -74,6 +83,11 @@ fn roots(reach: F64) -> Text {
   path
 }
 
+view NearWall(x: F64) {
+  <path d="M {x} 44 V {-ground_y}"/>
+  <text x={x + 6.0} y="-5">"Wall"</text>
+}
+
 view Limit(limit: Clearance, street: Street, scale: F64) {
   live at = Edges(street)
   live left = 12.0 - strip_x
@@ -90,10 +104,11 @@ view Limit(limit: Clearance, street: Street, scale: F64) {
       <circle cx={x + 8.0} cy="26" r="6"/>
       <text x={x} y="58" text-anchor="middle">"Pipes {words.length(street.root_room)}"</text>
     }
-    :wall => {
-      <path d="M {@at.wall * scale} 44 V {-ground_y}"/>
-      <text x={@at.wall * scale + 6.0} y="-5">"Wall"</text>
+    :wall if street.is_far_wall_nearer() => {
+      <path d="M {@at.far_wall * scale} 44 V {-ground_y}"/>
+      <text x={@at.far_wall * scale + 6.0} y={12.0 - ground_y}>"Wall across the road"</text>
     }
+    :wall => <NearWall x={@at.wall * scale}/>
     :height => {
       y = -to_float(street.height_limit) * scale
       <path d="M {@left} {y} H {@at.wall * scale}"/>

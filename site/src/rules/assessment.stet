@@ -158,7 +158,8 @@ proof fn raising_at(sun: Sun, crown: Crown, trees: Row, lower: Street, taller: S
   shade.walls_take_over(shadow.cast(crown, sun, lower.heading), slant, trees, lower, taller)
 }
 
-// No setting of the buildings changes an exclusion, a count of trees or a water total.
+// No setting of the buildings changes a count of trees or a water total. Their heights change no
+// exclusion, and the far wall's distance can only make or break the wall's clearance.
 pub proof fn plants_the_same(species: Species, one: Street, other: Street, age: Age, suns: [Sun]) {
   require one == Street {
     ..other,
@@ -167,7 +168,14 @@ pub proof fn plants_the_same(species: Species, one: Street, other: Street, age: 
     far_setback: one.far_setback,
   }
 
-  claim clearance.broken_by(species, one) == clearance.broken_by(species, other)
+  claim if one.far_setback == other.far_setback {
+    clearance.broken_by(species, one) == clearance.broken_by(species, other)
+  }
+
+  claim every limit: clearance.Clearance {
+    limit is :wall or limit.is_broken(species, one) == limit.is_broken(species, other)
+  }
+
   claim if assess(species, one, age, suns) is some(first)
       and assess(species, other, age, suns) is some(second) {
     first.trees == second.trees and first.daily_liters == second.daily_liters

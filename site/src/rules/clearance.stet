@@ -28,7 +28,7 @@ pub fn Clearance.is_broken(self, species: Species, street: Street) -> Bool {
 }
 
 // This is measured from the strip's edges, and shares nothing with `wall_room`.
-spec fn twice_trunk_to_wall(street: Street) -> Meters {
+spec fn twice_trunk_to_near_wall(street: Street) -> Meters {
   paving_to_wall = street.sidewalk + street.setback
   match street.trunks {
     :by_curb if street.strip > 1.0 => (street.strip - 0.5 + paving_to_wall) * 2
@@ -40,7 +40,19 @@ spec fn twice_trunk_to_wall(street: Street) -> Meters {
 // The trunks stand somewhere between the two walls, and the road is 7 m wide.
 spec fn twice_trunk_to_far_wall(street: Street) -> Meters {
   wall_to_wall = street.far_setback + 7.0 + street.strip + street.sidewalk + street.setback
-  wall_to_wall * 2 - twice_trunk_to_wall(street)
+  wall_to_wall * 2 - twice_trunk_to_near_wall(street)
+}
+
+spec fn is_between_walls(spread: Meters, street: Street) -> Bool {
+  spread <= twice_trunk_to_near_wall(street) and spread <= twice_trunk_to_far_wall(street)
+}
+
+// A reason gives the room that the nearer wall leaves, and a tie goes to this side's.
+pub proof fn goes_by_the_nearer_wall(species: Species, street: Street) {
+  spec near = twice_trunk_to_near_wall(street)
+  spec far = twice_trunk_to_far_wall(street)
+  claim street.is_far_wall_nearer() == (far < near)
+  claim Clearance.wall.gauge(species, street).limit == if far < near { far } else { near }
 }
 
 pub fn broken_by(species: Species, street: Street) -> List<Clearance> {
@@ -52,8 +64,7 @@ pub fn broken_by(species: Species, street: Street) -> List<Clearance> {
   claim result.has(:strip) == (species.strip > street.strip)
   claim result.has(:pipes) == (species.roots > street.root_room)
   claim result.has(:wall)
-    == (species.width > twice_trunk_to_wall(street)
-      or species.roots * 2 > twice_trunk_to_wall(street))
+    == not (is_between_walls(species.width, street) and is_between_walls(species.roots * 2, street))
   claim result.has(:height) == (species.top > street.height_limit)
   claim result.has(:headroom) == (species.base < street.headroom)
 
@@ -64,8 +75,8 @@ pub fn fits(species: Species, street: Street) -> Bool {
   claim result
     == (species.strip <= street.strip
       and species.roots <= street.root_room
-      and species.width <= twice_trunk_to_wall(street)
-      and species.roots * 2 <= twice_trunk_to_wall(street)
+      and is_between_walls(species.width, street)
+      and is_between_walls(species.roots * 2, street)
       and species.top <= street.height_limit
       and species.base >= street.headroom)
 
@@ -113,11 +124,11 @@ pub proof fn stays_clear(species: Species, street: Street, age: Age) {
   spec crown = growth.crown_at(species, age)
 
   claim if fits(species, street) {
-    crown.width <= twice_trunk_to_wall(street) and crown.top <= street.height_limit
+    crown.width <= twice_trunk_to_near_wall(street) and crown.top <= street.height_limit
   }
 
   claim if fits(species, street) {
-    species.roots * 2 <= twice_trunk_to_wall(street) and species.roots <= street.root_room
+    species.roots * 2 <= twice_trunk_to_near_wall(street) and species.roots <= street.root_room
   }
 
   claim if fits(species, street) {

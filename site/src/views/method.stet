@@ -36,7 +36,8 @@ pub view Method() {
         "The trees are made up, and the sun's position is approximate. Crowns are solid and rounded, so real "
         "shade would be more dappled. Trunks cast no shadows, and the road is taken to be 7\u{a0}m wide. "
         "Each side's buildings are one unbroken wall of even height that runs far past the block, with no gaps or corners. "
-        "Moving the trunks changes their distance to the wall, but the pipes stay as far from them as you entered, "
+        "A mature tree has to stay within the nearer of the two walls, whatever its height. "
+        "Moving the trunks changes their distance to the walls, but the pipes stay as far from them as you entered, "
         "and the strip is judged by its whole width. "
         "Headroom for trucks and buses isn't checked separately."
       </p>

@@ -145,8 +145,7 @@ test "the wall's reason names the crown or the roots, when both would pass it" {
     ("Caravan Giant", "Spreads 16.0 m, and the wall leaves room for 8.0 m."),
     ("Diver's Fig", "Roots spread 16.0 m, and the wall leaves room for 8.0 m."),
   ] {
-    place = excluded(tab).find(tree) else panic("it's excluded")
-    expect tab.texts(css(".excluded li:nth-of-type({place + 1}) small")).has(reason)
+    expect reasons_of(tab, tree).has(reason)
   }
 }
 
@@ -183,4 +182,21 @@ test "the wall across the road excludes a tree that would pass it, whatever its 
 
   enter(tab, "Far curb to wall", "0.5")
   expect listed(tab).has("Caravan Giant") and listed(tab).has("Diver's Fig")
+}
+
+test "the cross section blames the nearer wall, where it stands, and this side's on a tie" {
+  tab = open_with_far_wall_nearer()
+  tab.click("See why Caravan Giant is excluded")
+  expect text_of(tab, ".broken") == "Wall across the road"
+  expect tab.texts(css(".limit:not(.broken) text")).has("Wall")
+  (frame, wall) = (box(tab, ".cross-section"), box(tab, ".broken path"))
+  expect frame.x < wall.x
+  expect (wall.x + wall.width / 2.0 - box(tab, ".cross-section .road").x).abs() < 0.5
+
+  enter(tab, "Sidewalk to wall", "2.1")
+  expect text_of(tab, ".broken") == "Wall across the road"
+  enter(tab, "Sidewalk to wall", "2")
+  expect text_of(tab, ".broken") == "Wall"
+  expect reasons_of(tab, "Caravan Giant")
+    == ["Spreads 16.0 m, and the wall leaves room for 15.0 m."]
 }
