@@ -190,12 +190,14 @@ pub proof fn moving_the_trunks(
   trunks: Trunks,
   age: Age,
   suns: [Sun],
+  times: Times,
 ) {
   spec moved = Street { ..street, trunks }
   claim row.plant(species, moved) == row.plant(species, street)
   claim suns.sum(sun => by_buildings_at(sun, moved))
     == suns.sum(sun => by_buildings_at(sun, street))
   claim identical(baseline_at(moved, suns), baseline_at(street, suns))
+  claim identical(baseline(moved, times), baseline(street, times))
   claim if assess(species, street, age, suns) is some(before)
       and assess(species, moved, age, suns) is some(after) {
     after.trees == before.trees
