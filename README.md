@@ -30,10 +30,10 @@ leaves the old value in force.
 **Shade is averaged over three moments in each chosen hour.** It's proved that these are 10, 30 and
 50 minutes past, once each, in the chosen city and month, leaving out just those when the sun is
 under one degree high. The list's and the cards' percentages and areas are proved to be the average
-over those moments, out of the whole sidewalk. No figure covers the minutes in between, so
-an hour's figure can be ten points or more out near sunrise or sunset, or between tall buildings.
-The sun's position is only tested, to a quarter of a degree of an almanac's formula, in every city
-and month at every minute from 06:00 to 19:00.
+over those moments, out of the whole sidewalk. No figure covers the minutes in between, so an hour's
+figure can be ten points or more out near sunrise or sunset, or between tall buildings. The sun's
+position is only tested, to a quarter of a degree of an almanac's formula, in every city and month
+at every minute from 06:00 to 19:00.
 
 **Only shade on the sidewalk counts, and overlapping shadows count once.** The sidewalk is divided
 into 10 cm squares. It's proved that a tree's added shade is the number of those that at least one
@@ -43,36 +43,38 @@ shades is only tested, against rays traced on generated streets.
 
 **A taller building never raises a tree's added shade,** and never lowers the total. That's proved,
 and so is that with both heights at 0, a tree keeps every square that its crowns shade. The two
-heights are proved to change no exclusion, count of trees or water total. "Far curb to wall" is proved
-to change no count or water total, and no clearance but the wall's.
+heights are proved to change no exclusion, count of trees or water total. "Far curb to wall" is
+proved to change no count or water total, and no clearance but the wall's.
 
-**"Buildings already shade all"** is proved to mean every square, at every minute of the chosen hours
-when the sun is up. It's proved that "the sun reaches it in between" is given just when they shade
-every square at the moments that are counted, and miss one at some other minute. "The sun is down in
-all of your hours" is proved to go by every minute too.
+**"Buildings already shade all"** is proved to mean every square, at every minute of the chosen
+hours when the sun is up. It's proved that "the sun reaches it in between" is given just when they
+shade every square at the moments that are counted, and miss one at some other minute. "The sun is
+down in all of your hours" is proved to go by every minute too.
 
 **Crossing the road** is proved to move the sidewalk to the opposite side and swap the two heights.
-Where there are buildings, and the new "Sidewalk to wall" would be 0 to 10 m, it's proved to keep each
-wall as far from its own curb. Otherwise it's proved to keep both distances as entered, and it never
-changes anything else. Crossing twice is proved to give back the same street, and choosing a side
-twice to be the same as once. That the buttons cross, and that the slider and the compass don't, is
-only tested. So are the notices, and that the hint's figure is the one that the list then shows.
+Where there are buildings, and the new "Sidewalk to wall" would be 0 to 10 m, it's proved to keep
+each wall as far from its own curb. Otherwise it's proved to keep both distances as entered, and it
+never changes anything else. Crossing twice is proved to give back the same street, and choosing a
+side twice to be the same as once. That the buttons cross, and that the slider and the compass
+don't, is only tested. So are the notices, and that the hint's figure is the one that the list then
+shows.
 
 **The trunks** are proved to stand 0.5 m from the chosen edge of a strip that's over 1 m wide, and
-otherwise in its middle. It's proved that both walls are measured from there, and that resizing
-the street or crossing the road keeps the choice. Moving them is proved to change no other
-clearance, no row's count, spacing or water, and nothing that buildings alone shade. That shade is
-cast from there is only tested, against traced rays, and so is where the trunks are drawn.
+otherwise in its middle. It's proved that both walls are measured from there, and that resizing the
+street or crossing the road keeps the choice. Moving them is proved to change no other clearance, no
+row's count, spacing or water, and nothing that buildings alone shade. That shade is cast from there
+is only tested, against traced rays, and so is where the trunks are drawn.
 
 **A tree whose mature roots or crown would break a clearance is excluded at every age.** It's proved
 that a tree is ranked, once, exactly when it meets all five clearances at full size and passes the
 filters. An excluded tree is proved to get no figures, and to have just the clearances that it
 breaks as its reasons. Their wording and numbers are only tested.
 
-It's also proved that a tree that fits never grows past either wall, the height limit or the
-entered distance to the pipes, and that the wall's clearance goes by the nearer wall. The pipes'
-distance doesn't follow the trunks when they move. A young crown may hang below the headroom. The age at which it
-first clears is proved to be right, and the warning of a low crown to apply at just the ages before.
+It's also proved that a tree that fits never grows past either wall, the height limit or the entered
+distance to the pipes, and that the wall's clearance goes by the nearer wall. The pipes' distance
+doesn't follow the trunks when they move. A young crown may hang below the headroom. The age at
+which it first clears is proved to be right, and the warning of a low crown to apply at just the
+ages before.
 
 **The filters** are proved to pass a tree exactly when, at full size, it needs no more water or soil
 than is allowed, and tolerates at least the chosen salt. One that passes never drinks more than the
@@ -124,11 +126,12 @@ commas, and a no-break space before its unit.
 
 - A scroll changes no setting, wherever on a slider it starts. A finger sets a slider by a tap, or
   once it has gone 12 px, and more sideways than up or down. One that sets off up or down sets
-  nothing until it's lifted. That's tested on every slider, with Chromium's emulated touch and not on
-  a real phone. A new slider should be drawn by site/src/views/slider.stet.
+  nothing until it's lifted. That's tested on every slider, with Chromium's emulated touch and not
+  on a real phone. A touch that only stops a moving page isn't taken for a tap, which no test
+  covers. A new slider should be drawn by site/src/views/slider.stet.
 - An entry is taken or refused when its field is left in any way, even by closing the sheet. Only
-  Escape drops it. Anything that isn't a length in range is refused, including an empty
-  field, and "1,8" in a language that writes 1.8.
+  Escape drops it. Anything that isn't a length in range is refused, including an empty field, and
+  "1,8" in a language that writes 1.8.
 - A refusal brings up a notice, which names the field, its range and the length that holds. It stays
   until it's dismissed, that field is given a good length, or another entry is refused. That it's in
   the window is tested for fourteen ways of leaving a field.
@@ -142,8 +145,8 @@ commas, and a no-break space before its unit.
 - Shade is cast from where the trunks stand, and every drawing but the compass has them there.
 - Moving them never changes what buildings alone shade, or a row's count, spacing or water.
 - The wall's clearance is measured from where they stand, since no mature crown or root may pass
-  either wall. So "By the sidewalk" can exclude a tree that fits in the middle, and "By the curb" can admit
-  one that doesn't.
+  either wall. So "By the sidewalk" can exclude a tree that fits in the middle, and "By the curb"
+  can admit one that doesn't.
 - The other four clearances don't depend on the choice. A strip is judged by its whole width, even
   with the trunks at its edge. "Trunk to buried pipes" is taken as entered, so a planner who moves
   the row nearer to a pipe has to enter the new distance.
@@ -160,7 +163,8 @@ commas, and a no-break space before its unit.
   beyond the far curb of a road that's always 7 m wide. So gaps, side streets, arcades and a mix of
   heights are left out, and buildings' shade may be overstated near a corner.
 - Buildings shade a square when the line from its center to the sun meets either wall below its top,
-  at the same moments as for trees. Their heights change no exclusion, count of trees or water total.
+  at the same moments as for trees. Their heights change no exclusion, count of trees or water
+  total.
 - A tree is credited with just the squares that a crown shades and no building does, as a share of
   the whole sidewalk. That drives the ranking, the badges, the water per m², the charts and the hint
   to cross the road. The stage's figure for the road is still all of the crowns' shade there.
@@ -202,8 +206,9 @@ commas, and a no-break space before its unit.
   the block is too short, and nothing about headroom.
 - Shade is averaged over three moments in each chosen hour, on the 21st of the month. Moments when
   the sun is under one degree high are left out. A figure for an hour near sunrise or sunset can be
-  ten points or more out, and so can one between tall buildings, as the page says. If the sun is only
-  up between those moments, there are no figures, and the list says that it's down at those moments.
+  ten points or more out, and so can one between tall buildings, as the page says. If the sun is
+  only up between those moments, there are no figures, and the list says that it's down at those
+  moments.
 - The growth chart joins 13 ages, and in a trial was up to 5 points out between them.
 - Crowns are solid spheroids on level ground. Trunks cast no shadows, and there's no clearance for
   trucks, as the page says.
