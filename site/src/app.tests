@@ -1,5 +1,8 @@
 import test_tabs { css, open_tab }
-import ./helpers { box, enter, figure, is_about, listed, notices, refusal, set_heights, text_of }
+import ./helpers {
+  box, enter, enter_all, figure, fix_spacing, is_about, listed, notices, refusal, set_heights,
+  text_of,
+}
 
 with test_tabs
 
@@ -63,8 +66,7 @@ test "trees that are crowded together drink more, but their shared shade counts 
   tab = open_tab("/")
   enter(tab, "Block length", "50")
   tab.type("Years since planting", "40")
-  tab.click("Same spacing for every tree")
-  enter(tab, "Tree spacing", "4")
+  fix_spacing(tab, "4")
   expect is_about(figure(tab, "Wadi Parasol", ".shade-figure"), 91.58)
   expect figure(tab, "Wadi Parasol", ".water-figure") == "840 L"
 }
@@ -125,11 +127,8 @@ test "the largest street, with every hour and four finalists, still gives the ri
     tab.click(css(".hours button", text: "{hour}"))
   }
 
-  tab.click("Same spacing for every tree")
-  for (field, length) in [("Tree spacing", "3"), ("Sidewalk width", "8"), ("Block length", "300")] {
-    enter(tab, field, length)
-  }
-
+  fix_spacing(tab, "3")
+  enter_all(tab, [("Sidewalk width", "8"), ("Block length", "300")])
   expect figure(tab, "Wadi Parasol", ".water-figure") == "6,500 L"
   tab.type("Street direction", "75")
   expect is_about(figure(tab, "Wadi Parasol", ".shade-figure"), 48.23)

@@ -1,8 +1,8 @@
 // What the page does with buildings. The figures are those that the owner gave.
 import test_tabs { BrowserTab, css, open_tab }
 import ./helpers {
-  attribute_of, box, building_lengths, choose_hours, enter, expect_alone, figure, leader, listed,
-  number, set_heights, star, text_of, umbrellas,
+  attribute_of, bar_part, box, building_lengths, choose_hours, drag_compass, enter, expect_alone,
+  figure, leader, listed, number, set_heights, star, text_of, umbrellas,
 }
 
 with test_tabs
@@ -11,14 +11,6 @@ const the_three: List<Str> = ["Wadi Parasol", "Copper Flame", "Sabkha Feather"]
 
 const all_shaded =
   "Buildings already shade all of this sidewalk in your hours. Trees would add nothing."
-
-fn drag_half_a_turn(tab: BrowserTab) {
-  tab.point_at(css(".compass"), 40.0, 0.0)
-  tab.pointer_down()
-  tab.point_at(css(".compass"), 0.0, 40.0)
-  tab.point_at(css(".compass"), -40.0, 0.0)
-  tab.pointer_up()
-}
 
 test "choosing the other side swaps the heights, and turning the street doesn't" {
   tab = open_tab("/")
@@ -31,7 +23,7 @@ test "choosing the other side swaps the heights, and turning the street doesn't"
 
   tab.click("East side")
   expect building_lengths(tab) == ["15", "30", "9"]
-  drag_half_a_turn(tab)
+  drag_compass(tab, 2)
   expect tab.attribute("West side", "aria-pressed") == "true"
   expect building_lengths(tab) == ["15", "30", "9"]
   tab.type("Street direction", "179")
@@ -180,12 +172,6 @@ test "an autumn sun leaves the south side in shade, and after dark there's nothi
   choose_hours(tab, 18, 19)
   expect text_of(tab, ".catalog .alert").starts_with("The sun is down in all of your hours")
   expect tab.count(css(".buildings-alone")) == 0
-}
-
-// Returns the percent of an hour's bar that the trees or the buildings fill.
-fn bar_part(tab: BrowserTab, hour: Int, source: Str) -> F64 {
-  style = attribute_of(tab, ".day li:nth-of-type({hour - 5}) .from-{source}", "style")
-  number(style.replace("height:", "").replace("%;", "").trim())
 }
 
 test "the stage gives both areas, and each hour's bar stacks both shares" {

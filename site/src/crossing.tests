@@ -3,8 +3,8 @@ import json
 import random
 import test_tabs { BrowserTab, css, open_tab }
 import ./helpers {
-  box, building_lengths, enter, expect_alone, expect_in_sight, figure, leader, listed, notices,
-  open_sheet, set_heights, text_of, wall_lengths,
+  box, building_lengths, choose_other_side, enter, expect_alone, expect_in_sight, figure, leader,
+  listed, notices, open_sheet, set_heights, text_of, wall_lengths,
 }
 import ./rules/meters { Meters }
 import ./rules/street { Trunks }
@@ -113,14 +113,14 @@ test "the hint's figure is the one that the list then shows, and crossing back r
     tab.store(:local, "study", saved)
     (tree, promised) = (text_of(tab, ".stage h2"), text_of(tab, ".better-side strong"))
     if promised.is_empty() {
-      tab.click(css(`[aria-label="Side of the road"] [aria-pressed=false]`))
+      choose_other_side(tab)
     } else {
       hints += 1
       tab.click("Cross the road")
       expect figure(tab, tree, ".shade-figure") == promised
     }
 
-    tab.click(css(`[aria-label="Side of the road"] [aria-pressed=false]`))
+    choose_other_side(tab)
     expect tab.stored(:local, "study") == saved
   }
 

@@ -1,8 +1,10 @@
-// The figures of shade in the page tests come from a separate program, which traced a ray from each
-// square of ground toward a sun that it placed more exactly than the page does.
+// The steps and readings that the page tests share.
+import json
 import test_tabs { BoundingBox, BrowserTab, css, open_blank_tab, wait }
+import ./rules/study { Study }
 
-// The two suns differ by a fraction of a degree, which moves a share by less than this.
+// `is_about` compares the page with a figure from a separate ray tracer, which placed the sun more
+// exactly. The two suns differ by a fraction of a degree, which moves a share by less than this.
 const tolerance = 0.3
 
 pub fn is_about(shown: Str, percent: F64) -> Bool {
@@ -64,6 +66,28 @@ pub fn enter(tab: BrowserTab, field: Str, text: Str) {
   tab.press("enter")
 }
 
+pub fn enter_all(tab: BrowserTab, entries: [(Str, Str)]) {
+  for (field, text) in entries { enter(tab, field, text) }
+}
+
+pub fn choose_other_side(tab: BrowserTab) {
+  tab.click(css(`[aria-label="Side of the road"] [aria-pressed=false]`))
+}
+
+// The point is measured from the middle of the compass, with south as positive y.
+pub fn point_at_compass(tab: BrowserTab, x: F64, y: F64) { tab.point_at(css(".compass"), x, y) }
+
+// Takes hold of the compass in the east, and drags it clockwise by some quarters of a turn.
+pub fn drag_compass(tab: BrowserTab, quarters: Int) {
+  point_at_compass(tab, 40.0, 0.0)
+  tab.pointer_down()
+  for (x, y) in [(0.0, 40.0), (-40.0, 0.0), (0.0, -40.0)][..quarters] {
+    point_at_compass(tab, x, y)
+  }
+
+  tab.pointer_up()
+}
+
 pub fn star(tab: BrowserTab, trees: [Str]) {
   for tree in trees { tab.click("Compare {tree}") }
 }
@@ -89,6 +113,11 @@ pub fn wall_lengths(tab: BrowserTab) -> List<Text> {
 }
 
 pub fn chosen_trunks(tab: BrowserTab) -> Text { text_of(tab, ".trunks [aria-pressed=true]") }
+
+// Returns none if the page hasn't saved one yet.
+pub fn saved_study(tab: BrowserTab) -> Study? {
+  json.try_decode<Study>(try tab.stored(:local, "study")) else panic("the page saved it")
+}
 
 // Returns the box of the first element that matches.
 pub fn box(tab: BrowserTab, selector: Str) -> BoundingBox { tab.bounding_boxes(css(selector))[0] }
@@ -122,6 +151,12 @@ pub fn number(text: Str) -> F64 { text.to_float() else panic("that isn't a numbe
 
 pub fn attribute_of(tab: BrowserTab, selector: Str, name: Str) -> Text {
   tab.attribute(css(selector), name) else panic("it hasn't got that attribute")
+}
+
+// Returns the percent of an hour's bar that's filled by "trees" or by "buildings".
+pub fn bar_part(tab: BrowserTab, hour: Int, source: Str) -> F64 {
+  style = attribute_of(tab, ".day li:nth-of-type({hour - 5}) .from-{source}", "style")
+  number(style.replace("height:", "").replace("%;", "").trim())
 }
 
 // Returns the points of a polyline.

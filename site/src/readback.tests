@@ -4,7 +4,8 @@
 import random
 import test_tabs { BrowserTab, css, open_tab }
 import ./helpers {
-  attribute_of, badly_written, chosen_trunks, enter, listed, number, points_of, text_of, umbrellas,
+  attribute_of, badly_written, choose_other_side, chosen_trunks, enter, listed, number, points_of,
+  text_of, umbrellas,
 }
 import ./rules/assessment { Assessment, assess }
 import ./rules/clearance
@@ -99,7 +100,7 @@ fn Choices.work(edit self, tab: BrowserTab, control: Control, dice: Int) {
     }
     :side => {
       @study.street = @study.street.other_side()
-      tab.click(css(`[aria-label="Side of the road"] [aria-pressed=false]`))
+      choose_other_side(tab)
     }
     :trunks => {
       @study.street.trunks = if dice % 2 == 0 { Trunks.by_curb } else { Trunks.by_sidewalk }

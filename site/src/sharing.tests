@@ -1,8 +1,9 @@
 import codec
-import json
 import random
 import test_tabs { BrowserTab, css, open_tab, role, wait }
-import ./helpers { building_lengths, chosen_trunks, enter, leader, set_heights, text_of }
+import ./helpers {
+  building_lengths, chosen_trunks, enter, leader, saved_study, set_heights, text_of,
+}
 import ./rules/street { Street }
 
 with test_tabs
@@ -108,9 +109,11 @@ test "starting over can be undone" {
   expect results(tab) == own
 }
 
+fn current_study(tab: BrowserTab) -> Study { saved_study(tab) else Study {} }
+
 // Returns every study that the planner can still get to, by opening each in turn.
 fn reachable(tab: BrowserTab) -> List<Study> {
-  var found: List<Study> = [saved_study(tab)]
+  var found: List<Study> = [current_study(tab)]
   if not tab.is_visible("Earlier studies") { return found }
   tab.click("Earlier studies")
   count = tab.count(role(:menuitem))
@@ -120,15 +123,10 @@ fn reachable(tab: BrowserTab) -> List<Study> {
   for _ in 0..count {
     tab.click("Earlier studies")
     tab.click(css("[role=menuitem]:last-child"))
-    found.push(saved_study(tab))
+    found.push(current_study(tab))
   }
 
   found
-}
-
-fn saved_study(tab: BrowserTab) -> Study {
-  text = tab.stored(:local, "study") else return Study {}
-  json.try_decode<Study>(text) else panic("the page saved it")
 }
 
 const from_colleague = "/?study={Study { age: 3 }.to_link()}"
@@ -136,7 +134,7 @@ const from_colleague = "/?study={Study { age: 3 }.to_link()}"
 test "a link that's opened in a background tab doesn't cost the planner her own study" {
   tab = open_tab("/")
   change_everything(tab)
-  own = saved_study(tab)
+  own = current_study(tab)
   open_tab(from_colleague).hide()
   wait(1m)
   tab.reload()
@@ -146,7 +144,7 @@ test "a link that's opened in a background tab doesn't cost the planner her own 
 test "starting over just after a link doesn't cost her the study from before the link" {
   tab = open_tab("/")
   enter(tab, "Block length", "50")
-  own = saved_study(tab)
+  own = current_study(tab)
   tab.visit(from_colleague)
   tab.click("Start over")
   tab.click("Undo")
@@ -159,7 +157,7 @@ test "Undo doesn't throw away what was entered since, in this tab or another" {
   first.click("Start over")
   enter(first, "Sidewalk width", "4")
   enter(second, "Block length", "77")
-  since = saved_study(first)
+  since = current_study(first)
   first.click("Undo")
   expect first.value("Block length") == "50"
   expect reachable(first).has(since)
@@ -334,7 +332,7 @@ test "whatever replaces a study, in either of two tabs, it can be opened again" 
   var replaced = List<Study>()
   for turn, (move, which) in moves {
     tab = tabs[which]
-    before = saved_study(tab)
+    before = current_study(tab)
     match move {
       :change => enter(tab, "Block length", "{11 + turn}")
       :link => tab.visit("/?study={Study { age: turn, street: Street { block: 20.0 } }.to_link()}")
@@ -344,7 +342,7 @@ test "whatever replaces a study, in either of two tabs, it can be opened again" 
       :linger => wait(11s)
     }
 
-    is_gone = move is not :change and saved_study(tab) != before
+    is_gone = move is not :change and current_study(tab) != before
     if is_gone and before != Study {} { replaced.push(before) }
   }
 

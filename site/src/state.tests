@@ -1,6 +1,6 @@
 import json
-import test_tabs { BrowserTab, css, open_blank_tab, open_tab }
-import ./helpers { enter }
+import test_tabs { BrowserTab, open_blank_tab, open_tab }
+import ./helpers { drag_compass, enter, saved_study }
 import ./rules/times { Times }
 
 with test_tabs
@@ -56,10 +56,7 @@ fn work(tab: BrowserTab, control: Control, edit study: Study) {
       go_east(edit study.street)
     }
     :compass => {
-      tab.point_at(css(".compass"), 40.0, 0.0)
-      tab.pointer_down()
-      tab.point_at(css(".compass"), 0.0, 40.0)
-      tab.pointer_up()
+      drag_compass(tab, 1)
       study.street.heading = 270
     }
     :cross => {
@@ -148,7 +145,7 @@ fn expect_only_its_change(control: Control, missed: Study) {
   tab.store(:local, "study", json.encode(missed), is_heard: false)
   var expected = missed
   work(tab, control, edit expected)
-  expect json.try_decode<Study>(tab.stored(:local, "study") else "") == expected
+  expect saved_study(tab) == expected
 }
 
 test "a control changes just its own setting, whatever was saved meanwhile" (

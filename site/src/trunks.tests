@@ -1,8 +1,8 @@
 // What the page does with the trunks' place. The figures of shade are those that the owner gave.
 import test_tabs { BoundingBox, BrowserTab, css, open_tab }
 import ./helpers {
-  box, choose_hours, chosen_trunks, enter, expect_alone, figure, leader, listed, set_heights, star,
-  text_of,
+  box, choose_hours, chosen_trunks, enter, enter_all, expect_alone, figure, leader, listed,
+  set_heights, star, text_of,
 }
 
 with test_tabs
@@ -182,13 +182,10 @@ fn expect_inside(tab: BrowserTab, drawing: Str, part: Str) {
 test "at the edge of the widest strip, no crown or pipe runs off its drawing" {
   set_time_limit(120s)
   tab = open_tab("/")
-  for (field, length) in [
+  enter_all(tab, [
     ("Planting strip", "5"), ("Sidewalk width", "1"), ("Sidewalk to wall", "7"),
     ("Trunk to buried pipes", "10"), ("Height limit", "17"),
-  ] {
-    enter(tab, field, length)
-  }
-
+  ])
   tab.click(each("By the curb", "By the sidewalk"))
   tab.type("Years since planting", "40")
   tab.click("Caravan Giant")

@@ -1,10 +1,7 @@
 import test_tabs { BrowserTab, css, open_tab }
-import ../helpers { enter, points_of, text_of }
+import ../helpers { drag_compass, enter, point_at_compass, points_of, text_of }
 
 with test_tabs
-
-// The point is measured from the middle of the compass, with south as positive y.
-fn point(tab: BrowserTab, x: F64, y: F64) { tab.point_at(css(".compass"), x, y) }
 
 // The one chosen hour runs between these points, to within half a degree of sky, and is a part of
 // the whole day's path.
@@ -21,12 +18,12 @@ fn expect_path(tab: BrowserTab, start: (F64, F64), end: (F64, F64)) {
 
 test "dragging turns the street by as much as the pointer, until it's let go" {
   tab = open_tab("/")
-  point(tab, 40.0, 0.0)
+  point_at_compass(tab, 40.0, 0.0)
   tab.pointer_down()
   expect text_of(tab, "#direction") == "north–south, 0°"
-  point(tab, 0.0, -40.0)
+  point_at_compass(tab, 0.0, -40.0)
   tab.pointer_up()
-  point(tab, -40.0, 0.0)
+  point_at_compass(tab, -40.0, 0.0)
   expect text_of(tab, "#direction") == "east–west, 90°"
   expect tab.attribute("North side", "aria-pressed") == "true"
   expect tab.attribute(css(".compass .street"), "transform") == "rotate(270)"
@@ -34,10 +31,10 @@ test "dragging turns the street by as much as the pointer, until it's let go" {
 
 test "a drag that's interrupted is over" {
   tab = open_tab("/")
-  point(tab, 40.0, 0.0)
+  point_at_compass(tab, 40.0, 0.0)
   tab.pointer_down()
   tab.fire_event(css(".compass"), "pointercancel")
-  point(tab, 0.0, -40.0)
+  point_at_compass(tab, 0.0, -40.0)
   expect text_of(tab, "#direction") == "north–south, 0°"
 }
 
@@ -62,10 +59,7 @@ test "the sun's path is for the chosen month and city" {
 test "a drag changes nothing but the direction" {
   tab = open_tab("/")
   enter(tab, "Sidewalk width", "5.5")
-  point(tab, 40.0, 0.0)
-  tab.pointer_down()
-  point(tab, 0.0, 40.0)
-  tab.pointer_up()
+  drag_compass(tab, 1)
   expect text_of(tab, "#direction") == "east–west, 90°"
     and tab.value("Sidewalk width slider") == "5.5"
 }

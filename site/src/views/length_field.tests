@@ -1,11 +1,9 @@
-import json
 import random
 import test_tabs { BrowserTab, css, open_blank_tab, open_tab, role, wait }
 import ../helpers {
   building_lengths, enter, expect_in_sight, listed, notices, open_sheet, open_touch_screen, refusal,
-  set_heights,
+  saved_study, set_heights,
 }
-import ../rules/study { Study }
 
 with test_tabs
 
@@ -18,7 +16,7 @@ fn open_in(language: Str) -> BrowserTab {
 }
 
 fn saved_length(tab: BrowserTab, measure: Measure) -> Meters? {
-  json.try_decode<Study>(try tab.stored(:local, "study"))?.street.length_of(measure)
+  saved_study(tab)?.street.length_of(measure)
 }
 
 table label(measure: Measure) -> Str {

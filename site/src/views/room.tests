@@ -1,5 +1,5 @@
 import test_tabs { BrowserTab, css, open_tab }
-import ../helpers { box, enter, listed, set_heights, text_of }
+import ../helpers { box, enter, enter_all, listed, set_heights, text_of }
 
 with test_tabs
 
@@ -56,13 +56,10 @@ test "the cross section shows an excluded tree on request, and marks what it bre
 
 test "a street with room for every tree says so" {
   tab = open_tab("/")
-  for (field, length) in [
+  enter_all(tab, [
     ("Planting strip", "3"), ("Trunk to buried pipes", "8"), ("Sidewalk to wall", "3.5"),
     ("Height limit", "17"), ("Headroom under crown", "1.9"),
-  ] {
-    enter(tab, field, length)
-  }
-
+  ])
   expect listed(tab).size == 16 and tab.is_visible("None. Every tree in the catalog fits.")
 }
 
@@ -158,13 +155,10 @@ fn reasons_of(tab: BrowserTab, tree: Str) -> List<Text> {
 fn open_with_far_wall_nearer() -> BrowserTab {
   tab = open_tab("/")
   tab.click("By the curb")
-  for (field, length) in [
+  enter_all(tab, [
     ("Planting strip", "3"), ("Trunk to buried pipes", "8"), ("Sidewalk to wall", "3"),
     ("Height limit", "20"), ("Height across the road", "20"), ("Far curb to wall", "0"),
-  ] {
-    enter(tab, field, length)
-  }
-
+  ])
   tab
 }
 

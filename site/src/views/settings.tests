@@ -1,5 +1,7 @@
-import test_tabs { BrowserTab, css, open_blank_tab, open_tab, wait }
-import ../helpers { enter, fix_spacing, listed, set_heights, text_of }
+import test_tabs { BrowserTab, css, open_tab, wait }
+import ../helpers {
+  enter_all, fix_spacing, listed, open_sheet, open_touch_screen, set_heights, text_of,
+}
 
 with test_tabs
 
@@ -53,13 +55,10 @@ test "every name in the list can be read whole, beside even the widest figures" 
   set_heights(tab, "0", each("0", "20"))
   expect_whole_names(tab)
 
-  for (field, length) in [
+  enter_all(tab, [
     ("Planting strip", "3"), ("Trunk to buried pipes", "8"), ("Sidewalk to wall", "3.5"),
     ("Height limit", "17"), ("Headroom under crown", "1.9"), ("Block length", "300"),
-  ] {
-    enter(tab, field, length)
-  }
-
+  ])
   fix_spacing(tab, "3")
   expect listed(tab).size == 16
   expect_whole_names(tab)
@@ -94,12 +93,8 @@ test "on a phone, picking a tree brings its picture into view" {
 }
 
 test "a finger that drags the compass downward turns the street, and leaves the sheet open" {
-  tab = open_blank_tab()
-  tab.add_touch_screen()
-  tab.resize(390, 900)
-  tab.visit("/")
-  tab.tap("Edit street")
-  wait(1s)
+  tab = open_touch_screen(390, 900)
+  open_sheet(tab)
   tab.finger_down(css(".compass"), 30.0, -30.0)
   tab.finger_move(css(".compass"), 30.0, 30.0)
   tab.finger_up()

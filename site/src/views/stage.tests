@@ -1,5 +1,5 @@
 import test_tabs { css, open_tab, wait }
-import ../helpers { box, enter, is_about, is_about_area, text_of, umbrellas }
+import ../helpers { box, enter, fix_spacing, is_about, is_about_area, text_of, umbrellas }
 
 with test_tabs
 
@@ -71,8 +71,7 @@ test "the day plays round, and stops when it's paused or the time is set" {
 test "the people in the scene put up umbrellas wherever there's no shade" {
   tab = open_tab("/")
   tab.click("Wadi Parasol")
-  tab.click("Same spacing for every tree")
-  enter(tab, "Tree spacing", "3")
+  fix_spacing(tab, "3")
   expect tab.count(css(".scene .walker")) == 5 and tab.count(css(".umbrella")) == 0
   expect tab.texts(css(".scene text")) == ["← south", "north →"]
   tab.click("West side")

@@ -1,14 +1,9 @@
 import test_tabs { BrowserTab, css, open_tab, role }
-import ../helpers { choose_hours, figure, is_about, text_of }
+import ../helpers { bar_part, choose_hours, figure, is_about, text_of }
 
 with test_tabs
 
 fn bar_at(tab: BrowserTab, hour: Int) -> Text { tab.texts(css(".day .share"))[hour - 6] }
-
-fn height_at(tab: BrowserTab, hour: Int) -> Text {
-  style = tab.attribute(css(".day li:nth-of-type({hour - 5}) .well span"), "style") else ""
-  style.replace("height:", "").replace(";", "").trim()
-}
 
 test "the shade is averaged over just the hours that are chosen" {
   tab = open_tab("/")
@@ -32,10 +27,8 @@ test "each hour's bar has that hour's shade" {
   tab = open_tab("/")
   expected = [0.0, 0.0, 0.0, 0.66, 17.31, 46.44, 72.71, 84.98, 89.03, 82.96, 46.88, 1.08, 0.0]
   for i, percent in expected {
-    height = height_at(tab, 6 + i)
-    expect is_about(height, percent)
-    rounded = height.replace("%", "").to_float()?.to_fixed(0) else ""
-    expect tab.texts(css(".day .share"))[i] == rounded
+    height = bar_part(tab, 6 + i, "trees")
+    expect is_about("{height}%", percent) and bar_at(tab, 6 + i) == height.to_fixed(0)
   }
 
   tab.type("Month", "December")
@@ -85,7 +78,8 @@ test "the hour bars follow the age, the month and the city" {
   tab.type("Month", "December")
   tab.type("City", "Fujairah")
   expect [12, 14, 16].map(hour => bar_at(tab, hour)) == ["15", "38", "0"]
-  expect is_about(height_at(tab, 12), 15.45) and is_about(height_at(tab, 14), 38.41)
+  expect is_about("{bar_part(tab, 12, "trees")}%", 15.45)
+  expect is_about("{bar_part(tab, 14, "trees")}%", 38.41)
 }
 
 test "both sides of the road are compared at the chosen age" {
