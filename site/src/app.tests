@@ -1,7 +1,7 @@
 import test_tabs { css, open_tab }
 import ./helpers {
-  box, enter, enter_all, figure, fix_spacing, is_about, listed, notices, refusal, set_heights,
-  text_of,
+  box, choose_hours, enter, enter_all, figure, fix_spacing, is_about, leader, listed, notices,
+  refusal, set_heights, text_of,
 }
 
 with test_tabs
@@ -145,4 +145,56 @@ test "no run of clicks and entries breaks the page" {
   tab = open_tab("/")
   tab.run_random_steps(150)
   expect tab.is_visible("Trees That Shade the Sidewalk")
+}
+
+test "another city, month, direction and size of street reach the whole ranking" {
+  tab = open_tab("/")
+  tab.type("City", "Ras Al Khaimah")
+  tab.type("Month", "April")
+  choose_hours(tab, 8, 10)
+  tab.click("12:00–13:00")
+  tab.type("Street direction", "60")
+  tab.click("Northwest side")
+  enter_all(tab, [("Planting strip", "2.5"), ("Block length", "87.5")])
+  tab.type("Years since planting", "9")
+  expect listed(tab).size == 12
+  for place, (tree, figures) in [
+    ("Falaj Lantern", ["86.5%", "13 trees", "1,105 L"]),
+    ("Copper Flame", ["81.9%", "7 trees", "1,141 L"]),
+    ("Sabkha Feather", ["74.4%", "14 trees", "308 L"]),
+  ] {
+    expect listed(tab)[place] == tree
+    for i, part in [".shade-figure", ".tree-count", ".water-figure"] {
+      expect figure(tab, tree, part) == figures[i]
+    }
+  }
+}
+
+test "with no hours, the list and the cards keep their water, and the stage keeps its shade" {
+  tab = open_tab("/")
+  enter(tab, "Height across the road", "20")
+  tab.click("Compare the leaders")
+  expect text_of(tab, ".finalist h3") == "Sabkha Feather | Falaj Lantern | Majlis Dome"
+  expect tab.count(css(".buildings-alone, .charts")) == 2 and tab.count(css(".success")) > 0
+
+  for hour in ["14:00–15:00", "15:00–16:00", "16:00–17:00"] { tab.click(hour) }
+  expect text_of(tab, ".catalog .alert")
+    == "Choose the hours when people walk here, to rank these by shade."
+  expect leader(tab) == "Oryx Thorn –" and figure(tab, "Oryx Thorn", ".water-figure") == "289 L"
+  expect text_of(tab, ".finalist :is(.big, .total)")
+    == "– | 500 L | – | – | 1,530 L | – | – | 1,664 L | –"
+  expect tab.count(css(".buildings-alone, .success, .charts, .better-side")) == 0
+  expect text_of(tab, "#time") == "15:30"
+  expect text_of(tab, ":is(.by-buildings, .counted) strong") == "228 m² | 102 m²"
+}
+
+test "sorted by name, the list keeps its order while the places change" {
+  tab = open_tab("/")
+  tab.click("Tree")
+  by_name = listed(tab)
+  expect by_name[..3] == ["Barjeel Palm", "Copper Flame", "Corniche Fan"]
+  expect tab.texts(css(".place"))[..3] == ["11", "2", "12"]
+  tab.click("West side")
+  expect listed(tab) == by_name and tab.texts(css(".place"))[..3] == ["12", "1", "10"]
+  expect text_of(tab, ".stage h2") == "Copper Flame"
 }

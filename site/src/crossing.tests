@@ -3,8 +3,8 @@ import json
 import random
 import test_tabs { BrowserTab, css, open_tab }
 import ./helpers {
-  box, building_lengths, choose_other_side, enter, expect_alone, expect_in_sight, figure, leader,
-  listed, notices, open_sheet, set_heights, text_of, wall_lengths,
+  box, building_lengths, choose_other_side, enter, enter_all, expect_alone, expect_in_sight, figure,
+  leader, listed, notices, open_sheet, refusal, set_heights, text_of, wall_lengths,
 }
 import ./rules/meters { Meters }
 import ./rules/street { Trunks }
@@ -125,4 +125,48 @@ test "the hint's figure is the one that the list then shows, and crossing back r
   }
 
   expect hints >= 10
+}
+
+fn open_between_buildings() -> BrowserTab {
+  tab = open_tab("/")
+  tab.click("West side")
+  enter(tab, "Planting strip", "2.5")
+  tab.click("By the sidewalk")
+  set_heights(tab, "8", "12")
+  enter(tab, "Far curb to wall", "6.5")
+  tab
+}
+
+test "there's only a hint for a tree that would fit across the road, and it stays on show" {
+  tab = open_between_buildings()
+  expect_alone(tab, "91.9%")
+  expect leader(tab) == "Copper Flame 5.4%" and tab.count(css(".better-side")) == 0
+  tab.click("Majlis Dome")
+  expect figure(tab, "Majlis Dome", ".shade-figure") == "3.7%"
+  expect text_of(tab, ".better-side strong") == "58.8%"
+
+  tab.click("Cross the road")
+  expect notices(tab) == [moved("1.0", "7.5")]
+  expect listed(tab).size == 10 and not listed(tab).has("Copper Flame")
+  expect leader(tab) == "Sabkha Feather 59.3%" and text_of(tab, ".stage h2") == "Majlis Dome"
+}
+
+test "starting over ends the notice, and Undo brings back the street without it" {
+  tab = open_between_buildings()
+  tab.click("Majlis Dome")
+  tab.click("Cross the road")
+  tab.click("Start over")
+  expect notices(tab) == ["Started over. What you had is under Earlier studies."]
+  tab.click("Undo")
+  expect wall_lengths(tab) == ["1", "7.5"] and building_lengths(tab) == ["12", "8", "7.5"]
+  expect notices(tab).is_empty()
+}
+
+test "a refusal shows beside the crossing's notice, with the length that holds across the road" {
+  tab = open_tab("/")
+  enter_all(tab, [("Height on this side", "10"), ("Far curb to wall", "9")])
+  enter(tab, "Sidewalk to wall", "11")
+  expect notices(tab) == [refusal("Sidewalk to wall", "0.0 to 10.0", "2.0")]
+  tab.click("West side")
+  expect notices(tab) == [moved("4.0", "7.0"), refusal("Sidewalk to wall", "0.0 to 10.0", "4.0")]
 }

@@ -1,8 +1,8 @@
 import random
 import test_tabs { BrowserTab, css, open_blank_tab, open_tab, role, wait }
 import ../helpers {
-  building_lengths, enter, expect_in_sight, listed, notices, open_sheet, open_touch_screen, refusal,
-  saved_study, set_heights,
+  building_lengths, enter, enter_all, expect_in_sight, listed, notices, open_sheet,
+  open_touch_screen, refusal, saved_study, set_heights,
 }
 
 with test_tabs
@@ -93,6 +93,16 @@ test "a refusal stays until it's dismissed, and the same entry brings it back" {
     tab.click(button)
     expect notices(tab).is_empty() and tab.value("Sidewalk width") == "3"
   }
+}
+
+test "only the latest refusal shows, until its own field or slider gets a good length" {
+  tab = open_tab("/")
+  enter_all(tab, [("Sidewalk width", "9"), ("Height limit", "3")])
+  expect notices(tab) == [refusal("Height limit", "4.0 to 20.0", "15.0")]
+  enter(tab, "Sidewalk width", "4")
+  expect notices(tab) == [refusal("Height limit", "4.0 to 20.0", "15.0")]
+  tab.press_in("Height limit slider", "right")
+  expect tab.value("Height limit") == "15.1" and notices(tab).is_empty()
 }
 
 test "every tenth that can be entered comes back from its float exactly" {

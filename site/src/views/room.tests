@@ -1,5 +1,5 @@
 import test_tabs { BrowserTab, css, open_tab }
-import ../helpers { box, enter, enter_all, listed, set_heights, text_of }
+import ../helpers { box, enter, enter_all, listed, set_heights, star, text_of }
 
 with test_tabs
 
@@ -193,4 +193,24 @@ test "the cross section blames the nearer wall, where it stands, and this side's
   expect text_of(tab, ".broken") == "Wall"
   expect reasons_of(tab, "Caravan Giant")
     == ["Spreads 16.0 m, and the wall leaves room for 15.0 m."]
+}
+
+test "a tree that fits has both walls unbroken, until its trunks move toward the nearer" {
+  tab = open_tab("/")
+  enter_all(tab, [
+    ("Planting strip", "3.1"), ("Trunk to buried pipes", "8"), ("Sidewalk to wall", "10"),
+    ("Height limit", "20"), ("Far curb to wall", "0.4"),
+  ])
+  star(tab, ["Caravan Giant"])
+  tab.click("Caravan Giant")
+  expect text_of(tab, ".finalist .big") == "44.2% | 1,050 L"
+  expect text_of(tab, ".room figcaption strong") == "Caravan Giant fits."
+  labels = tab.texts(css(".limit text"))
+  expect labels.has("Wall") and labels.has("Wall across the road")
+  expect tab.count(css(".broken")) == 0
+
+  tab.click("By the curb")
+  expect text_of(tab, ".finalist small")
+    == "Spreads 16.0 m, and the wall across the road leaves room for 15.8 m."
+  expect listed(tab).size == 13
 }
