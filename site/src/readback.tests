@@ -8,6 +8,7 @@ import ./helpers {
   text_of, umbrellas,
 }
 import ./rules/assessment { Assessment, assess }
+import ./rules/baseline { Baseline }
 import ./rules/clearance
 import ./rules/growth
 import ./rules/meters { Meters, to_float }
@@ -233,7 +234,7 @@ fn has_buildings(site: Street) -> Bool { site.near_height + site.far_height > 0 
 
 fn about_buildings(study: Study) -> Text {
   if not has_buildings(study.street) { return "" }
-  match assessment.baseline(study.street, study.times) {
+  match Baseline(study.street, study.times) {
     :sunless => ""
     :part(share) => "Buildings alone shade {words.percent(share)} of the sidewalk in your hours."
     :whole_when_counted => "Buildings shade all of this sidewalk at the moments that are counted, but the sun reaches it in between."

@@ -26,15 +26,6 @@ test "the total is the buildings' share and the trees' together" {
   expect found.total_percent() == 75.0
 }
 
-// The shadow reaches the middle of the last line of squares when the wall is 18.95 m high.
-test "buildings only shade the whole sidewalk if they miss no square at any sun" {
-  (low, high) = (Sun { altitude: 10.0, azimuth: 270.0 }, Sun { altitude: 45.0, azimuth: 270.0 })
-  suns = List.filled(38, low) + [high]
-  expect baseline_at(Street { far_height: 19.0 }, suns) is :whole
-  expect baseline_at(Street { far_height: 18.9 }, suns) is :part(percent) and percent > 99.9
-  expect baseline_at(Street { far_height: 19.0 }, []) is :sunless
-}
-
 test "a sun that leaves the sidewalk bare halves the average" {
   (west, east) = (Sun { altitude: 45.0, azimuth: 270.0 }, Sun { altitude: 20.0, azimuth: 90.0 })
   alone = assess(:wadi_parasol, Street {}, 15, [west]) else panic("it fits")

@@ -4,6 +4,7 @@ import icons { Icon }
 import extra/data_table
 import ../drawings/tree { Portrait }
 import ../rules/assessment { Assessment }
+import ../rules/baseline { Baseline }
 import ../rules/growth
 import ../rules/row
 import ../rules/species { Species }
@@ -99,9 +100,9 @@ view LeftOut() {
 }
 
 view BuildingsAlone() {
-  live baseline = assessment.baseline(state.street, state.times)
+  live alone = Baseline(state.street, state.times)
 
-  finding = match @baseline {
+  finding = match @alone {
     :sunless => return
     :part(percent) =>
       "Buildings alone shade {words.percent(percent)} of the sidewalk in your hours."
