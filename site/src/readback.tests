@@ -22,6 +22,7 @@ import ./rules/street { Measure, Street, Trunks }
 import ./rules/study { Study }
 import ./rules/sun { City, Month, Sun }
 import ./rules/times { Times }
+import ./rules/walls
 import ./words
 
 with test_tabs
@@ -595,7 +596,7 @@ fn expect_room(tab: BrowserTab, site: Street, tree: Species) {
     expect tab.count(css(".building")) == 0
   }
 
-  (first, wall) = if site.is_far_wall_nearer() {
+  (first, wall) = if walls.nearer(site) is :far {
     ("Wall | ", "Wall across the road")
   } else {
     ("", "Wall")

@@ -1,10 +1,11 @@
 // How figures and directions are written.
-import ./rules/clearance { Clearance }
+import ./rules/clearance { Clearance, Part }
 import ./rules/meters { Meters }
 import ./rules/shade
 import ./rules/species { Species }
 import ./rules/street { Heading, Street }
 import ./rules/times { Hour }
+import ./rules/walls { Wall }
 
 const compass_points: List<Text> = [
   "north", "northeast", "east", "southeast", "south", "southwest", "west", "northwest",
@@ -70,15 +71,23 @@ pub fn too_short(spacing: Meters) -> Text {
   "The block is too short for one at a spacing of {length(spacing)}."
 }
 
+pub table wall_name(wall: Wall) -> Str {
+  :near => "wall"
+  :far  => "wall across the road"
+}
+
+table spreads(part: Part) -> Str {
+  :crown => "Spreads"
+  :roots => "Roots spread"
+}
+
 pub fn breach(broken: Clearance, tree: Species, street: Street) -> Text {
   gauge = broken.gauge(tree, street)
-  wall = if street.is_far_wall_nearer() { "the wall across the road" } else { "the wall" }
   match broken {
     :strip => "Needs a strip of {length(gauge.tree)}, and has {length(gauge.limit)}."
     :pipes => "Roots reach {length(gauge.tree)}, with pipes at {length(gauge.limit)}."
-    :wall if gauge.tree > tree.width =>
-      "Roots spread {length(gauge.tree)}, and {wall} leaves room for {length(gauge.limit)}."
-    :wall => "Spreads {length(gauge.tree)}, and {wall} leaves room for {length(gauge.limit)}."
+    :wall => "{spreads(clearance.wider_part(tree))} {length(gauge.tree)}, "
+      + "and the {wall_name(walls.nearer(street))} leaves room for {length(gauge.limit)}."
     :height => "Grows to {length(gauge.tree)}, over the limit of {length(gauge.limit)}."
     :headroom => "Leaves {length(gauge.tree)} of headroom, and you need {length(gauge.limit)}."
   }

@@ -3,26 +3,34 @@
 import ../rules/buildings
 import ../rules/meters { Meters, to_float }
 import ../rules/snapshot { Snapshot }
+import ../rules/walls { Wall }
 import ./edges { Edges }
 
 // The desert and the road run this far past the block, which is beyond the edge of any drawing.
-const far = 500.0
+const overrun = 500.0
 
 pub view Ground(moment: Snapshot) {
   live at = Edges(moment.street)
+  live wall = Wall.near.y(moment.street)
   live length = to_float(moment.street.block)
   live width = to_float(moment.street.sidewalk)
 
-  <rect class="sand" x={-far} y={-far} width={2.0 * far} height={2.0 * far}/>
-  <rect class="plots" y={@at.wall} width={@length} height={far}/>
-  <path class="wall-line" d="M 0 {@at.wall} h {@length}"/>
-  <rect class="road" x={-far} y={@at.far_curb} width={2.0 * far} height={@at.curb - @at.far_curb}/>
-  <path class="lane-line" d="M -100 {@at.road_middle()} H {far}"/>
+  <rect class="sand" x={-overrun} y={-overrun} width={2.0 * overrun} height={2.0 * overrun}/>
+  <rect class="plots" y={@wall} width={@length} height={overrun}/>
+  <path class="wall-line" d="M 0 {@wall} h {@length}"/>
+  <rect
+    class="road"
+    x={-overrun}
+    y={@at.far_curb}
+    width={2.0 * overrun}
+    height={@at.curb - @at.far_curb}
+  />
+  <path class="lane-line" d="M -100 {@at.road_middle()} H {overrun}"/>
   <rect class="strip" y={@at.curb} width={@length} height={@at.sidewalk - @at.curb}/>
-  <path class="curb" d="M 0 {@at.curb} h {@length} M -100 {@at.far_curb} H {far}"/>
+  <path class="curb" d="M 0 {@at.curb} h {@length} M -100 {@at.far_curb} H {overrun}"/>
   if moment.slant is some(slant)
       and buildings.shadow_between(slant, moment.street) is some((from, to)) {
-    <rect class="building-shadow" x={-far} y={from} width={2.0 * far} height={to - from}/>
+    <rect class="building-shadow" x={-overrun} y={from} width={2.0 * overrun} height={to - from}/>
   }
   <g class="missed-shade"><Shadows moment={moment}/></g>
 

@@ -4,6 +4,7 @@ import ./growth { Age }
 import ./meters { Meters }
 import ./species { Species }
 import ./street { Street }
+import ./walls
 
 pub type Clearance = strip | pipes | wall | height | headroom
 
@@ -11,11 +12,29 @@ pub type Clearance = strip | pipes | wall | height | headroom
 // for the others it's a maximum.
 pub data Gauge { tree: Meters, limit: Meters }
 
+// A wall stops both of these parts of a tree.
+pub type Part = crown | roots
+
+fn Part.spread(self, species: Species) -> Meters {
+  match self {
+    :crown => species.width
+    :roots => species.roots * 2
+  }
+}
+
+// The wall's clearance goes by this part. A tie goes to the crown.
+pub fn wider_part(species: Species) -> Part {
+  if Part.roots.spread(species) > Part.crown.spread(species) { :roots } else { :crown }
+}
+
 pub fn Clearance.gauge(self, species: Species, street: Street) -> Gauge {
   match self {
     :strip => Gauge { tree: species.strip, limit: street.strip }
     :pipes => Gauge { tree: species.roots, limit: street.root_room }
-    :wall => Gauge { tree: max(species.width, species.roots * 2), limit: street.wall_room() }
+    :wall => Gauge {
+      tree: wider_part(species).spread(species),
+      limit: walls.nearer(street).room(street),
+    }
     :height => Gauge { tree: species.top, limit: street.height_limit }
     :headroom => Gauge { tree: species.base, limit: street.headroom }
   }
@@ -27,7 +46,7 @@ pub fn Clearance.is_broken(self, species: Species, street: Street) -> Bool {
   if self is :headroom { gauge.tree < gauge.limit } else { gauge.tree > gauge.limit }
 }
 
-// This is measured from the strip's edges, and shares nothing with `wall_room`.
+// This is measured from the strip's edges, and shares nothing with walls.stet.
 spec fn twice_trunk_to_near_wall(street: Street) -> Meters {
   paving_to_wall = street.sidewalk + street.setback
   match street.trunks {
@@ -51,7 +70,7 @@ spec fn is_between_walls(spread: Meters, street: Street) -> Bool {
 pub proof fn goes_by_the_nearer_wall(species: Species, street: Street) {
   spec near = twice_trunk_to_near_wall(street)
   spec far = twice_trunk_to_far_wall(street)
-  claim street.is_far_wall_nearer() == (far < near)
+  claim (walls.nearer(street) is :far) == (far < near)
   claim Clearance.wall.gauge(species, street).limit == if far < near { far } else { near }
 }
 

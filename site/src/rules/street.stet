@@ -124,7 +124,7 @@ pub spec fn Street.is_raised_from(self, lower: Street) -> Bool {
 pub fn Street.has_room_to_move(self) -> Bool { @strip > edge_gap * 2 }
 
 // Half of a strip may not be a whole number of tenths, so this is doubled to keep it exact.
-fn Street.twice_trunk_y(self) -> Meters {
+pub fn Street.twice_trunk_y(self) -> Meters {
   spec twice_to_curb = @strip + result
   spec twice_to_sidewalk = @strip - result
   claim match @trunks {
@@ -147,14 +147,6 @@ fn Street.twice_trunk_y(self) -> Meters {
 
 // How far the trunks stand from the middle of the strip, in meters toward the sidewalk.
 pub fn Street.trunk_y(self) -> F64 { to_float(@twice_trunk_y()) / 2.0 }
-
-// Each of these is the width of a crown, or of a spread of roots, that would just touch that wall.
-fn Street.near_room(self) -> Meters { @strip - @twice_trunk_y() + (@sidewalk + @setback) * 2 }
-fn Street.far_room(self) -> Meters { @strip + @twice_trunk_y() + (road_width + @far_setback) * 2 }
-
-// The wall's clearance goes by the nearer wall, whatever its height, and by this side's on a tie.
-pub fn Street.wall_room(self) -> Meters { min(@near_room(), @far_room()) }
-pub fn Street.is_far_wall_nearer(self) -> Bool { @far_room() < @near_room() }
 
 // What "Sidewalk to wall" would be across the road, or none if that's out of its range.
 fn Street.setback_across(self) -> Setback? { Setback.of(@far_setback - @strip - @sidewalk) }
