@@ -1,9 +1,9 @@
-import widgets/toasts
 import widgets/tooltips
 import ./views/catalog { Catalog }
 import ./views/finalists { Finalists }
 import ./views/masthead { Masthead }
 import ./views/method { Method }
+import ./views/notices { Notices }
 import ./views/room { Room }
 import ./views/settings { Settings }
 import ./views/stage { Stage }
@@ -19,7 +19,7 @@ view Page() {
       <Room/>
       <Method/>
     </main>
-    <toasts.ToastList/>
+    <Notices/>
     <tooltips.Tooltips/>
   </div>
 }

@@ -7,7 +7,7 @@ import ./helpers {
   leader, listed, notices, open_sheet, refusal, set_heights, text_of, wall_lengths,
 }
 import ./rules/meters { Meters }
-import ./rules/street { Trunks }
+import ./rules/street { Street, Trunks }
 import ./rules/study { Study }
 
 with test_tabs

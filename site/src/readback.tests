@@ -10,6 +10,7 @@ import ./helpers {
 import ./rules/assessment { Assessment, assess }
 import ./rules/baseline { Baseline }
 import ./rules/clearance
+import ./rules/crossing
 import ./rules/growth
 import ./rules/meters { Meters, to_float }
 import ./rules/ranking
@@ -101,7 +102,7 @@ fn Choices.work(edit self, tab: BrowserTab, control: Control, dice: Int) {
       tab.type("Street direction", "{dice % 180}")
     }
     :side => {
-      @study.street = @study.street.other_side()
+      @study.street = crossing.cross(@study.street).street
       choose_other_side(tab)
     }
     :trunks => {
@@ -379,7 +380,7 @@ fn advice(choices: Choices, tree: Species) -> Text? {
   }
 
   var crossed = choices
-  crossed.study.street = choices.study.street.other_side()
+  crossed.study.street = crossing.cross(site).street
   (here, there) = (try choices.assess(tree)?.percent(), try crossed.assess(tree)?.percent())
   if there < here + 5.0 { return none }
   side = words.sidewalk_side(crossed.study.street.heading)

@@ -3,6 +3,7 @@ import storage
 import widgets/toasts
 import ./rules/assessment { assess }
 import ./rules/clearance
+import ./rules/crossing { Move }
 import ./rules/growth { Age }
 import ./rules/meters { Meters }
 import ./rules/ranking { Filters, LiterLimit, SoilLimit }
@@ -17,6 +18,9 @@ import ./rules/times { Hour }
 live saved = storage.slot("study", Study {})
 live shelved = storage.slot("earlier", Shelf())
 var picked: Species? = none
+
+// The latest crossing that changed the distances to the walls, or couldn't, while its notice shows.
+pub var crossed: Move? = none
 
 pub live current = @saved.value
 pub live earlier = @shelved.value.studies.filter(study => study != @current)
@@ -54,6 +58,14 @@ pub fn load(whole: Study) -> Study? {
 }
 
 pub fn pick(tree: Species) { @picked = tree }
+pub fn forget_crossing() { @crossed = none }
+
+// What's said of a crossing is about one street, and doesn't come back if that street does.
+task follow_the_street {
+  restart on @street
+
+  if @crossed?.street != @street { forget_crossing() }
+}
 
 // A tab that was frozen may have missed a save. So each of these writes just one setting into the
 // newest study, and none takes a whole street, or flips a setting that the planner hasn't seen.
@@ -68,13 +80,14 @@ pub fn require_salt(salt: Salt) { @saved.change(it => it.filters.salt = salt) }
 pub fn limit_soil(soil: SoilLimit) { @saved.change(it => it.filters.soil = soil) }
 pub fn clear_filters() { @saved.change(it => it.filters = Filters {}) }
 
-// Returns the street as it was.
-pub fn choose_side(heading: Heading) -> Street {
-  @saved.change(it => {
-    before = it.street
-    it.street = before.on_side(heading)
-    before
+pub fn choose_side(heading: Heading) {
+  move = @saved.change(it => {
+    made = crossing.to_side(it.street, heading)
+    it.street = made.street
+    made
   })
+
+  if move.distances is not :kept { @crossed = move }
 }
 
 // Returns false if the length is out of range.

@@ -147,87 +147,3 @@ pub fn Street.twice_trunk_y(self) -> Meters {
 
 // How far the trunks stand from the middle of the strip, in meters toward the sidewalk.
 pub fn Street.trunk_y(self) -> F64 { to_float(@twice_trunk_y()) / 2.0 }
-
-// What "Sidewalk to wall" would be across the road, or none if that's out of its range.
-fn Street.setback_across(self) -> Setback? { Setback.of(@far_setback - @strip - @sidewalk) }
-
-// Whether there are buildings that crossing the road can't leave where they stand.
-pub fn Street.crossing_moves_walls(self) -> Bool {
-  claim result
-    == (@has_buildings() and not (@strip + @sidewalk <= @far_setback <= @strip + @sidewalk + 10.0))
-
-  @has_buildings() and @setback_across() is none
-}
-
-// The same street, with its sidewalk and trees on the other side of the road. The buildings stay
-// put, so the far ones become the near ones.
-pub fn Street.other_side(self) -> Street {
-  claim (result.heading - @heading).abs() == 180
-  claim result.near_height == @far_height and result.far_height == @near_height
-  claim if not @has_buildings() or @crossing_moves_walls() {
-    result.setback == @setback and result.far_setback == @far_setback
-  }
-
-  claim self == Street {
-    ..result,
-    heading: @heading,
-    near_height: @near_height,
-    far_height: @far_height,
-    setback: @setback,
-    far_setback: @far_setback,
-  }
-
-  swapped = Street {
-    ..self,
-    heading: (@heading + 180) % 360,
-    near_height: @far_height,
-    far_height: @near_height,
-  }
-
-  if @has_buildings() and @setback_across() is some(setback) {
-    return Street { ..swapped, setback, far_setback: @strip + @sidewalk + @setback }
-  }
-
-  swapped
-}
-
-pub fn Street.is_across(self, heading: Heading) -> Bool { 90 < (heading - @heading).abs() < 270 }
-
-// The street with its sidewalk on the side that a heading stands for. If the street has been turned
-// since that side was offered, this only crosses the road if the other side is the closer match.
-pub fn Street.on_side(self, heading: Heading) -> Street {
-  claim result.heading == heading
-  claim if heading == @heading { result == self }
-  claim if heading == @other_side().heading { result == @other_side() }
-
-  side = if @is_across(heading) { @other_side() } else { self }
-  Street { ..side, heading }
-}
-
-// A building as it's seen from the road, whichever side the sidewalk is on.
-spec data Building { height: Meters, from_curb: Meters }
-
-spec fn near_building(street: Street) -> Building {
-  Building {
-    height: street.near_height,
-    from_curb: street.strip + street.sidewalk + street.setback,
-  }
-}
-
-spec fn far_building(street: Street) -> Building {
-  Building { height: street.far_height, from_curb: street.far_setback }
-}
-
-pub proof fn buildings_stay_put(street: Street, heading: Heading) {
-  // Crossing moves neither building, if the sidewalk would end 0 to 10 m from the far one.
-  spec back_of_sidewalk = street.strip + street.sidewalk
-  claim if street.has_buildings()
-      and back_of_sidewalk <= street.far_setback <= back_of_sidewalk + 10.0 {
-    near_building(street.other_side()) == far_building(street)
-      and far_building(street.other_side()) == near_building(street)
-  }
-
-  // Crossing back restores the street, and two tabs that choose the same side only cross once.
-  claim street.other_side().other_side() == street
-  claim street.on_side(heading).on_side(heading) == street.on_side(heading)
-}

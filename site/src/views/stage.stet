@@ -4,9 +4,9 @@ import ../drawings/looks
 import ../drawings/plan { Plan }
 import ../drawings/scene { Scene }
 import ../rules/assessment { Assessment, assess }
+import ../rules/crossing
 import ../rules/snapshot { Snapshot }
 import ../clock
-import ../crossing
 import ../state
 import ../words
 import ./crowding { Crowding }
@@ -100,17 +100,18 @@ view TimeField() {
 const notable_gain = 5.0
 
 view BetterSide(here: Assessment) {
-  live across = state.street.other_side()
+  live move = crossing.cross(state.street)
+  live across = @move.street
   live share = assess(here.species, @across, state.age, state.suns)?.percent()
 
   // The tree is picked so that it stays on show, even if another is better over there.
   fn cross() {
     state.pick(here.species)
-    crossing.choose_side(@across.heading)
+    state.choose_side(@across.heading)
   }
 
   // The figure would be for buildings that aren't where they stand.
-  if state.street.crossing_moves_walls() { return }
+  if @move.distances is :unconvertible { return }
 
   if @share is some(there) and here.percent() is some(percent) and there >= percent + notable_gain {
     <p class="better-side">

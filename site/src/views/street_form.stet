@@ -1,6 +1,5 @@
 // The street's direction and size.
 import ../rules/street { Heading, Trunks }
-import ../crossing
 import ../state
 import ../words
 import ./compass { Compass }
@@ -42,7 +41,7 @@ view DirectionField() {
   </div>
   <div class="segmented" role="group" aria-label="Side of the road">
     for side, option in [@bearing, @bearing + 180] key side {
-      <button aria-pressed={option == @heading} on.click={crossing.choose_side(option)}>
+      <button aria-pressed={option == @heading} on.click={state.choose_side(option)}>
         {words.capitalized(words.sidewalk_side(Heading(option)))}
       </button>
     }
