@@ -22,6 +22,9 @@ var picked: Species? = none
 // The latest crossing that changed the distances to the walls, or couldn't, while its notice shows.
 pub var crossed: Move? = none
 
+// The length whose entry was refused last, while its notice shows. Its field may be off the page.
+pub var refused: Measure? = none
+
 pub live current = @saved.value
 pub live earlier = @shelved.value.studies.filter(study => study != @current)
 pub live street = @current.street
@@ -59,6 +62,7 @@ pub fn load(whole: Study) -> Study? {
 
 pub fn pick(tree: Species) { @picked = tree }
 pub fn forget_crossing() { @crossed = none }
+pub fn forget_refusal() { @refused = none }
 
 // What's said of a crossing is about one street, and doesn't come back if that street does.
 task follow_the_street {
@@ -90,8 +94,17 @@ pub fn choose_side(heading: Heading) {
   if move.distances is not :kept { @crossed = move }
 }
 
+// `entry` is none if what was typed isn't a length. That's refused, as is one that's out of range.
+pub fn enter_length(measure: Measure, entry: Meters?) {
+  if entry is some(length) and resize(measure, length) {
+    if @refused == measure { forget_refusal() }
+  } else {
+    @refused = measure
+  }
+}
+
 // Returns false if the length is out of range.
-pub fn resize(measure: Measure, length: Meters) -> Bool {
+fn resize(measure: Measure, length: Meters) -> Bool {
   @saved.change(it => {
     it.street = it.street.resized(measure, length) else return false
     true

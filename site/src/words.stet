@@ -3,7 +3,7 @@ import ./rules/clearance { Clearance, Part }
 import ./rules/meters { Meters }
 import ./rules/shade
 import ./rules/species { Species }
-import ./rules/street { Heading, Street }
+import ./rules/street { Heading, Measure, Street }
 import ./rules/times { Hour }
 import ./rules/walls { Wall }
 
@@ -66,6 +66,9 @@ pub fn hours(chosen: [Hour]) -> Text {
 pub fn area(squares: Int) -> Text {
   square_meters(F64(squares) / F64(shade.squares_per_square_meter))
 }
+
+pub fn field(measure: Measure) -> Text { "“{measure.label}”" }
+pub fn range(measure: Measure) -> Text { "{measure.low} to {length(measure.high)}" }
 
 pub fn too_short(spacing: Meters) -> Text {
   "The block is too short for one at a spacing of {length(spacing)}."

@@ -51,19 +51,19 @@ pub data Street {
   far_setback: FarSetback = 7.0,
 }
 
-// The lengths that a planner enters.
-pub table Measure | low: Meters | high: Meters {
-  sidewalk        | 1.0         | 8.0
-  strip           | 0.5         | 5.0
-  block           | 10.0        | 300.0
-  spacing         | 3.0         | 20.0
-  setback         | 0.0         | 10.0
-  root_room       | 0.5         | 10.0
-  height_limit    | 4.0         | 20.0
-  headroom        | 1.5         | 5.0
-  near_height     | 0.0         | 200.0
-  far_height      | 0.0         | 200.0
-  far_setback     | 0.0         | 60.0
+// The lengths that a planner enters. `step` is the slider's, and any tenth can be typed.
+pub table Measure | label: Str               | low: Meters | high: Meters | step: Meters {
+  sidewalk        | "Sidewalk width"         | 1.0         | 8.0          | 0.1
+  strip           | "Planting strip"         | 0.5         | 5.0          | 0.1
+  block           | "Block length"           | 10.0        | 300.0        | 1.0
+  spacing         | "Tree spacing"           | 3.0         | 20.0         | 0.1
+  setback         | "Sidewalk to wall"       | 0.0         | 10.0         | 0.1
+  root_room       | "Trunk to buried pipes"  | 0.5         | 10.0         | 0.1
+  height_limit    | "Height limit"           | 4.0         | 20.0         | 0.1
+  headroom        | "Headroom under crown"   | 1.5         | 5.0          | 0.1
+  near_height     | "Height on this side"    | 0.0         | 200.0        | 0.5
+  far_height      | "Height across the road" | 0.0         | 200.0        | 0.5
+  far_setback     | "Far curb to wall"       | 0.0         | 60.0         | 0.5
 }
 
 pub fn Street.length_of(self, measure: Measure) -> Meters {

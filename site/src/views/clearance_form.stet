@@ -4,9 +4,9 @@ import ./length_field { LengthField }
 pub view ClearanceForm() {
   <section class="settings" id="clearances" tabindex="-1">
     <h2>"Clearances at full size"</h2>
-    <LengthField measure={:root_room} label="Trunk to buried pipes"/>
-    <LengthField measure={:setback} label="Sidewalk to wall"/>
-    <LengthField measure={:height_limit} label="Height limit"/>
-    <LengthField measure={:headroom} label="Headroom under crown"/>
+    <LengthField measure={:root_room}/>
+    <LengthField measure={:setback}/>
+    <LengthField measure={:height_limit}/>
+    <LengthField measure={:headroom}/>
   </section>
 }

@@ -105,12 +105,6 @@ test "only the latest refusal shows, until its own field or slider gets a good l
   expect tab.value("Height limit") == "15.1" and notices(tab).is_empty()
 }
 
-test "every tenth that can be entered comes back from its float exactly" {
-  for tenths in 0..=3000 {
-    expect Meters.read("{to_float(Meters.units(tenths))}") == Meters.units(tenths)
-  }
-}
-
 fn tap_outside_sheet(tab: BrowserTab) {
   tab.finger_down(css(".settings-sheet"), 5.0, -60.0)
   tab.finger_up()

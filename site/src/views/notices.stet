@@ -7,11 +7,12 @@ import ../words
 
 pub view Notices() {
   if state.crossed is some(move) { <CrossingNotice key={move.street.heading} move={move}/> }
+  if state.refused is some(measure) { <RefusalNotice measure={measure}/> }
   <toasts.ToastList/>
 }
 
 view CrossingNotice(move: Move) {
-  (near, far) = ("“Sidewalk to wall”", "“Far curb to wall”")
+  (near, far) = (words.field(:setback), words.field(:far_setback))
   (kind, text) = match move.distances {
     :kept => return
     :converted => (
@@ -22,12 +23,20 @@ view CrossingNotice(move: Move) {
     :unconvertible => (
       toasts.Kind.warning,
       "Only the heights were swapped, since the wall on this side would be "
-        + "outside {Measure.setback.low} to {words.length(Measure.setback.high)} from the sidewalk. "
+        + "outside {words.range(:setback)} from the sidewalk. "
         + "Both distances need checking: {near} and {far}.",
     )
   }
 
   <Notice text={text} kind={kind} on.dismiss={state.forget_crossing()}/>
+}
+
+view RefusalNotice(measure: Measure) {
+  text = "Your entry for {words.field(measure)} was refused. "
+    + "Enter {words.range(measure)}, to the nearest 0.1. "
+    + "It's still {words.length(state.street.length_of(measure))}."
+
+  <Notice text={text} kind={:error} on.dismiss={state.forget_refusal()}/>
 }
 
 // Shows a toast for as long as it's drawn.

@@ -2,7 +2,7 @@
 // only there to scroll. So this one holds its value until the finger sets off sideways, or lifts.
 import browser
 
-// A finger has set off once it's this many pixels from where it landed, across or up or down.
+// A finger has set off once it's this many pixels from where it landed, sideways or up or down.
 const slack = 12.0
 
 data Landing { x: F64, y: F64, may_tap: Bool, held: F64? = none }
@@ -22,9 +22,9 @@ pub view Slider(level: F64, on.slide: F64, ...input) {
   fn follow(handle: EventHandle) {
     :landed(from) = @finger else return
     touch = browser.event_of(handle)?.as<TouchEvent>()?.changed_touches.first() else return
-    (across, along) = ((touch.client_x - from.x).abs(), (touch.client_y - from.y).abs())
-    if max(across, along) >= slack {
-      @finger = if across > along { :dragging } else { :scrolling }
+    (sideways, up_or_down) = ((touch.client_x - from.x).abs(), (touch.client_y - from.y).abs())
+    if max(sideways, up_or_down) >= slack {
+      @finger = if sideways > up_or_down { :dragging } else { :scrolling }
     }
   }
 

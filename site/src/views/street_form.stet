@@ -10,10 +10,10 @@ pub view StreetForm() {
   <section class="settings">
     <h2>"Street"</h2>
     <DirectionField/>
-    <LengthField measure={:sidewalk} label="Sidewalk width"/>
-    <LengthField measure={:strip} label="Planting strip"/>
+    <LengthField measure={:sidewalk}/>
+    <LengthField measure={:strip}/>
     <TrunksField/>
-    <LengthField measure={:block} label="Block length" step={1.0}/>
+    <LengthField measure={:block}/>
     <SpacingField/>
   </section>
 }
@@ -75,7 +75,7 @@ view SpacingField() {
     "Same spacing for every tree"
   </label>
   if state.street.is_spacing_fixed {
-    <LengthField measure={:spacing} label="Tree spacing"/>
+    <LengthField measure={:spacing}/>
   } else {
     <small>"Each species is spaced so that its mature crowns just touch."</small>
   }
