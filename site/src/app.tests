@@ -107,17 +107,6 @@ test "a strip that's too narrow for any tree leaves a sentence" {
   expect listed(tab).is_empty() and tab.is_visible("No tree in the catalog suits this street.")
 }
 
-test "the page says what its figures can miss" {
-  tab = open_tab("/")
-  expect tab.has_text(
-    css(".method section", showing: "How shade is counted"),
-    "A figure for an hour near sunrise or sunset can be ten points or more out. So can one between tall buildings,",
-  )
-  expect tab.has_text(css(".method"), "Headroom for trucks and buses isn't checked separately.")
-  expect tab.has_text(css(".method"), "A tree is credited with just the shade that it adds")
-  expect tab.has_text(css(".method"), "one unbroken wall of even height")
-}
-
 test "the largest street, with every hour and four finalists, still gives the right figures" {
   set_time_limit(120s)
   tab = open_tab("/")

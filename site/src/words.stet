@@ -1,6 +1,6 @@
-// How figures and directions are written.
+// How amounts, directions and the reasons for excluding a tree are written.
 import ./rules/clearance { Clearance, Part }
-import ./rules/meters { Meters }
+import ./rules/meters { Meters, to_float }
 import ./rules/shade
 import ./rules/species { Species }
 import ./rules/street { Heading, Measure, Street }
@@ -29,7 +29,7 @@ pub fn street_title(heading: Heading) -> Text {
   "{capitalized(street_direction(heading))}, {sidewalk_side(heading)}"
 }
 
-// Every amount is written by this. Its no-break space keeps the number on one line with its unit.
+// The no-break space keeps the number on one line with its unit.
 fn with_unit(number: Str, unit: Str) -> Text { "{number.with_commas()}\u{a0}{unit}" }
 
 pub fn length(meters: Meters) -> Text { with_unit("{meters}", "m") }
@@ -37,6 +37,12 @@ pub fn square_meters(amount: F64) -> Text { with_unit(amount.to_fixed(0), "m²")
 pub fn cubic_meters(amount: F64) -> Text { with_unit(amount.to_fixed(0), "m³") }
 pub fn liters(amount: Int) -> Text { with_unit("{amount}", "L") }
 pub fn liters_to_a_tenth(amount: F64) -> Text { with_unit(amount.to_fixed(1), "L") }
+
+// This is for prose, where a whole number of meters has no ".0".
+pub fn short_length(meters: Meters) -> Text { with_unit("{to_float(meters)}", "m") }
+
+// The size of the squares that shade is counted in. It's the one amount that has a plain space.
+pub const square_side = "10 cm"
 
 pub fn years(age: Int) -> Text {
   with_unit("{age}", if age == 1 { "year" } else { "years" })

@@ -27,7 +27,7 @@ pub table Trunks | label: Str {
 }
 
 // Trunks that are by an edge of the strip stand this far from it.
-const edge_gap: Meters = 0.5
+pub const edge_gap: Meters = 0.5
 
 pub data Street {
   // Someone who faces this way has the trees on their left, and the buildings on their right.

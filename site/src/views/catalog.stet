@@ -9,6 +9,7 @@ import ../rules/growth
 import ../rules/row
 import ../rules/species { Species }
 import ../state
+import ../terms
 import ../words
 import ./filter_form { FilterForm }
 import ./slider { WholeSlider }
@@ -32,7 +33,7 @@ pub view Catalog() {
   live columns = [
     data_table.column("place", "#"),
     data_table.column("name", "Tree"),
-    data_table.column("percent", if state.has_buildings { "Added" } else { "Shade" }),
+    data_table.column("percent", terms.shade.column),
     data_table.column("liters", "Water"),
     data_table.actions_column("Finalist", width: 48),
   ]
@@ -41,18 +42,8 @@ pub view Catalog() {
 
   <section class="panel catalog">
     <header>
-      <h2>
-        "{@entries.size.with_noun("tree", "trees")}, ranked by "
-        if state.has_buildings { "added shade" } else { "sidewalk shade" }
-      </h2>
-      <p>
-        if state.has_buildings {
-          "Added shade is the average share of the sidewalk that only the trees shade in your hours. "
-        } else {
-          "Shade is the average share of the sidewalk in your hours. "
-        }
-        "Water is for the block, per day."
-      </p>
+      <h2>"{@entries.size.with_noun("tree", "trees")}, ranked by {terms.shade.ranked_by}"</h2>
+      <p>"{terms.shade.meaning} Water is for the block, per day."</p>
     </header>
     if state.has_buildings { <BuildingsAlone/> }
     <AgeField/>

@@ -4,13 +4,12 @@ import ../rules/assessment { Assessment, assess }
 import ../rules/growth { Age }
 import ../rules/species { Species }
 import ../state
+import ../terms
 import ../words
 
 // These are closer together in the early years, when a tree changes fastest.
 const plotted_ages: List<Age> = [0, 1, 2, 4, 6, 8, 10, 13, 16, 20, 25, 30, 40]
 const years = Axis { step: 10, steps: 4 }
-
-live plotted = if state.has_buildings { "Added shade" } else { "Shade" }
 
 pub view Charts() {
   <div class="charts"><TradeOff/><Growth/></div>
@@ -23,7 +22,7 @@ view TradeOff() {
 
   <Chart
     class="trade-off"
-    title="{@plotted} against water, with the other listed trees in gray"
+    title="{terms.shade.on_chart} against water, with the other listed trees in gray"
     axis={@axis}
     axis_label="Liters a day for the block"
   >
@@ -37,7 +36,7 @@ view TradeOff() {
 view Growth() {
   <Chart
     class="growth"
-    title="{@plotted} as the trees grow"
+    title="{terms.shade.on_chart} as the trees grow"
     axis={years}
     axis_label="Years since planting"
   >
@@ -62,7 +61,7 @@ view GrowthLine(tree: Species) {
 
 view Dot(found: Assessment, x: F64) {
   percent = found.percent() else return
-  share = if state.has_buildings { "adds {words.percent(percent)}" } else { words.percent(percent) }
+  share = "{terms.shade.in_tip}{words.percent(percent)}"
   tip = "{found.species.label}: {share}, {words.liters(found.daily_liters)} a day"
 
   if state.finalists.find(found.species) is some(place) {

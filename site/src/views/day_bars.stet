@@ -7,19 +7,24 @@ import ../state
 import ../words
 
 pub view DayBars(tree: Species) {
+  // A stacked bar has the buildings' share under the trees'.
+  live is_stacked = state.has_buildings
+
   <p id="day-title">"Percent of the sidewalk in shade, hour by hour"</p>
-  if state.has_buildings {
+  if @is_stacked {
     <div class="day-key">
       <small class="key from-buildings">"Buildings"</small>
       <small class="key from-trees">"Added by trees"</small>
     </div>
   }
-  <ol class="day" class.stacked={state.has_buildings} aria-labelledby="day-title">
-    for hour in times.all_hours { <HourBar tree={tree} hour={hour}/> }
+  <ol class="day" class.stacked={@is_stacked} aria-labelledby="day-title">
+    for hour in times.all_hours {
+      <HourBar tree={tree} hour={hour} is_stacked={@is_stacked}/>
+    }
   </ol>
 }
 
-view HourBar(tree: Species, hour: Hour) {
+view HourBar(tree: Species, hour: Hour, is_stacked: Bool) {
   live found = assess(tree, state.street, state.age, state.times.suns_in(hour))
   live share = @found?.total_percent()
 
@@ -30,11 +35,11 @@ view HourBar(tree: Species, hour: Hour) {
     </span>
     <span class="well" class.night={@share is none}>
       <span class="from-trees" style.height="{@found?.percent() else 0.0}%"></span>
-      if state.has_buildings {
+      if is_stacked {
         <span class="from-buildings" style.height="{@found?.buildings_percent() else 0.0}%"></span>
       }
     </span>
-    if state.has_buildings and @found?.percent() is some(added) {
+    if is_stacked and @found?.percent() is some(added) {
       <span class="sr-only">", of which trees add {added.to_fixed(0)}"</span>
     }
     <span class="hour" aria-hidden="true">"{hour}"</span>

@@ -10,6 +10,7 @@ import ../rules/shortlist { max_finalists }
 import ../rules/snapshot { Snapshot }
 import ../rules/species { Species }
 import ../state
+import ../terms
 import ../words
 import ./charts { Charts }
 import ./crowding { Crowding }
@@ -74,9 +75,7 @@ view Card(tree: Species, place: Int) {
 view Figures(found: Assessment) {
   <dl>
     <div class="headline">
-      <dt>
-        if state.has_buildings { "Added shade" } else { "Shaded sidewalk" }
-      </dt>
+      <dt>{terms.shade.on_card}</dt>
       <dd class="big shade">{words.percent(found.percent())}</dd>
       <dd class="area">{found.square_meters().map(words.square_meters) else "–"}</dd>
     </div>
@@ -96,9 +95,7 @@ view Figures(found: Assessment) {
       <dd class="yearly">{words.cubic_meters(found.yearly_cubic_meters())}</dd>
     </div>
     <div class="line">
-      <dt>
-        if state.has_buildings { "Per m² added" } else { "Per m² of shade" }
-      </dt>
+      <dt>{terms.shade.per_area}</dt>
       <dd class="cost">
         {found.liters_per_square_meter().map(it => "{words.liters_to_a_tenth(it)} a day") else "–"}
       </dd>

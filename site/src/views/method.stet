@@ -1,4 +1,6 @@
 // What the figures rest on, for someone who has to defend them.
+import ../rules/street { edge_gap, road_width }
+import ../words
 
 pub view Method() {
   <footer class="method">
@@ -6,8 +8,8 @@ pub view Method() {
       <h2>"How shade is counted"</h2>
       <p>
         "The sun is placed three times in each of your hours, leaving out any when it's down. "
-        "Shade is cast from where the trunks stand: in the middle of the strip, or 0.5\u{a0}m from either edge. "
-        "The sidewalk is divided into 10 cm squares, and a square counts once, however many crowns or buildings shade it. "
+        "Shade is cast from where the trunks stand: in the middle of the strip, or {words.short_length(edge_gap)} from either edge. "
+        "The sidewalk is divided into {words.square_side} squares, and a square counts once, however many crowns or buildings shade it. "
         "Shade on the road, on the strip or past the ends of the block counts for nothing. "
         "A figure for an hour near sunrise or sunset can be ten points or more out. "
         "So can one between tall buildings, where the sun may come and go between those three times."
@@ -18,7 +20,7 @@ pub view Method() {
       <p>
         "Buildings shade a square when the line from its center to the sun meets either wall below its top. "
         "A tree is credited with just the shade that it adds, as a share of the whole sidewalk, and one that "
-        "shows 0.0% wins no badge. Crossing the road swaps the two heights, and turning the street doesn't. "
+        "shows {words.percent(0.0)} wins no badge. Crossing the road swaps the two heights, and turning the street doesn't. "
         "Crossing also keeps each building as far from its own curb, unless the page says that it can't."
       </p>
     </section>
@@ -34,7 +36,7 @@ pub view Method() {
       <h2>"What's left out"</h2>
       <p>
         "The trees are made up, and the sun's position is approximate. Crowns are solid and rounded, so real "
-        "shade would be more dappled. Trunks cast no shadows, and the road is taken to be 7\u{a0}m wide. "
+        "shade would be more dappled. Trunks cast no shadows, and the road is taken to be {words.short_length(road_width)} wide. "
         "Each side's buildings are one unbroken wall of even height that runs far past the block, with no gaps or corners. "
         "A mature tree has to stay within the nearer of the two walls, whatever its height. "
         "Moving the trunks changes their distance to the walls, but the pipes stay as far from them as you entered, "

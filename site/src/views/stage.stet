@@ -63,16 +63,21 @@ view Readout(moment: Snapshot) {
         <span class="key by-buildings">
           "Buildings shade " <strong>{words.area(moment.by_buildings)}</strong> " of the sidewalk"
         </span>
+        <span class="key counted">
+          "Trees add " <strong>{words.area(moment.added)}</strong> <ShareNow moment={moment}/>
+        </span>
+      } else {
+        <span class="key counted">
+          <strong>{words.area(moment.added)}</strong> " on the sidewalk" <ShareNow moment={moment}/>
+        </span>
       }
-      <span class="key counted">
-        if state.has_buildings { "Trees add " }
-        <strong>{words.area(moment.added)}</strong>
-        if not state.has_buildings { " on the sidewalk" }
-        " (" <span id="share-now">{words.percent(moment.percent())}</span> ")"
-      </span>
       <span class="key missed"><strong>{words.area(moment.on_road)}</strong>" on the road"</span>
     }
   </p>
+}
+
+view ShareNow(moment: Snapshot) {
+  " (" <span id="share-now">{words.percent(moment.percent())}</span> ")"
 }
 
 view TimeField() {
