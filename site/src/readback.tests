@@ -506,7 +506,7 @@ fn expect_band(tab: BrowserTab, band: Str, near: F64, width: Meters) {
 fn expect_building_shade(tab: BrowserTab, plan: Str, moment: Snapshot) -> Bool {
   site = moment.street
   is_walled = List.filled_by(site.sidewalk.units, line => {
-    moment.slant is some(slant) and shade.is_walled_off(line, slant, site)
+    moment.daylight is some(light) and shade.is_walled_off(line, light.slant, site)
   })
 
   for (band, kind) in [(".walled", true), (".open", false)] {
@@ -537,7 +537,7 @@ fn expect_plan(tab: BrowserTab, plan: Str, moment: Snapshot) {
   expect tab.count(css("{plan} .crown")) == count
   is_open = expect_building_shade(tab, plan, moment)
   expect tab.count(css("{plan} .counted-shade ellipse"))
-    == if moment.shadow is none or not is_open { 0 } else { count }
+    == if moment.daylight is none or not is_open { 0 } else { count }
 
   last_trunk = to_float(moment.trees.trunks().last() else return)
   crown = "{plan} .crown:nth-last-of-type(2)"
@@ -547,7 +547,7 @@ fn expect_plan(tab: BrowserTab, plan: Str, moment: Snapshot) {
 
   expect number(attribute_of(tab, crown, "r")) == to_float(moment.crown.width) / 2.0
 
-  shadow = moment.shadow else return
+  shadow = moment.daylight?.shadow else return
   ellipse = "{plan} .{if is_open { "counted" } else { "missed" }}-shade ellipse:last-of-type"
   expect attribute_of(tab, ellipse, "transform")
     == "translate({(last_trunk + shadow.x).to_fixed(2)} {(right_of_middle(site) + shadow.y).to_fixed(2)}) rotate({shadow.degrees.to_fixed(1)})"
@@ -572,9 +572,9 @@ fn expect_scene(tab: BrowserTab, moment: Snapshot) {
     and trees.all(it => trunks.any(trunk => is_exactly_at(it, trunk)))
 
   // The eye looks across the road, so it sees the sun when the shadows fall toward it.
-  is_sun_ahead = moment.shadow is some(shadow) and shadow.y > 0.0
+  is_sun_ahead = moment.daylight is some(light) and light.shadow.y > 0.0
   expect tab.count(css(".scene .sun")) == if is_sun_ahead { 1 } else { 0 }
-  expect (attribute_of(tab, ".scene .dusk", "opacity") == "0.5") == (moment.shadow is none)
+  expect (attribute_of(tab, ".scene .dusk", "opacity") == "0.5") == (moment.daylight is none)
 
   // Each walker is judged at the place where they're drawn.
   has_umbrella = umbrellas(tab)

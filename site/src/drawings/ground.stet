@@ -28,8 +28,8 @@ pub view Ground(moment: Snapshot) {
   <path class="lane-line" d="M -100 {@at.road_middle()} H {overrun}"/>
   <rect class="strip" y={@at.curb} width={@length} height={@at.sidewalk - @at.curb}/>
   <path class="curb" d="M 0 {@at.curb} h {@length} M -100 {@at.far_curb} H {overrun}"/>
-  if moment.slant is some(slant)
-      and buildings.shadow_between(slant, moment.street) is some((from, to)) {
+  if moment.daylight is some(light)
+      and buildings.shadow_between(light.slant, moment.street) is some((from, to)) {
     <rect class="building-shadow" x={-overrun} y={from} width={2.0 * overrun} height={to - from}/>
   }
   <g class="missed-shade"><Shadows moment={moment}/></g>
@@ -54,7 +54,7 @@ view CountedShade(moment: Snapshot) {
   (edge, length) = (Edges(moment.street).sidewalk, to_float(moment.street.block))
   lines = Meters.units(moment.by_buildings / moment.street.block.units)
   (walled, open) = (to_float(lines), to_float(moment.street.sidewalk - lines))
-  is_from_road = moment.slant is some(slant) and slant > 0.0
+  is_from_road = moment.daylight is some(light) and light.slant > 0.0
   (walled_y, open_y) = if is_from_road { (edge, edge + walled) } else { (edge + open, edge) }
 
   if walled > 0.0 {
@@ -68,7 +68,7 @@ view CountedShade(moment: Snapshot) {
 }
 
 view Shadows(moment: Snapshot) {
-  shadow = moment.shadow else return
+  shadow = moment.daylight?.shadow else return
 
   for i, trunk in moment.trees.trunks() key i {
     (x, y) =

@@ -56,7 +56,7 @@ pub view Stage() {
 
 view Readout(moment: Snapshot) {
   <p class="readout" class.with-buildings={state.has_buildings}>
-    if moment.shadow is none {
+    if moment.daylight is none {
       <span>"The sun is down."</span>
     } else {
       if state.has_buildings {
