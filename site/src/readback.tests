@@ -14,8 +14,9 @@ import ./rules/crossing
 import ./rules/growth
 import ./rules/meters { Meters, to_float }
 import ./rules/ranking
+import ./rules/ray_tracer { right_of_middle }
 import ./rules/row
-import ./rules/shade { right_of_middle }
+import ./rules/shade
 import ./rules/shortlist
 import ./rules/snapshot { Snapshot }
 import ./rules/species { Salt, Species }

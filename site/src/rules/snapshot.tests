@@ -1,4 +1,4 @@
-import ./shade { Altitude, closest_approach, depth_below_roofs, right_of_middle, rounding }
+import ./ray_tracer { Altitude, closest_in_row, depth_below_roofs, rounding }
 
 // The one tree stands 5 m along, and its shadow is centered 10 m beyond that.
 test "a shadow that falls ahead of a tree leaves the ground behind it in the sun" {
@@ -23,17 +23,10 @@ test "a point is sunny exactly when its ray misses every crown and both walls" (
   sun = Sun { altitude: F64(altitude), azimuth: F64(azimuth) }
   moment = Snapshot(species, site, age, sun)
   bare = Snapshot(species, Street { ..site, near_height: 0.0, far_height: 0.0 }, age, sun)
-  (sin, cos) = (F64(site.heading).to_radians().sin(), F64(site.heading).to_radians().cos())
   for step in 0..=40 {
     for across in -4..=10 {
       (x, y) = (to_float(site.block) * F64(step) / 40.0, F64(across))
-      var closest = F64.infinity()
-      for trunk in moment.trees.trunks() {
-        (ahead, beside) = (x - to_float(trunk), y - right_of_middle(site))
-        (east, north) = (ahead * sin + beside * cos, ahead * cos - beside * sin)
-        closest = min(closest, closest_approach(east, north, sun, moment.crown))
-      }
-
+      closest = closest_in_row(x, y, sun, moment.crown, moment.trees.trunks(), site)
       if (closest - 1.0).abs() <= rounding { continue }
       expect bare.is_sunny_at(x, y) == (closest > 1.0)
 
