@@ -1,7 +1,7 @@
 import random
 import test_tabs { BrowserTab, css, open_blank_tab, open_tab, role, wait }
 import ../helpers {
-  building_lengths, enter, enter_all, expect_in_sight, listed, notices, open_sheet,
+  building_lengths, enter, enter_all, expect_in_sight, figure, listed, notices, open_sheet,
   open_touch_screen, refusal, saved_study, set_heights,
 }
 
@@ -40,6 +40,29 @@ fn in_arabic(number: Str) -> Text {
   }
 
   text
+}
+
+test "a length that's out of range is refused, with the reason" {
+  tab = open_tab("/")
+  enter(tab, "Sidewalk width", "30")
+  expect notices(tab) == [refusal("Sidewalk width", "1.0 to 8.0", "3.0")]
+  expect tab.value("Sidewalk width") == "3"
+  enter(tab, "Sidewalk width", "8")
+  expect notices(tab).is_empty() and tab.value("Sidewalk width slider") == "8"
+}
+
+test "a length can be written to the centimeter, as it is on a drawing" {
+  tab = open_tab("/")
+  enter(tab, "Sidewalk width", "2.50")
+  expect tab.value("Sidewalk width slider") == "2.5" and notices(tab).is_empty()
+}
+
+test "a length that isn't a number changes nothing" {
+  tab = open_tab("/")
+  for text in ["", "wide", "2.55"] {
+    enter(tab, "Block length", text)
+    expect figure(tab, "Wadi Parasol", ".tree-count") == "12 trees"
+  }
 }
 
 test "every field takes a length that's in range, however it's spelled" {

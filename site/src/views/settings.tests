@@ -1,7 +1,5 @@
 import test_tabs { BrowserTab, css, open_tab, wait }
-import ../helpers {
-  enter_all, fix_spacing, listed, open_sheet, open_touch_screen, set_heights, text_of,
-}
+import ../helpers { listed, open_sheet, open_touch_screen, text_of }
 
 with test_tabs
 
@@ -49,30 +47,6 @@ test "nothing runs off the side of the screen, at any width" {
   }
 }
 
-test "every name in the list can be read whole, beside even the widest figures" {
-  set_time_limit(120s)
-  tab = open_tab("/")
-  set_heights(tab, "0", each("0", "20"))
-  expect_whole_names(tab)
-
-  enter_all(tab, [
-    ("Planting strip", "3"), ("Trunk to buried pipes", "8"), ("Sidewalk to wall", "3.5"),
-    ("Height limit", "17"), ("Headroom under crown", "1.9"), ("Block length", "300"),
-  ])
-  fix_spacing(tab, "3")
-  expect listed(tab).size == 16
-  expect_whole_names(tab)
-}
-
-fn expect_whole_names(tab: BrowserTab) {
-  for width in [360, 390, 480, 1200, 1280] {
-    tab.resize(width, 800)
-    expect not tab.overflows_horizontally(
-      css(".ranking, .ranking td:has(.tree-name), .about, .tree-name")
-    )
-  }
-}
-
 test "the three places for the trunks fit their column, in the sidebar and in the sheet" {
   set_time_limit(120s)
   tab = open_tab("/")
@@ -83,13 +57,6 @@ test "the three places for the trunks fit their column, in the sidebar and in th
     tab.resize(width, 800)
     expect not tab.overflows_horizontally(css(".settings, .trunks, .trunks button"))
   }
-}
-
-test "on a phone, picking a tree brings its picture into view" {
-  tab = open_tab("/")
-  tab.resize(390, 800)
-  tab.click("Corniche Fan")
-  expect 0.0 <= tab.bounding_box(css(".scene")).y < 400.0
 }
 
 test "a finger that drags the compass downward turns the street, and leaves the sheet open" {

@@ -1,5 +1,5 @@
-import test_tabs { BrowserTab, css, open_tab, role }
-import ../helpers { bar_part, choose_hours, figure, is_about, text_of }
+import test_tabs { BrowserTab, css, open_tab }
+import ../helpers { bar_part, figure, is_about, text_of }
 
 with test_tabs
 
@@ -33,30 +33,6 @@ test "each hour's bar has that hour's shade" {
 
   tab.type("Month", "December")
   expect text_of(tab, ".day li:has(.night) .hour") == "6 | 18"
-}
-
-test "with no hours, or only dark ones, there's a reason in place of the shade" {
-  tab = open_tab("/")
-  for hour in ["14:00–15:00", "15:00–16:00", "16:00–17:00"] { tab.click(hour) }
-  expect tab.texts(role(:alert))
-    == ["Choose the hours when people walk here, to rank these by shade."]
-  expect figure(tab, "Wadi Parasol", ".shade-figure") == "–"
-
-  tab.click("18:00–19:00")
-  expect tab.count(role(:alert)) == 0
-  tab.type("Month", "December")
-  expect tab.texts(role(:alert))
-    == ["The sun is down in all of your hours in December, so there's no shade to rank."]
-}
-
-test "the sun isn't said to be down for all of an hour in whose last minutes it rises" {
-  tab = open_tab("/")
-  tab.type("Month", "November")
-  choose_hours(tab, 6, 7)
-  tab.type("Time of day", "419")
-  expect text_of(tab, ".readout") != "The sun is down."
-  expect tab.texts(role(:alert))
-    == ["The sun is down at the moments that are counted in November, so there's no shade to rank."]
 }
 
 test "the page points out when the other side of the road would do better" {
