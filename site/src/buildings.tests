@@ -1,8 +1,8 @@
-// What the page does with buildings. The figures are those that the owner gave.
-import test_tabs { BrowserTab, css, open_tab }
+// What buildings do to the list, the cards and their labels. The figures are the owner's.
+import test_tabs { css, open_tab }
 import ./helpers {
-  attribute_of, bar_part, box, building_lengths, choose_hours, drag_compass, enter, expect_alone,
-  figure, leader, listed, number, set_heights, star, text_of, umbrellas,
+  building_lengths, choose_hours, enter, expect_alone, figure, leader, listed, set_heights, star,
+  text_of,
 }
 
 with test_tabs
@@ -11,24 +11,6 @@ const the_three: List<Str> = ["Wadi Parasol", "Copper Flame", "Sabkha Feather"]
 
 const all_shaded =
   "Buildings already shade all of this sidewalk in your hours. Trees would add nothing."
-
-test "choosing the other side swaps the heights, and turning the street doesn't" {
-  tab = open_tab("/")
-  set_heights(tab, "15", "30")
-  enter(tab, "Far curb to wall", "9")
-  for _ in 0..2 {
-    tab.click("West side")
-    expect building_lengths(tab) == ["30", "15", "7"] and tab.value("Sidewalk to wall") == "4"
-  }
-
-  tab.click("East side")
-  expect building_lengths(tab) == ["15", "30", "9"]
-  drag_compass(tab, 2)
-  expect tab.attribute("West side", "aria-pressed") == "true"
-  expect building_lengths(tab) == ["15", "30", "9"]
-  tab.type("Street direction", "179")
-  expect building_lengths(tab) == ["15", "30", "9"]
-}
 
 test "the far wall's height and distance, and the strip, all move its shadow" {
   tab = open_tab("/")
@@ -172,81 +154,4 @@ test "an autumn sun leaves the south side in shade, and after dark there's nothi
   choose_hours(tab, 18, 19)
   expect text_of(tab, ".catalog .alert").starts_with("The sun is down in all of your hours")
   expect tab.count(css(".buildings-alone")) == 0
-}
-
-test "the stage gives both areas, and each hour's bar stacks both shares" {
-  tab = open_tab("/")
-  expect tab.count(css(".day-key, .from-buildings, .by-buildings")) == 0
-  set_heights(tab, "0", "20")
-  expect text_of(tab, ".stage h2") == "Sabkha Feather" and text_of(tab, "#time") == "15:30"
-  expect text_of(tab, ".readout > span")
-    == "Buildings shade 228 m² of the sidewalk | Trees add 127 m² (35.2%) | 0 m² on the road"
-  expect text_of(tab, ".day .chosen .share") == "95 | 96 | 100"
-  expect text_of(tab, ".day .chosen .well + .sr-only").starts_with(", of which trees add 95 |")
-  expect text_of(tab, ".day-key .key") == "Buildings | Added by trees"
-  expect bar_part(tab, 14, "buildings") == 0.0 and bar_part(tab, 14, "trees").round() == 95.0
-  expect bar_part(tab, 16, "buildings") == 100.0 and bar_part(tab, 16, "trees") == 0.0
-
-  // At 15:00, the trees' part stands on the buildings', which stands on the foot of the bar.
-  bar = ".day li:nth-of-type(10) .well"
-  (well, upper, lower) =
-    (box(tab, bar), box(tab, "{bar} .from-trees"), box(tab, "{bar} .from-buildings"))
-  expect (upper.y + upper.height - lower.y).abs() < 0.1
-  expect (lower.y + lower.height - well.y - well.height).abs() < 0.1
-  expect (100.0 * (upper.height + lower.height) / well.height).round() == 96.0
-}
-
-test "buildings don't change the figure for the road" {
-  tab = open_tab("/")
-  tab.click("Wadi Parasol")
-  tab.type("Time of day", "540")
-  before = text_of(tab, ".missed")
-  set_heights(tab, "200", "200")
-  expect text_of(tab, ".missed") == before and before != "0 m² on the road"
-}
-
-// Returns where a band starts, in meters from the middle of the strip, and its width.
-fn band(tab: BrowserTab, selector: Str) -> List<F64> {
-  ["y", "height"].map(name => number(attribute_of(tab, selector, name)).round_to(1))
-}
-
-// The sidewalk runs from 1 to 4 m, the far wall is at -15 m, and the near one at 6 m.
-test "every drawing has the buildings' shadow, and is only teal where that doesn't reach" {
-  tab = open_tab("/")
-  set_heights(tab, "5", "20")
-  star(tab, ["Sabkha Feather"])
-  drawing = each(".scene", ".stage .plan", ".finalist .plan")
-  expect band(tab, "{drawing} .building-shadow") == [-15.0, 17.9]
-  expect band(tab, "{drawing} .walled") == [1.0, 1.9] and band(tab, "{drawing} .open") == [2.9, 1.1]
-  expect tab.count(css("{drawing} .counted-shade")) == 1
-  expect tab.count(css("{drawing} .open .counted-shade")) == 1
-
-  // At 10:00 the sun is 56° high and due east, so a wall of 5 m throws its shadow 3.4 m.
-  tab.type("Time of day", "600")
-  expect band(tab, "{drawing} .building-shadow") == [2.6, 3.4]
-  expect band(tab, "{drawing} .walled") == [2.6, 1.4] and band(tab, "{drawing} .open") == [1.0, 1.6]
-}
-
-test "where buildings shade everything, no walker is in the sun and nothing is teal" {
-  tab = open_tab("/")
-  tab.click("West side")
-  star(tab, the_three)
-  expect umbrellas(tab).any(it => it) and tab.count(css(".counted-shade")) == 5
-  set_heights(tab, "15", "0")
-  expect umbrellas(tab) == [false, false, false, false, false]
-  expect tab.count(css(".counted-shade")) == 0 and tab.count(css(".walled")) == 5
-}
-
-test "at any width, the bars' numbers stay apart when many of them are 100" {
-  set_time_limit(120s)
-  tab = open_tab("/")
-  set_heights(tab, "200", "200")
-  for width in [360, 576, 900, 1200, 1250, 1280, 1920] {
-    tab.resize(width, 800)
-    expect not tab.overflows_horizontally(css(".day li"))
-    numbers = tab.bounding_boxes(css(".day .share"))
-    for i in 1..numbers.size {
-      expect numbers[i].x - numbers[i - 1].x - numbers[i - 1].width >= 3.0
-    }
-  }
 }

@@ -28,7 +28,6 @@ test "the buildings' shade is violet, and no finalist is" {
   for place in 0..4 { expect not of_finalist(place, look).is_violet() }
 }
 
-// The violet that it once had was within 40 of the buildings' shade.
 test "the second finalist's color is far from shade, water, the page and the other finalists" {
   look = each(Look.all)
   named = ["shade", "building-shade", "water", "panel"].map(

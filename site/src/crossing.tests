@@ -1,10 +1,11 @@
-// What crossing the road does with the buildings. The figures are those that the owner gave.
+// The hint to cross the road, and what crossing does. The exact figures are the owner's.
 import json
 import random
 import test_tabs { BrowserTab, css, open_tab }
 import ./helpers {
-  box, building_lengths, choose_other_side, enter, enter_all, expect_alone, expect_in_sight, figure,
-  leader, listed, notices, open_sheet, refusal, set_heights, text_of, wall_lengths,
+  box, building_lengths, choose_other_side, drag_compass, enter, enter_all, expect_alone,
+  expect_in_sight, figure, is_about, leader, listed, notices, open_sheet, refusal, set_heights,
+  text_of, wall_lengths,
 }
 import ./rules/meters { Meters }
 import ./rules/street { Street, Trunks }
@@ -28,6 +29,45 @@ fn moved(near: Str, far: Str) -> Text {
 const needs_checking = "Only the heights were swapped, since the wall on this side would be "
   + "outside 0.0 to 10.0 m from the sidewalk. Both distances need checking: "
   + "“Sidewalk to wall” and “Far curb to wall”."
+
+test "the page points out when the other side of the road would do better" {
+  tab = open_tab("/")
+  expect tab.count(css(".better-side")) == 0
+  tab.click("West side")
+  expect is_about(text_of(tab, ".better-side strong"), 68.61)
+  tab.click("Cross the road")
+  expect text_of(tab, ".stage h2") == "Copper Flame"
+  expect tab.attribute("East side", "aria-pressed") == "true"
+    and tab.count(css(".better-side")) == 0
+}
+
+test "both sides of the road are compared at the chosen age" {
+  tab = open_tab("/")
+  tab.click("Wadi Parasol")
+  tab.click("West side")
+  tab.type("Years since planting", "4")
+  expect is_about(text_of(tab, ".better-side strong"), 29.37)
+  expect text_of(tab, ".better-side span").starts_with("In your hours, it shades 0.0% of this")
+  expect text_of(tab, ".better-side span").ends_with("of one on the east side.")
+}
+
+test "choosing the other side swaps the heights, and turning the street doesn't" {
+  tab = open_tab("/")
+  set_heights(tab, "15", "30")
+  enter(tab, "Far curb to wall", "9")
+  for _ in 0..2 {
+    tab.click("West side")
+    expect building_lengths(tab) == ["30", "15", "7"] and tab.value("Sidewalk to wall") == "4"
+  }
+
+  tab.click("East side")
+  expect building_lengths(tab) == ["15", "30", "9"]
+  drag_compass(tab, 2)
+  expect tab.attribute("West side", "aria-pressed") == "true"
+  expect building_lengths(tab) == ["15", "30", "9"]
+  tab.type("Street direction", "179")
+  expect building_lengths(tab) == ["15", "30", "9"]
+}
 
 test "crossing leaves each wall as far from its own curb, and the hint allows for that" {
   tab = open_west_side("20", "15")

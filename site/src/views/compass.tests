@@ -1,5 +1,7 @@
-import test_tabs { BrowserTab, css, open_tab }
-import ../helpers { drag_compass, enter, point_at_compass, points_of, text_of }
+import test_tabs { BrowserTab, css, open_tab, wait }
+import ../helpers {
+  drag_compass, enter, open_sheet, open_touch_screen, point_at_compass, points_of, text_of,
+}
 
 with test_tabs
 
@@ -62,4 +64,14 @@ test "a drag changes nothing but the direction" {
   drag_compass(tab, 1)
   expect text_of(tab, "#direction") == "east–west, 90°"
     and tab.value("Sidewalk width slider") == "5.5"
+}
+
+test "a finger that drags the compass downward turns the street, and leaves the sheet open" {
+  tab = open_touch_screen(390, 900)
+  open_sheet(tab)
+  tab.finger_down(css(".compass"), 30.0, -30.0)
+  tab.finger_move(css(".compass"), 30.0, 30.0)
+  tab.finger_up()
+  wait(1s)
+  expect tab.is_visible("Done") and text_of(tab, "#direction") == "east–west, 90°"
 }

@@ -1,5 +1,7 @@
 import test_tabs { css, open_tab, wait }
-import ../helpers { box, enter, fix_spacing, is_about, is_about_area, text_of, umbrellas }
+import ../helpers {
+  box, enter, fix_spacing, is_about, is_about_area, set_heights, text_of, umbrellas,
+}
 
 with test_tabs
 
@@ -144,4 +146,13 @@ test "the day can be paused after the filters have emptied the stage" {
   pictured = text_of(tab, ".finalists > header p")
   wait(1s)
   expect text_of(tab, ".finalists > header p") == pictured
+}
+
+test "buildings don't change the figure for the road" {
+  tab = open_tab("/")
+  tab.click("Wadi Parasol")
+  tab.type("Time of day", "540")
+  before = text_of(tab, ".missed")
+  set_heights(tab, "200", "200")
+  expect text_of(tab, ".missed") == before and before != "0 m² on the road"
 }
