@@ -16,7 +16,8 @@ pub spec fn one_by_one(stripes: Stripes, length: Int) -> Int {
   range_list(0, length).count(square => is_shaded(stripes, square))
 }
 
-pub fn count_shaded(stripes: Stripes, length: Size) -> Size {
+// This is inline because it runs at half the speed whenever the browser chooses not to inline it.
+pub inline fn count_shaded(stripes: Stripes, length: Size) -> Size {
   claim result == one_by_one(stripes, length)
   claim result <= length
 

@@ -7,15 +7,16 @@ import ./street { Street, road_width }
 pub type Wall = near | far
 
 // The distance to the wall from the edge of the strip that faces it.
-fn Wall.from_strip(self, street: Street) -> Meters {
+inline fn Wall.from_strip(self, street: Street) -> Meters {
   match self {
     :near => street.sidewalk + street.setback
     :far => road_width + street.far_setback
   }
 }
 
-// Where the wall stands, in meters from the middle of the strip toward the sidewalk.
-pub fn Wall.y(self, street: Street) -> F64 {
+// Where the wall stands, in meters from the middle of the strip toward the sidewalk. It's inline
+// because it's asked for every line of squares.
+pub inline fn Wall.y(self, street: Street) -> F64 {
   distance = to_float(street.strip) / 2.0 + to_float(@from_strip(street))
   if self is :near { distance } else { -distance }
 }
