@@ -1,235 +1,219 @@
 # Trees That Shade the Sidewalk
 
-A catalog of sixteen made-up street trees, ranked by the shade that each would add to one Emirati
-sidewalk at the hours when people walk there. It's a web page with no server, written in Stet.
-Stet's pages are experimental, and this one has only been tried in Chromium.
+This page helps a planner choose trees for an Emirati street. It ranks sixteen made-up species by
+the shade that each would add to one sidewalk at the hours when people walk there, and compares the
+water that they need. It's written in Stet, and runs in the browser with no server.
 
-    stet run --watch    # serves it at http://127.0.0.1:8080
-    stet test           # runs the tests, some of which need Chromium
+## Running it
+
+    stet run --watch    # serves the page at http://127.0.0.1:8080
+    stet test           # runs the tests, which takes some minutes and needs Chromium
     stet prove          # proves the claims
     stet release        # writes the site to site/dist
 
-## Using it
+The rules are in site/src/rules, the study that's on the page is in site/src/state.stet, and what
+the page shows is in site/src/views and site/src/drawings. AGENTS.md says where new tests go.
 
-1. Choose the hours, the month and the city. Turn the street, pick a side of the road, and enter
-   its widths, where the trunks stand, its clearances and the heights of its buildings.
-2. Slide the years to grow the trees, and narrow the list by water, salt and root space.
-3. Click a tree to see its shade, and play the day. Only the teal shade counts for the tree.
-4. Star up to four finalists, to compare their shaded sidewalk and their water for the block. A
-   card warns of a crown that's still too low, and of a crowded row.
+## A worked example
 
-"Room to grow" says why each excluded tree doesn't fit. Your work is saved in the browser, and
-"Copy link" puts it in a link. A study that's replaced is kept under "Earlier studies".
+1. Open the page, and click "Start over" if you've used it before. The street runs north–south in
+   Abu Dhabi, with a 3 m sidewalk on the east side of a 120 m block. People walk there from 14:00 to
+   17:00 in July, and the trees are 15 years old. Twelve species fit. Wadi Parasol leads, since it
+   shades 72.9% of the sidewalk, and its 12 trees need 780 L of water a day.
+2. Enter 20 for "Height across the road". Buildings alone now shade 51.5%, and a tree is only
+   credited with what it adds. Sabkha Feather takes the lead with 45.7%.
+3. Click "Compare the leaders". Sabkha Feather adds 45.7% for 500 L a day, Falaj Lantern adds 43.5%
+   for 1,530 L, and Majlis Dome adds 43.0% for 1,664 L. So Sabkha Feather wins all three badges.
+4. Enter 3 for "Trunk to buried pipes". Eight species are left, and Majlis Dome's card says "Roots
+   reach 4.0 m, with pipes at 3.0 m." "Room to grow" gives the reasons for every excluded tree.
 
-## The rules, and how each is checked
+From there you can slide the years, filter the list, star up to four finalists, or click a tree and
+play the day. Only the teal shade counts for the tree.
 
-The rules are in site/src/rules. The proofs take the catalog's figures and the study's settings as
-given, and don't rule out a crash. Reading what's typed is only tested, and an entry that's refused
-leaves the old value in force.
+## The rules, and which of them are proved
 
-**Shade is averaged over three moments in each chosen hour.** It's proved that these are 10, 30 and
-50 minutes past, once each, in the chosen city and month, leaving out just those when the sun is
-under one degree high. The list's and the cards' percentages and areas are proved to be the average
-over those moments, out of the whole sidewalk. No figure covers the minutes in between, so an hour's
-figure can be ten points or more out near sunrise or sunset, or between tall buildings. The sun's
-position is only tested, to a quarter of a degree of an almanac's formula, in every city and month
-at every minute from 06:00 to 19:00.
+A rule that's proved holds for every study. The proofs take the catalog's figures and the study's
+settings as given, and don't rule out a crash. Everything that the page writes or draws is only
+tested, and so is that each view gives the rules the planner's current choices. Those tests compare
+some figures with a separate ray tracer's, and read the page back after working every control in six
+shuffled orders.
 
-**Only shade on the sidewalk counts, and overlapping shadows count once.** The sidewalk is divided
-into 10 cm squares. It's proved that a tree's added shade is the number of those that at least one
-crown shades and no building does. The buildings' squares and the tree's are proved to add up to
-those in any shade, and never to more than the sidewalk. Finding the squares that a crown or a wall
-shades is only tested, against rays traced on generated streets.
+### Hours and the sun
 
-**A taller building never raises a tree's added shade,** and never lowers the total. That's proved,
-and so is that with both heights at 0, a tree keeps every square that its crowns shade. The two
-heights are proved to change no exclusion, count of trees or water total. "Far curb to wall" is
-proved to change no count or water total, and no clearance but the wall's.
+These rules are proved:
 
-**"Buildings already shade all"** is proved to mean every square, at every minute of the chosen
-hours when the sun is up. It's proved that "the sun reaches it in between" is given just when they
-shade every square at the moments that are counted, and miss one at some other minute. "The sun is
-down in all of your hours" is proved to go by every minute too.
+- Shade is averaged over the moments at 10, 30 and 50 minutes past each chosen hour, once each, in
+  the chosen city and month. The sun counts as down when it's under one degree high, and just those
+  moments are left out. The list's and the cards' percentages and areas are that average, out of the
+  whole sidewalk.
+- "The sun is down in all of your hours" goes by every minute, from :00 to :59. So does "Buildings
+  already shade all", which means that they miss no square while the sun is up. If they shade every
+  square at the counted moments, but miss one at another minute, the list says that the sun reaches
+  the sidewalk in between.
 
-**Crossing the road** is proved to move the sidewalk to the opposite side and swap the two heights.
-Where there are buildings, and the new "Sidewalk to wall" would be 0 to 10 m, it's proved to keep
-each wall as far from its own curb. Otherwise it's proved to keep both distances as entered, and it
-never changes anything else. Crossing twice is proved to give back the same street, and choosing a
-side twice to be the same as once. That the buttons cross, and that the slider and the compass
-don't, is only tested. So are the notices, and that the hint's figure is the one that the list then
-shows.
+The sun is placed for the 21st of the month. That's only tested, to a quarter of a degree of an
+almanac's formula, in every city and month from 06:00 to 19:00. If the sun is only up between the
+counted moments, there's no figure for shade, and the list says that it's down at those moments.
 
-**The trunks** are proved to stand 0.5 m from the chosen edge of a strip that's over 1 m wide, and
-otherwise in its middle. It's proved that both walls are measured from there, and that resizing the
-street or crossing the road keeps the choice. Moving them is proved to change no other clearance, no
-row's count, spacing or water, and nothing that buildings alone shade. That shade is cast from there
-is only tested, against traced rays, and so is where the trunks are drawn.
+### Shade
 
-**A tree whose mature roots or crown would break a clearance is excluded at every age.** It's proved
-that a tree is ranked, once, exactly when it meets all five clearances at full size and passes the
-filters. An excluded tree is proved to get no figures, and to have just the clearances that it
-breaks as its reasons. Their wording and numbers are only tested.
+These rules are proved:
 
-It's also proved that a tree that fits never grows past either wall, the height limit or the entered
-distance to the pipes, and that the wall's clearance goes by the nearer wall. The pipes' distance
-doesn't follow the trunks when they move. A young crown may hang below the headroom. The age at
-which it first clears is proved to be right, and the warning of a low crown to apply at just the
-ages before.
+- The sidewalk is divided into 10 cm squares. A tree's added shade is the number of them that at
+  least one crown shades and no building does. So with no buildings, it's all that the crowns shade.
+- The buildings' squares and the tree's add up to those in any shade, and never to more than the
+  sidewalk. The page rounds each share by itself, so what it shows may not quite add up.
+- Raising a building never raises a tree's added shade, and never lowers the total.
+- A drawing is given the trees and the sidewalk's shade that the ranking would count for that sun.
 
-**The filters** are proved to pass a tree exactly when, at full size, it needs no more water or soil
-than is allowed, and tolerates at least the chosen salt. One that passes never drinks more than the
-limit at any age.
+These rules are only tested, the first two against rays traced on generated streets:
 
-**Water totals use the whole number of trees that fit the block.** It's proved that the trees' plots
-fit the block and one more wouldn't, that the row is centered to within 10 cm, and that the daily
-total is that count times one tree's water at the chosen age. A tree's size and water are proved to
-start at a sapling's, never to fall, and to reach the catalog's figures at full size. The curve in
-between is only tested, for every species at every age. So are the water for a year and for a square
-meter of shade, by examples.
+- A crown is a solid spheroid over level ground, and casts its shade from where its trunk stands.
+  Trunks cast no shade.
+- Buildings shade a square when the line from its center to the sun meets either wall below its top.
+  Each side of the road is one endless wall of even height, from 0 to 200 m. This side's stands
+  where "Sidewalk to wall" says, and the other is 0 to 60 m beyond a road that's 7 m wide.
+- The ranking, the badges, the water per m², the charts and the hint to cross the road all go by
+  added shade. The stage's figure for the road is all of the crowns' shade there.
 
-**A row is crowded** exactly when it has two or more trees and a mature crown would pass the next
-trunk. That's proved, and so is that it can only happen with a fixed spacing. The spacing that's
-advised is proved to be half the crown's width, rounded up to a tenth, to be one that can be
-entered, and to end the crowding.
+### Trunks and clearances
 
-**The ranking** is proved to put more added shade first, and less water first between equals. Among
-two or more finalists that aren't excluded, each badge is proved to go to just the best of those
-that give shade, and ties share it. Places and badges go by the squares that were counted, so two
-trees that show the same percentage may not be tied. A finalist that adds under 0.05% wins no badge,
-and keeps none from the others. That those are just the ones that show as 0.0% is only tested.
+These rules are proved:
 
-**The trees and the sidewalk's shade in a drawing** are proved to be counted as the ranking would
-count them for that sun. Drawing them is only tested. So are the shade on the road, where a wall's
-shadow is drawn, and whether a person stands in the sun.
+- The trunks stand in the middle of the strip, or 0.5 m from its edge "By the curb" or "By the
+  sidewalk". On a strip of 1 m or less, all three are the middle. The choice is for every species,
+  and is kept when the street is resized.
+- There are five clearances: the strip's whole width, the distance to the pipes as it was entered,
+  the wall, the height limit and the headroom. A tree that would break one at full size is excluded
+  at every age. It gets no figures, even as a finalist, and its reasons are just the clearances that
+  it breaks. A tree that exactly meets a clearance fits.
+- The wall's clearance stops both crown and roots. It's measured from the trunks to the nearer of
+  the two walls, whatever its height, and to this side's on a tie. So a tree that fits never grows
+  past either wall, the height limit or the pipes.
+- Moving the trunks or the far wall changes no clearance but the wall's, and the buildings' heights
+  change none. None of these changes a count of trees or a water total. Moving the trunks also
+  leaves the spacing, and what buildings alone shade, as they were.
+- A young crown may hang below the headroom, and the tree stays ranked. Its card gives the first age
+  at which it clears, and warns at just the ages before that.
 
-**A saved study or a link** is checked as it's read, and refused if a value is out of range, or if
-it has over four finalists or one of them twice. A link has no checksum, so one that's altered but
-still reads is opened, with the default for any setting that's missing.
+It's only tested that the trunks start in the middle, and keep their place when the street is
+turned. So are the reasons' words and numbers. The wall's reason gives the spread of the roots if
+they're wider than the crown, and otherwise the crown's. When the wall across the road is the
+nearer, the reason names it, and "Room to grow" marks it and doesn't blame this side's.
 
-**A study that's replaced can be opened again.** It's proved that adding a study to the earlier ones
-puts it first and drops no other. That a link, Start over, Undo and reopening each add the study that
-they replace is only tested, on shuffled moves in two tabs.
+### Crossing the road
 
-Everything that the page shows is only tested, and so are saving, links, and that each view gives
-the rules the planner's current choices. Some page tests compare its shade with figures from a
-separate ray-tracing calculation. site/src/readback.tests works each setting in six shuffled orders,
-and after each change compares the page's figures, charts and drawings with what the rules give. A
-new figure or setting should be added there. A new control also belongs in site/src/state.tests,
-which checks that each changes just its own setting, even in a tab that missed another's save.
+These rules are proved:
 
-Figures line up across cards that stand side by side, which is tested at eight widths. A name in the
-list wraps, and is never cut off. No finalist has the color of shade or water: they're orange, black
-(white in the dark look), green and pink. Every amount is written by site/src/words.stet, with
-commas, and a no-break space before its unit.
+- Crossing moves the sidewalk to the opposite side, and swaps the two buildings' heights.
+- While either height is above 0, each wall stays as far from its own curb. "Far curb to wall"
+  becomes the strip, the sidewalk and the old "Sidewalk to wall" together. "Sidewalk to wall"
+  becomes the old "Far curb to wall" less the strip and the sidewalk.
+- Both distances are kept as entered if there are no buildings, or if "Sidewalk to wall" would fall
+  outside 0 to 10 m. Crossing changes nothing else.
+- Crossing twice gives back the same street, and choosing a side twice is the same as once.
 
-## Sliders and entries
+These rules are only tested:
 
-- A scroll changes no setting, wherever on a slider it starts. A finger sets a slider by a tap, or
+- The buttons cross the road, and turning the street by its slider or compass doesn't. In a tab that
+  missed another's save, a side's button only crosses if it's over a quarter turn from the saved
+  side.
+- The stage hints at crossing if the tree on show would fit there and gain five points or more. The
+  hint's figure is the one that the list then shows.
+- If crossing changes the two distances, a notice gives them. If "Sidewalk to wall" would be out of
+  range, there's no hint, and after crossing a notice says that both need checking. Either notice
+  stays until it's dismissed or the street changes.
+
+### Rows, water and the ranking
+
+These rules are proved:
+
+- A tree's plot is as long as its mature crown is wide, unless the spacing is fixed. The row has as
+  many whole plots as fit the block, and is centered to within 10 cm. Its daily water is that count
+  times one tree's water at the chosen age.
+- A tree's size and water start at a sapling's, never fall, and reach the catalog's at full size.
+- A row is crowded exactly when it has two or more trees, and its spacing is under half the mature
+  crown's width. That can only happen with a fixed spacing. The spacing that's advised is that half
+  width rounded up to a tenth, which can be entered and ends the crowding.
+- A tree passes the filters exactly when, at full size, it needs no more water or soil than is
+  allowed, and tolerates the chosen salt. It then never drinks more than the limit at any age.
+- A tree is ranked, once, exactly when it fits and passes the filters. More added shade comes first,
+  and between equals, less water. This goes by the squares, so trees that show the same percentage
+  may not be tied.
+- Among two or more finalists that aren't excluded, each badge goes to just the best, and ties share
+  it. A finalist that adds under 0.05% wins no badge, and keeps none from the others.
+
+These rules are only tested:
+
+- Every species grows along the same curve over its own years. A card also gives the water for a
+  year, and for a square meter of shade. The finalists under 0.05% are those that show as 0.0%.
+- With a fixed spacing, crowns may overlap and overhang the block's ends, and no species has a
+  minimum. A crowded tree keeps its place, figures and badges. The list, the stage and its card mark
+  it, and the last two give the advised spacing.
+- If the block is too short for one tree, the species stays listed with 0 trees and 0 L. Its card
+  says so, and says nothing of headroom.
+- A finalist that's filtered out keeps its figures, with a warning.
+
+### Saving and links
+
+It's proved that adding a study to "Earlier studies" puts it first and drops no other. The rest is
+only tested:
+
+- Open tabs share one study, which is saved in the browser. A control changes just its own setting,
+  even in a tab that missed another's save. "Copy link" puts the whole study in a link.
+- A link, "Start over", "Undo" and reopening an earlier study each add the study that they replace
+  to the earlier ones, and refuse to replace it if the browser has no room for that. After the first
+  two, "Undo" is offered for ten seconds.
+- Earlier studies can't be deleted. The menu names the trunks' place unless it's "Middle".
+- A saved study or a link is refused if a value is out of range, or if it has over four finalists or
+  one of them twice. A missing setting takes its default, so an old study opens with no buildings,
+  7 m to the far wall, and its trunks in the middle.
+
+### Entries and the look of the page
+
+These rules are only tested:
+
+- A length is entered to a tenth of a meter, and is never rounded. Anything but a length in range is
+  refused, including 2.55, an empty field, and "1,8" in a language that writes 1.8. An entry is
+  taken or refused however its field is left, even by closing the sheet. Only Escape drops it.
+- A refusal leaves the old length in force, and brings up a notice in the window that names the
+  field, its range and that length. The notice stays until it's dismissed, that field gets a good
+  length, or another entry is refused.
+- A scroll changes no setting, even if it starts on a slider. A finger sets a slider by a tap, or
   once it has gone 12 px, and more sideways than up or down. One that sets off up or down sets
-  nothing until it's lifted. That's tested on every slider, with Chromium's emulated touch and not
-  on a real phone. A touch that only stops a moving page isn't taken for a tap, which no test
-  covers. A new slider should be drawn by site/src/views/slider.stet.
-- An entry is taken or refused when its field is left in any way, even by closing the sheet. Only
-  Escape drops it. Anything that isn't a length in range is refused, including an empty field, and
-  "1,8" in a language that writes 1.8.
-- A refusal brings up a notice, which names the field, its range and the length that holds. It stays
-  until it's dismissed, that field is given a good length, or another entry is refused. That it's in
-  the window is tested for fourteen ways of leaving a field.
+  nothing until it's lifted. A touch that only stops a moving page isn't a tap, though no test
+  covers that.
+- Every drawing but the compass has the trunks where they stand. Buildings' shadows are violet. The
+  scene doesn't draw the buildings, so its sun stays in sight. "Room to grow" draws this side's
+  building, or just marks its wall if the height is 0.
+- Figures line up across cards that stand side by side, and a name in the list wraps and is never
+  cut off. No finalist has the color of shade or water: they're orange, black (white in the dark
+  look), green and pink. Amounts have commas, and a no-break space before the unit, except for the
+  "10 cm" in the closing notes.
 
-## Where the trunks stand
+## Limits
 
-- "By the curb" is 0.5 m from the strip's edge on the road's side, "By the sidewalk" is 0.5 m from
-  its other edge, and "Middle" is the default. On a strip of 1 m or less all three are the middle.
-- The choice is for every species. It's kept on a narrow strip, and when the strip is resized, the
-  street is turned or the road is crossed.
-- Shade is cast from where the trunks stand, and every drawing but the compass has them there.
-- Moving them never changes what buildings alone shade, or a row's count, spacing or water.
-- The wall's clearance is measured from where they stand, since no mature crown or root may pass
-  either wall. So "By the sidewalk" can exclude a tree that fits in the middle, and "By the curb"
-  can admit one that doesn't.
-- The other four clearances don't depend on the choice. A strip is judged by its whole width, even
-  with the trunks at its edge. "Trunk to buried pipes" is taken as entered, so a planner who moves
-  the row nearer to a pipe has to enter the new distance.
-- The wall's clearance goes by the nearer wall, whatever its height, and by this side's on a tie. So
-  "Far curb to wall" can exclude a tree. When the wall across the road is the nearer, the reason
-  names it, and "Room to grow" marks it and doesn't blame this side's.
-- Saving, links, Undo and earlier studies carry the choice, and "Earlier studies" names it unless
-  it's "Middle". Studies and links from before there was a choice open with "Middle".
-
-## Buildings
-
-- Each side of the road is one unbroken wall of even height, from 0 to 200 m, that runs far past
-  both ends of the block. This side's stands where "Sidewalk to wall" says. The other is 0 to 60 m
-  beyond the far curb of a road that's always 7 m wide. So gaps, side streets, arcades and a mix of
-  heights are left out, and buildings' shade may be overstated near a corner.
-- Buildings shade a square when the line from its center to the sun meets either wall below its top,
-  at the same moments as for trees. Their heights change no exclusion, count of trees or water
-  total.
-- A tree is credited with just the squares that a crown shades and no building does, as a share of
-  the whole sidewalk. That drives the ranking, the badges, the water per m², the charts and the hint
-  to cross the road. The stage's figure for the road is still all of the crowns' shade there.
-- Every square counts once, so the buildings' share and a tree's add up to the share in any shade,
-  which is never over 100%. Each is rounded by itself, so what's shown may not quite add up.
-- Raising a building never raises a tree's added shade, and never lowers the total. With both heights
-  at 0, every figure, place and exclusion is what the trees alone give.
-- The list says that buildings shade all of the sidewalk only if they miss no square at any minute
-  of the chosen hours, from :00 to :59, when the sun is at least one degree high. If that's only so
-  at the moments that are counted, it says that the sun reaches the sidewalk in between. The figures
-  still go by those moments.
-- Buildings stay put. Choosing the other side swaps the two heights, and turning the street swaps
-  nothing. In a tab that missed another's save, choosing a side only crosses if it's over a quarter
-  turn from the side that was saved, so two tabs can't cross twice.
-- While either height is above 0, crossing keeps each wall as far from its own curb. "Far curb to
-  wall" becomes the strip, the sidewalk and the old "Sidewalk to wall" together. "Sidewalk to wall"
-  becomes the old "Far curb to wall" less the strip and the sidewalk, and trees are judged by it. A
-  notice gives the two lengths if they change. With both heights at 0, they're kept.
-- If the new "Sidewalk to wall" would be under 0 or over 10 m, there's no hint to cross. Crossing
-  then swaps only the heights, and a notice says that both distances need checking. Either notice
-  stays until it's dismissed or the street is changed.
-- Buildings' shadows are violet. The scene doesn't draw the buildings themselves, so its sun stays in
-  sight behind them. "Room to grow" draws this side's, and only marks the wall if its height is 0.
-- Studies and links from before there were buildings open with none, and 7 m to the far wall.
-
-## What the brief left open
-
-- The five clearances are the strip's width, the distance from trunk to pipes, the wall, a height
-  limit and headroom. A tree that exactly meets one fits. The wall stops both crown and roots.
-  Its reason names whichever is wider, with that one's own spread, and the crown if they're equal.
-- Headroom is judged on the mature crown, so a young one that hangs lower stays ranked. Its card
-  gives the first age at which it clears the headroom, and warns while the chosen age is less.
-- A tree's plot is its mature crown's width, unless you fix the spacing. With a fixed spacing, crowns
-  may overlap one another and overhang the block's ends, and no species has a minimum.
-- A row of two or more trees is crowded if its spacing is less than half the mature crown's width,
-  whatever the chosen age. The list, the stage and the card mark it, and the last two give the least
-  spacing that isn't crowded. The tree keeps its place, figures and badges.
-- A species of which no tree fits the block stays listed, with 0 trees and 0 L. Its card says that
-  the block is too short, and nothing about headroom.
-- Shade is averaged over three moments in each chosen hour, on the 21st of the month. Moments when
-  the sun is under one degree high are left out. A figure for an hour near sunrise or sunset can be
-  ten points or more out, and so can one between tall buildings, as the page says. If the sun is
-  only up between those moments, there are no figures, and the list says that it's down at those
-  moments.
-- The growth chart joins 13 ages, and in a trial was up to 5 points out between them.
-- Crowns are solid spheroids on level ground. Trunks cast no shadows, and there's no clearance for
-  trucks, as the page says.
-- The filters go by one mature tree. A finalist that's filtered out keeps its figures, with a warning,
-  but one that's excluded loses them.
-- Open tabs share one saved study. A link replaces it, with ten seconds to undo that in one click.
-  If the browser has no room to keep the study that would go, the page refuses to replace it. A
-  browser that's killed may lose its last minute of saves.
-- Earlier studies can't be deleted. They're all kept, until the browser's data is cleared.
-- A length is entered to a tenth of a meter. One such as 2.55 is refused, and never rounded.
+- No figure covers the minutes between the counted moments. So an hour's figure can be ten points or
+  more out near sunrise or sunset, or between tall buildings, as the page says.
+- The growth chart joins 13 ages, and can be ten points out between them.
+- The walls have no gaps, side streets, arcades or mix of heights, so buildings' shade may be
+  overstated near a corner. There's no clearance for trucks.
+- The distance to the pipes doesn't follow the trunks, so it has to be entered again if they move.
+- A click on a star is lost if it also commits a typed length that reorders the list.
+- Earlier studies that differ only in a width read alike.
+- With storage blocked, "Start over" is refused until a reload. A browser that's killed may lose its
+  last minute of saves.
+- A link has no checksum, so one that's altered but still reads is opened.
+- Printing isn't supported.
+- Stet's pages are experimental. This one has only been tried in Chromium, with emulated touch.
 
 ## Stet's parts
 
 The page uses the starter's look, extra/data_table, icons, and the dialog, menus, toasts and
-tooltips widgets. These were left out:
+tooltips widgets. There's no part for charts, so those are drawn in SVG. These were left out:
 
 - widgets/range_slider gives one range, and the hours that matter can be several.
 - extra/data_table isn't used for the finalists, which are cards with pictures.
 - extra/zoomable isn't needed, since the scene is already a close-up of the block's plan.
-- widgets/tabs and extra/panes would hide or squeeze views that are meant to be seen together. The
-  settings below the sidebar's fold have buttons at its top, which scroll to them.
+- widgets/tabs and extra/panes would hide or squeeze views that are meant to be seen together.
 - extra/undo keeps a history of every change, and only a study that's replaced needs keeping.
-
-There's no part for charts, so those are drawn in SVG.

@@ -1,11 +1,31 @@
 // Tests of the whole page. Those of one view are beside that view.
 import test_tabs { css, open_tab }
 import ./helpers {
-  choose_hours, enter, enter_all, figure, fix_spacing, is_about, leader, listed, set_heights,
-  text_of,
+  choose_hours, enter, enter_all, expect_alone, figure, fix_spacing, is_about, leader, listed,
+  set_heights, text_of,
 }
 
 with test_tabs
+
+test "the README's worked example runs as it's shown" {
+  tab = open_tab("/")
+  expect listed(tab).size == 12 and leader(tab) == "Wadi Parasol 72.9%"
+  expect figure(tab, "Wadi Parasol", ".tree-count") == "12 trees"
+  expect figure(tab, "Wadi Parasol", ".water-figure") == "780 L"
+
+  enter(tab, "Height across the road", "20")
+  expect_alone(tab, "51.5%")
+  expect leader(tab) == "Sabkha Feather 45.7%"
+
+  tab.click("Compare the leaders")
+  expect text_of(tab, ".finalist h3") == "Sabkha Feather | Falaj Lantern | Majlis Dome"
+  expect text_of(tab, ".finalist .big") == "45.7% | 500 L | 43.5% | 1,530 L | 43.0% | 1,664 L"
+  expect text_of(tab, ".series-0 .success") == "Most shade | Least water | Most shade per liter"
+
+  enter(tab, "Trunk to buried pipes", "3")
+  expect listed(tab).size == 8
+  expect text_of(tab, ".series-2 small") == "Roots reach 4.0 m, with pipes at 3.0 m."
+}
 
 test "the largest street, with every hour and four finalists, still gives the right figures" {
   set_time_limit(120s)
