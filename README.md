@@ -59,8 +59,9 @@ counted moments, there's no figure for shade, and the list says that it's down a
 
 These rules are proved:
 
-- The sidewalk is divided into 10 cm squares. A tree's added shade is the number of them that at
-  least one crown shades and no building does. So with no buildings, it's all that the crowns shade.
+- Only shade on the sidewalk counts, and overlapping shadows count once. The sidewalk is divided
+  into 10 cm squares, and a tree's added shade is the number of them that at least one crown shades
+  and no building does. So with no buildings, it's all that the crowns shade.
 - The buildings' squares and the tree's add up to those in any shade, and never to more than the
   sidewalk. The page rounds each share by itself, so what it shows may not quite add up.
 - Raising a building never raises a tree's added shade, and never lowers the total.
@@ -164,7 +165,8 @@ only tested:
 - A link, "Start over", "Undo" and reopening an earlier study each add the study that they replace
   to the earlier ones, and refuse to replace it if the browser has no room for that. After the first
   two, "Undo" is offered for ten seconds.
-- Earlier studies can't be deleted. The menu names the trunks' place unless it's "Middle".
+- Earlier studies can't be deleted, and last until the browser's data is cleared. Their menu names
+  the trunks' place unless it's "Middle".
 - A saved study or a link is refused if a value is out of range, or if it has over four finalists or
   one of them twice. A missing setting takes its default, so an old study opens with no buildings,
   7 m to the far wall, and its trunks in the middle.
@@ -215,5 +217,6 @@ tooltips widgets. There's no part for charts, so those are drawn in SVG. These w
 - widgets/range_slider gives one range, and the hours that matter can be several.
 - extra/data_table isn't used for the finalists, which are cards with pictures.
 - extra/zoomable isn't needed, since the scene is already a close-up of the block's plan.
-- widgets/tabs and extra/panes would hide or squeeze views that are meant to be seen together.
+- widgets/tabs and extra/panes would hide or squeeze views that are meant to be seen together. The
+  settings below the sidebar's fold have buttons at its top, which scroll to them.
 - extra/undo keeps a history of every change, and only a study that's replaced needs keeping.
